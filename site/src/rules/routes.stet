@@ -1,0 +1,151 @@
+// Finds the places that an unbroken open route joins to a starting point. Places are numbered, and
+// nothing here knows about streets or asphalt.
+
+// `links[place]` lists the places that are one step away. Every route begins at one of `starts`.
+pub data Network { links: List<List<Int>>, starts: List<Int> }
+
+spec fn is_open_route(network: Network, open: [Bool], route: [Int]) -> Bool {
+  route.size > 0
+    and network.starts.has(route[0])
+    and (every place in route { 0 <= place < open.size and open[place] })
+    and every i in 1..route.size { is_linked(network, route[i - 1], route[i]) }
+}
+
+spec fn is_linked(network: Network, from: Int, to: Int) -> Bool {
+  0 <= from < network.links.size and network.links[from].has(to)
+}
+
+spec data Route { places: [Int] }
+
+// This is what "reachable" means everywhere in the program.
+pub spec fn is_joined(network: Network, open: [Bool], place: Int) -> Bool {
+  any route: Route {
+    is_open_route(network, open, route.places) and route.places.last() == place
+  }
+}
+
+// `found` lists the places that have been reached, nearest first.
+pub type Search { pub readonly is_reached: List<Bool>, came_from: List<Int?>, found: List<Int> }
+  claim every place in 0..@is_reached.size { @is_reached[place] == @found.has(place) }
+  claim every place in @found { 0 <= place < @is_reached.size }
+
+fn Search.reach(edit self, place: Int, from: Int?) {
+  if @is_reached[place] { return }
+  @is_reached[place] = true
+  @came_from[place] = from
+  @found.push(place)
+}
+
+// The search is breadth first, so it finds a shortest route to each place.
+pub fn search(network: Network, open: [Bool]) -> Search {
+  claim result.is_reached.size == open.size
+  claim every place in 0..open.size { result.is_reached[place] == is_joined(network, open, place) }
+
+  var state = Search {
+    is_reached: List.filled(open.size, false),
+    came_from: List<Int?>.filled(open.size, none),
+    found: [],
+  }
+
+  for at, start in network.starts {
+    invariant state.is_reached.size == open.size
+    invariant every place in state.found { is_joined(network, open, place) }
+    invariant has_open_ones(state.found, open, network.starts[..at])
+
+    if open[start] {
+      proof start_is_joined(network, open, start)
+      state.reach(start, none)
+    }
+  }
+
+  var done = 0
+  while done < state.found.size {
+    invariant state.is_reached.size == open.size and 0 <= done <= state.found.size
+    invariant every place in state.found { is_joined(network, open, place) }
+    invariant has_open_ones(state.found, open, network.starts)
+    invariant every i in 0..done { is_explored(network, open, state.found, state.found[i]) }
+
+    state.explore(network, open, copy state.found[done])
+    done += 1
+  }
+
+  prove every route: Route {
+    if is_open_route(network, open, route.places) {
+      state.found.has(route.places[route.places.size - 1])
+    }
+  } by {
+    no_route_leaves(network, open, state.found, route.places, route.places.size - 1)
+  }
+
+  state
+}
+
+fn Search.explore(edit self, network: Network, open: [Bool], here: Int) {
+  proved require @is_reached.size == open.size and is_joined(network, open, here)
+  proved require every place in @found { is_joined(network, open, place) }
+  claim @is_reached.size == open.size and (old @found).is_prefix_of(@found)
+  claim every place in @found { is_joined(network, open, place) }
+  claim is_explored(network, open, @found, here)
+
+  for at, next in network.links[here] {
+    invariant @is_reached.size == open.size and (old @found).is_prefix_of(@found)
+    invariant every place in @found { is_joined(network, open, place) }
+    invariant has_open_ones(@found, open, network.links[here][..at])
+
+    if open[next] {
+      proof next_is_joined(network, open, here, next)
+      @reach(next, here)
+    }
+  }
+}
+
+// The places from this one back to a start, or no places if it wasn't reached.
+pub fn Search.way_back(self, place: Int) -> List<Int> {
+  if not @is_reached[place] { return [] }
+  var way: List<Int> = [place]
+  while @came_from[way[way.size - 1]] is some(previous) { way.push(previous) }
+  way
+}
+
+spec fn has_open_ones(found: [Int], open: [Bool], places: [Int]) -> Bool {
+  every place in places {
+    if 0 <= place < open.size and open[place] { found.has(place) }
+  }
+}
+
+spec fn is_explored(network: Network, open: [Bool], found: [Int], place: Int) -> Bool {
+  0 <= place < network.links.size and has_open_ones(found, open, network.links[place])
+}
+
+proof fn start_is_joined(network: Network, open: [Bool], start: Int) {
+  require network.starts.has(start) and 0 <= start < open.size and open[start]
+  claim is_joined(network, open, start)
+
+  route = Route { places: [start] }
+  prove is_open_route(network, open, route.places)
+}
+
+proof fn next_is_joined(network: Network, open: [Bool], here: Int, next: Int) {
+  require is_joined(network, open, here) and is_linked(network, here, next)
+  require 0 <= next < open.size and open[next]
+  claim is_joined(network, open, next)
+
+  prove every route: Route {
+    if is_open_route(network, open, route.places) and route.places.last() == here {
+      is_joined(network, open, next)
+    }
+  } by {
+    longer = Route { places: route.places + [next] }
+    prove is_open_route(network, open, longer.places)
+  }
+}
+
+// Once every place that was found has been explored, an open route can only stay among them.
+proof fn no_route_leaves(network: Network, open: [Bool], found: [Int], route: [Int], step: Int) {
+  require has_open_ones(found, open, network.starts)
+  require every place in found { is_explored(network, open, found, place) }
+  require is_open_route(network, open, route) and 0 <= step < route.size
+  claim found.has(route[step])
+
+  if step > 0 { no_route_leaves(network, open, found, route, step - 1) }
+}
