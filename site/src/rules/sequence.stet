@@ -1,0 +1,96 @@
+// The day's passes, in the order that they're laid.
+import json { Json }
+import ./pass { Pass, Quarters, Wait, Width }
+import ./streets { Panel, Station }
+
+pub type Sequence { pub readonly passes: List<Pass> }
+  // No panel is paved twice.
+  // allow(slow-guard): The map only has room for a few hundred passes.
+  claim every i in 0..@passes.size {
+    every j in 0..@passes.size { i == j or not @passes[i].overlaps(@passes[j]) }
+  }
+
+pub Sequence is Json
+
+pub fn Sequence.new() -> Sequence { Sequence { passes: [] } }
+
+pub fn Sequence.pounds(self) -> Int { @passes.sum(pass => pass.pounds()) }
+
+// The position of the pass that paves this panel.
+pub fn Sequence.position_of(self, panel: Panel) -> Size? {
+  @passes.find_where(pass => pass.covers(panel))
+}
+
+// Returns false, and changes nothing, if some of the pass is already in the plan.
+pub fn Sequence.add(edit self, pass: Pass) -> Bool {
+  claim result == every other in old @passes { not other.overlaps(pass) }
+  claim @passes == if result { old @passes + [pass] } else { old @passes }
+
+  if @passes.any(other => other.overlaps(pass)) { return false }
+  @passes.push(pass)
+  true
+}
+
+pub fn Sequence.remove(edit self, at: Size) {
+  claim @pounds() == old @pounds() - (old @passes[at]).pounds()
+
+  _ = @passes.remove(at)
+}
+
+// A station that isn't inside the pass leaves it whole.
+pub fn Sequence.split(edit self, at: Size, station: Station) {
+  claim @pounds() == old @pounds()
+  claim if (old @passes[at]).can_split_at(station) { @passes.size == old @passes.size + 1 }
+
+  if not @passes[at].can_split_at(station) { return }
+  (first, second) = @passes[at].split_at(station)
+  @passes[at] = first
+  @passes.insert(at + 1, second)
+}
+
+pub fn Sequence.move(edit self, from: Size, to: Size) {
+  claim @pounds() == old @pounds()
+  claim @passes[to] == old @passes[from] and @passes.without(to) == (old @passes).without(from)
+
+  pass = @passes.remove(from)
+  @passes.insert(to, pass)
+}
+
+pub fn Sequence.reverse(edit self, at: Size) {
+  claim @pounds() == old @pounds()
+
+  @passes[at] = @passes[at].reversed()
+}
+
+pub fn Sequence.set_width(edit self, at: Size, width: Width) { @passes[at].width = width }
+
+pub fn Sequence.set_thickness(edit self, at: Size, thickness: Quarters) {
+  @passes[at].thickness = thickness
+}
+
+pub fn Sequence.set_wait(edit self, at: Size, wait: Wait) { @passes[at].wait = wait }
+
+// The pass that begins with `start` and runs through the panel at station `goal`. It stops short at
+// the end of the lane or at another pass, and there's none if `start` is taken.
+pub fn Sequence.free_stretch(self, start: Panel, goal: Int) -> Pass? {
+  if not @is_free(start) { return none }
+  step = if goal < start.station { -1 } else { 1 }
+  var last = start.station
+  while last != goal and @is_free(Panel { ..start, station: last + step }) { last += step }
+  if step > 0 {
+    Pass(start.lane, start.station, last + 1)
+  } else {
+    Pass(start.lane, start.station + 1, last)
+  }
+}
+
+// The longest free pass that includes this panel. It runs with the traffic, which keeps right.
+pub fn Sequence.gap_around(self, panel: Panel) -> Pass? {
+  low = (try @free_stretch(panel, 0)).id()
+  upward = try @free_stretch(low, panel.lane.street.length)
+  if panel.lane.side == :right { upward } else { upward.reversed() }
+}
+
+fn Sequence.is_free(self, panel: Panel) -> Bool {
+  0 <= panel.station < panel.lane.street.length and @position_of(panel) is none
+}
