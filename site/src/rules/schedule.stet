@@ -1,0 +1,127 @@
+// Times the passes. The paver moves as fast as the plant feeds it, so a wider or thicker mat is
+// slower to lay.
+import ./network { network, panels, place_of }
+import ./pass { Pass }
+import ./plan { Plan, TonsPerHour }
+import ./routes { Network }
+import ./span { Span }
+import ./streets { Panel, panel_feet }
+
+pub const pounds_per_ton = 2000
+pub const setup_minutes = 4
+pub const travel_feet_per_minute = 200
+
+// A pass with its place in the day.
+pub data Run {
+  pass: Pass,
+  move_minutes: Size,
+  cooling_minutes: Size,
+  // What the clock would read at this pass if laying took no time, so the day's start plus every
+  // move and wait so far.
+  base: Int,
+  pounds_before: Size,
+  delivery: TonsPerHour,
+}
+
+spec fn minutes_to_deliver(pounds: Int, tons_per_hour: TonsPerHour) -> Int {
+  opaque
+  (pounds * 60).ceil_div(tons_per_hour * 2000)
+}
+
+// The time when `count` of this pass's panels are down. It's rounded up once, from the whole day's
+// weight, so that splitting a pass doesn't shift anything by a minute.
+pub fn Run.time_after(self, count: Int) -> Int {
+  claim result
+    == @base + minutes_to_deliver(@pounds_before + count * @pass.panel_pounds(), @delivery)
+
+  pounds = @pounds_before + count * @pass.panel_pounds()
+  @base + (pounds * 60).ceil_div(@delivery * pounds_per_ton)
+}
+
+pub fn Run.start(self) -> Int { @time_after(0) }
+pub fn Run.end(self) -> Int { @time_after(@pass.panel_count()) }
+pub fn Run.opens(self) -> Int { @end() + @cooling_minutes }
+
+// A panel is closed from when the paver enters it until all of it has cooled.
+pub fn Run.hot_span(self, count: Int) -> Span {
+  // Nobody is let onto mix that was laid less than the cooling time ago.
+  claim result.minutes() >= @cooling_minutes
+
+  Span { from: @time_after(count), to: @time_after(count + 1) + @cooling_minutes }
+}
+
+spec fn follows(done: Run, next: Run) -> Bool {
+  next.start() == done.end() + next.move_minutes + next.pass.wait
+}
+
+pub fn time_passes(plan: Plan) -> List<Run> {
+  claim result.map(run => run.pass) == plan.sequence.passes
+
+  // The paver is never on two passes at once.
+  claim every i in 1..result.size { follows(result[i - 1], result[i]) }
+
+  // It never lays mix that the plant hasn't had time to deliver.
+  claim every i in 0..result.size {
+    result[i].end()
+      >= plan.start + minutes_to_deliver(
+        plan.sequence.passes[..i + 1].sum(pass => pass.pounds()),
+        plan.delivery,
+      )
+  }
+
+  passes = plan.sequence.passes
+  var runs = List<Run>(), base: Int = plan.start, pounds_before = 0
+  for at, pass in passes {
+    invariant base >= plan.start and pounds_before == passes[..at].sum(laid => laid.pounds())
+    invariant if at > 0 { runs[at - 1].base == base }
+    invariant every i in 1..at { follows(runs[i - 1], runs[i]) }
+    invariant every i in 0..at {
+      runs[i].base >= plan.start
+        and runs[i].delivery == plan.delivery
+        and runs[i].pounds_before + runs[i].pass.pounds()
+          == passes[..i + 1].sum(laid => laid.pounds())
+    }
+
+    move_minutes = if at == 0 { 0 } else { minutes_to_move(passes[at - 1], pass) }
+    cooling_minutes = (plan.cooling * pass.thickness).ceil_div(4)
+    base += move_minutes + pass.wait
+    runs.push(Run {
+      pass,
+      move_minutes,
+      cooling_minutes,
+      base,
+      pounds_before,
+      delivery: plan.delivery,
+    })
+
+    pounds_before += pass.pounds()
+  }
+
+  runs
+}
+
+// Unless it's carrying straight on, the paver goes by the shortest way along the streets, and is
+// set up again.
+fn minutes_to_move(done: Pass, next: Pass) -> Size {
+  if done.lane == next.lane and done.to == next.from { return 0 }
+  here = place_of(done.panel_after(done.panel_count() - 1))
+  search = routes.search(Network { ..network, starts: [here] }, List.filled(panels.size, true))
+  steps = search.way_back(place_of(next.panel_after(0))).size - 1
+  setup_minutes + (steps * panel_feet).ceil_div(travel_feet_per_minute)
+}
+
+// When this panel is closed, or none if it isn't paved today.
+pub fn closure(runs: [Run], panel: Panel) -> Span? {
+  claim (result is none) == every run in runs { not run.pass.covers(panel) }
+
+  run = try runs.first_where(run => run.pass.covers(panel))
+  run.hot_span(run.pass.count_before(panel))
+}
+
+// A milled surface is rough, but cars can use it.
+pub type Surface = untouched | milled | hot | open
+
+pub fn surface(closed: Span?, minute: Int) -> Surface {
+  span = closed else return :untouched
+  if minute < span.from { :milled } else if minute < span.to { :hot } else { :open }
+}
