@@ -19,6 +19,8 @@ spec data Route { places: [Int] }
 
 // This is what "reachable" means everywhere in the program.
 pub spec fn is_joined(network: Network, open: [Bool], place: Int) -> Bool {
+  claim if result { 0 <= place < open.size and open[place] }
+
   any route: Route {
     is_open_route(network, open, route.places) and route.places.last() == place
   }

@@ -8,4 +8,36 @@ pub data Span { from: Int, to: Int }
 pub fn Span.has(self, minute: Int) -> Bool { @from <= minute < @to }
 pub fn Span.minutes(self) -> Int { @to - @from }
 
-pub fn total_minutes(spans: [Span]) -> Int { spans.sum(span => span.minutes()) }
+// Some of the day's minutes. The spans are in order with gaps between them, so no minute is counted
+// twice, and a notice never reads "9:00 to 9:30 and 9:30 to 10:00".
+pub type Hours { pub readonly spans: List<Span> }
+  claim every span in @spans { span.from < span.to }
+  claim every later in 0..@spans.size {
+    every earlier in 0..later { @spans[earlier].to < @spans[later].from }
+  }
+
+pub fn Hours.new() -> Hours { Hours { spans: [] } }
+
+pub fn Hours.has(self, minute: Int) -> Bool { @spans.any(span => span.has(minute)) }
+pub fn Hours.is_empty(self) -> Bool { @spans.is_empty() }
+pub fn Hours.minutes(self) -> Int { @spans.sum(span => span.minutes()) }
+
+// Spans have to be added in the order that they begin.
+pub fn Hours.add(edit self, span: Span) {
+  require span.from < span.to and if @spans.last() is some(last) { last.from <= span.from }
+  claim every minute: Int { @has(minute) == ((old self).has(minute) or span.has(minute)) }
+
+  last = @spans.size - 1
+  if last >= 0 and span.from <= @spans[last].to {
+    @spans[last].to = max(@spans[last].to, span.to)
+  } else {
+    @spans.push(span)
+  }
+}
+
+test "spans that touch or overlap become one" {
+  var hours = Hours()
+  for (from, to) in [(0, 5), (5, 9), (6, 7), (10, 12)] { hours.add(Span { from, to }) }
+  expect hours.spans == [Span { from: 0, to: 9 }, Span { from: 10, to: 12 }]
+  expect hours.minutes() == 11
+}

@@ -1,0 +1,91 @@
+// Works out when a set of driveways has no way out. `closures[place]` is when that place is hot.
+import ./routes { Network, is_joined }
+import ./schedule { surface }
+import ./span { Hours, Span }
+
+pub const forever = Int.max_value()
+
+pub fn open_at(closures: [Span?], minute: Int) -> List<Bool> {
+  claim result == open_places(closures, minute)
+
+  closures.map(closed => surface(closed, minute) != :hot)
+}
+
+spec fn open_places(closures: [Span?], minute: Int) -> [Bool] {
+  closures.map(closed => not (closed is some(span) and span.from <= minute < span.to))
+}
+
+// Whether an unbroken open route joins any of these driveways to the map's edge.
+pub spec fn has_way_out(
+  network: Network,
+  closures: [Span?],
+  driveways: [Int],
+  minute: Int,
+) -> Bool {
+  any driveway in driveways { is_joined(network, open_places(closures, minute), driveway) }
+}
+
+// For each set of driveways, the spans in which none of them has a way out.
+pub fn find_outages(network: Network, closures: [Span?], driveways: [List<Int>]) -> List<Hours> {
+  claim result.size == driveways.size
+  claim every i in 0..result.size {
+    is_exact(result[i], network, closures, driveways[i], forever)
+  }
+
+  var outages = List.filled(driveways.size, Hours()), minute = 0
+  while minute < forever {
+    invariant outages.size == driveways.size and minute >= 0
+    invariant every i in 0..outages.size {
+      is_exact(outages[i], network, closures, driveways[i], minute)
+    }
+
+    // Nothing opens or closes in this span, so one search does for all of it.
+    span = Span { from: minute, to: next_change(closures, minute) }
+    search = routes.search(network, open_at(closures, minute))
+    for at in 0..driveways.size {
+      invariant outages.size == driveways.size
+      invariant every i in 0..at {
+        is_exact(outages[i], network, closures, driveways[i], span.to)
+      }
+
+      invariant every i in at..outages.size {
+        is_exact(outages[i], network, closures, driveways[i], span.from)
+      }
+
+      if not driveways[at].any(place => search.is_reached[place]) { outages[at].add(span) }
+    }
+
+    minute = span.to
+  }
+
+  outages
+}
+
+// Whether these hours are exactly the minutes before `end` in which there's no way out.
+pub spec fn is_exact(
+  hours: Hours,
+  network: Network,
+  closures: [Span?],
+  driveways: [Int],
+  end: Int,
+) -> Bool {
+  every minute: Int {
+    hours.has(minute)
+      == (0 <= minute < end and not has_way_out(network, closures, driveways, minute))
+  }
+}
+
+fn next_change(closures: [Span?], now: Int) -> Int {
+  require now < forever
+  claim result > now
+  claim every minute in now..result { open_places(closures, minute) == open_places(closures, now) }
+
+  var next = forever
+  for closed in closures {
+    span = closed else continue
+    if span.from > now { next = min(next, span.from) }
+    if span.to > now { next = min(next, span.to) }
+  }
+
+  next
+}

@@ -1,0 +1,57 @@
+// Everything that follows from a plan. The map draws a Snapshot, and the notices list `outages`.
+import ./access { find_outages, forever, has_way_out, is_exact, open_at }
+import ./addresses { addresses }
+import ./network { network, panels }
+import ./plan { Plan }
+import ./routes { Search }
+import ./schedule { Run, Surface, closure, surface, time_passes }
+import ./span { Hours, Span }
+
+// `closures` has an item for each of `panels`, and `outages` has one for each of `addresses`.
+pub type Day {
+  pub readonly runs: List<Run>,
+  pub readonly closures: List<Span?>,
+  pub readonly outages: List<Hours>,
+}
+  claim @outages.size == addresses.size
+  claim every i in 0..addresses.size {
+    is_exact(@outages[i], network, @closures, addresses[i].driveways, forever)
+  }
+
+pub fn Day.new(plan: Plan) -> Day {
+  claim result.runs == time_passes(plan)
+
+  runs = time_passes(plan)
+  closures = panels.map(panel => closure(runs, panel))
+  outages = find_outages(network, closures, addresses.map(address => address.driveways))
+  Day { runs, closures, outages }
+}
+
+// The neighborhood at one minute. `is_reachable` has an item for each of `addresses`.
+pub data Snapshot { surfaces: List<Surface>, search: Search, is_reachable: List<Bool> }
+
+pub fn Day.at(self, minute: Size) -> Snapshot {
+  claim result.is_reachable.size == addresses.size
+
+  // An address is reachable exactly when an unbroken open route joins it to the map's edge.
+  claim every i in 0..addresses.size {
+    result.is_reachable[i] == has_way_out(network, @closures, addresses[i].driveways, minute)
+  }
+
+  // Its no-access hours agree with the map, at every minute.
+  claim every i in 0..addresses.size { result.is_reachable[i] != @outages[i].has(minute) }
+
+  // Nobody is told that they can get out when all of their driveways are drawn on hot asphalt.
+  claim every i in 0..addresses.size {
+    if result.is_reachable[i] {
+      any place in addresses[i].driveways {
+        result.surfaces.get(place) is some(:untouched | :milled | :open)
+      }
+    }
+  }
+
+  surfaces = @closures.map(closed => surface(closed, minute))
+  search = routes.search(network, open_at(@closures, minute))
+  is_reachable = addresses.map(address => address.driveways.any(place => search.is_reached[place]))
+  Snapshot { surfaces, search, is_reachable }
+}
