@@ -40,20 +40,20 @@ pub fn Address.title(self) -> Text {
 }
 
 table home_stations(street: Street, side: Side) -> List<Int> {
-  :mill        | :left  => [1, 4, 7, 10, 24, 31, 34, 38, 46, 49, 57, 61]
+  :mill        | :left  => [1, 4, 7, 10, 24, 31, 34, 38, 45, 52, 57, 61]
   :mill        | :right => [1, 4, 11, 14, 17, 20, 23, 26, 29, 32, 39, 42, 45, 57, 61]
-  :depot       | :left  => [2, 10]
+  :depot       | :left  => [10]
   :depot       | :right => [1, 12]
   :alder       | :left  => [5, 8, 11, 14, 17, 20, 23, 26]
-  :alder       | :right => [5, 8, 17, 20]
+  :alder       | :right => [5, 8]
   :schoolhouse | :left  => [5, 13, 32, 40]
   :schoolhouse | :right => [5, 8, 11, 14, 17, 20, 23, 26, 29, 32, 35]
-  :birch       | :left  => [4]
+  :birch       | :left  => [1, 3]
   :birch       | :right => [4]
-  :wren        | :left  => [2, 5, 8]
+  :wren        | :left  => [8]
   :wren        | :right => [2, 5, 8]
   :quarry      | :left  => [2, 9, 13]
-  :quarry      | :right => [7, 10, 13]
+  :quarry      | :right => [9, 13]
   :heron       | :left  => [12, 16]
   :heron       | :right => [3, 6, 9, 12, 16]
 }

@@ -14,6 +14,11 @@ pub const network = Network {
 
 pub fn place_of(panel: Panel) -> Int { panels.find(panel) else panic("that panel is off the map") }
 
+// Whether a side street opens onto this panel, so that it has no curb.
+pub fn is_at_a_mouth(panel: Panel) -> Bool {
+  network.links[place_of(panel)].any(next => opens_onto(panels[next]) == panel)
+}
+
 fn places_where(is_wanted: fn(Panel) -> Bool) -> List<Int> {
   panels.filter(is_wanted).map(place_of)
 }

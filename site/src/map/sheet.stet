@@ -1,0 +1,20 @@
+// The plan sheet, with its layers from the bottom up.
+import ./buildings { Buildings }
+import ./geometry { sheet_height, sheet_width }
+import ./scenery { Grounds, NorthArrow, ScaleBar, StreetLines }
+
+pub view Sheet() {
+  <svg
+    class="sheet"
+    viewBox="0 0 {sheet_width} {sheet_height}"
+    role="img"
+    aria-label="Map of Millbrook"
+  >
+    <Grounds/>
+    <Buildings/>
+    <StreetLines/>
+    <NorthArrow/>
+    <ScaleBar/>
+    <rect class="border" width={sheet_width} height={sheet_height}/>
+  </svg>
+}
