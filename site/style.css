@@ -1,5 +1,6 @@
 @import "stet/look";
 @import "./styles/sheet.css";
+@import "./styles/timeline.css";
 
 @palette { color: #1f4e79; gray: warm }
 
@@ -14,4 +15,19 @@
   --pencil: #5f6770;
   --rule: #cfcabb;
   --blue: #1460b8;
+  --hot: #f4511e;
+  --warm: #ffc35c;
+  --asphalt: #3a4149;
+  --alarm: #b5123e;
+  --go: #12773f;
 }
+
+p { margin: 0 }
+h1, h2, h3 { margin: 0; font-family: var(--lettering); font-weight: bold; letter-spacing: 0.06em; text-transform: uppercase }
+
+.planner { display: grid; grid-template: auto minmax(0, 1fr) / minmax(0, 1fr); height: 100dvh; background: var(--desk); color: var(--ink) }
+.planner > main { display: grid; grid-template: minmax(0, 1fr) auto / minmax(0, 1fr) }
+.top { grid-column: 1 / -1; display: flex; align-items: center; gap: 8px 20px; padding: 6px 14px; background: var(--paper); border-bottom: 2px solid var(--ink) }
+.top h1 { font-size: 20px; white-space: nowrap }
+.drawing { display: grid; place-items: center; container-type: size; margin: 10px }
+.drawing > * { width: min(100cqw, 100cqh * 1600 / 950) }

@@ -28,3 +28,25 @@
 .sheet .walls { fill: white; stroke: var(--ink); stroke-width: 1.6 }
 .sheet .address:not(.home) .walls { stroke-width: 3 }
 .sheet .address:not(.home) text { font-weight: bold; text-transform: uppercase }
+.sheet .cut-off .walls { fill: var(--alarm); stroke: #6d0823 }
+.sheet .cut-off text { fill: white; font-weight: bold }
+.sheet .flag { fill: var(--alarm); stroke: white; stroke-width: 2 }
+.sheet .flag path { stroke-width: 4 }
+
+#milling rect { fill: #e6e1d3 }
+#milling path { stroke: #a59f8e; stroke-width: 1.6 }
+.surface-untouched { --surface: #f3f0e6 }
+.surface-milled { fill: url(#milling) }
+.surface-hot { --surface: color-mix(in oklab, var(--hot) calc(var(--heat, 0.7) * 100%), var(--warm)) }
+.surface-open { --surface: var(--asphalt) }
+
+/* The stroke hides the hairline between one panel and the next. */
+.surface-untouched, .surface-hot, .surface-open { fill: var(--surface); stroke: var(--surface) }
+
+.sheet .arrow polyline { fill: none; stroke: var(--ink); stroke-width: 1.6 }
+.sheet .arrow .halo { stroke: #ffffffb0; stroke-width: 4 }
+.sheet .arrow path { fill: var(--ink); stroke: white; stroke-width: 1.5 }
+.sheet .order circle { fill: white; stroke: var(--ink); stroke-width: 2 }
+.sheet .order text { font-size: 20px; font-weight: bold }
+.sheet .paver { fill: #ffd400; stroke: var(--ink); stroke-width: 2 }
+.sheet .paver .screed { fill: var(--ink) }

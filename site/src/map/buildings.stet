@@ -1,6 +1,7 @@
 import ../rules/addresses { Address, Building, addresses }
 import ../rules/network { panels }
-import ./geometry { Pose, curb }
+import ../state/clock
+import ./geometry { Point, Pose, curb }
 
 const setback = 28.0
 
@@ -18,24 +19,37 @@ pub fn center_of(address: Address) -> Pose {
 
 pub view Buildings() {
   for i, address in addresses key i {
-    <g class="address {address.building.name}" data-address={address.title()}>
-      for place in address.driveways { <Driveway place={place}/> }
+    <g
+      class="address {address.building.name}"
+      class.cut-off={not clock.snapshot.is_reachable[i]}
+      data-address={address.title()}
+    >
+      for place in address.driveways {
+        <rect
+          class="driveway"
+          y="-7"
+          width="50"
+          height="14"
+          transform={mouth_of(place).transform()}
+        />
+      }
       <Walls address={address}/>
+      for place in address.driveways {
+        if not clock.snapshot.search.is_reached[place] {
+          <Flag at={mouth_of(place).ahead(setback / 2.0).point()}/>
+        }
+      }
     </g>
   }
 }
 
-// It runs on under the building, which is drawn over it.
-view Driveway(place: Int) {
-  live pose = curb(panels[place].lane, F64(panels[place].station) + 0.5)
+fn mouth_of(driveway: Int) -> Pose {
+  curb(panels[driveway].lane, F64(panels[driveway].station) + 0.5)
+}
 
-  <rect
-    class="driveway"
-    y="-7"
-    width="50"
-    height="14"
-    transform="translate({@pose.x} {@pose.y}) rotate({@pose.heading})"
-  />
+// A no-entry sign, so that the flag doesn't rest on color alone.
+pub view Flag(at: Point) {
+  <g class="flag" transform={at.transform()}><circle r="11"/><path d="M-6 0h12"/></g>
 }
 
 view Walls(address: Address) {

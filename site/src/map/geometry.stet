@@ -115,6 +115,10 @@ pub fn center_points(street: Street) -> List<Point> {
   List.filled_by(street.length + 1, station => centerline(street, F64(station)).point())
 }
 
+// These two are for an SVG element's `transform`.
+pub fn Point.transform(self) -> Text { "translate({@x.to_fixed(1)} {@y.to_fixed(1)})" }
+pub fn Pose.transform(self) -> Text { "{@point().transform()} rotate({@heading.to_fixed(0)})" }
+
 // For the `points` of a polygon or a polyline.
 pub fn svg_points(points: [Point]) -> Text {
   points.map(point => "{point.x.to_fixed(1)},{point.y.to_fixed(1)}").join(" ")

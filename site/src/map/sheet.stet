@@ -1,6 +1,7 @@
 // The plan sheet, with its layers from the bottom up.
 import ./buildings { Buildings }
 import ./geometry { sheet_height, sheet_width }
+import ./pavement { PassArrows, Pavement, Paver }
 import ./scenery { Grounds, NorthArrow, ScaleBar, StreetLines }
 
 pub view Sheet() {
@@ -11,8 +12,11 @@ pub view Sheet() {
     aria-label="Map of Millbrook"
   >
     <Grounds/>
-    <Buildings/>
+    <Pavement/>
     <StreetLines/>
+    <Buildings/>
+    <PassArrows/>
+    <Paver/>
     <NorthArrow/>
     <ScaleBar/>
     <rect class="border" width={sheet_width} height={sheet_height}/>

@@ -48,7 +48,7 @@ table home_stations(street: Street, side: Side) -> List<Int> {
   :alder       | :right => [5, 8]
   :schoolhouse | :left  => [5, 13, 32, 40]
   :schoolhouse | :right => [5, 8, 11, 14, 17, 20, 23, 26, 29, 32, 35]
-  :birch       | :left  => [1, 3]
+  :birch       | :left  => [3]
   :birch       | :right => [4]
   :wren        | :left  => [8]
   :wren        | :right => [2, 5, 8]

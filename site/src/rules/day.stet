@@ -55,3 +55,18 @@ pub fn Day.at(self, minute: Size) -> Snapshot {
   is_reachable = addresses.map(address => address.driveways.any(place => search.is_reached[place]))
   Snapshot { surfaces, search, is_reachable }
 }
+
+pub fn Day.paving_ends(self) -> Int? { @runs.last()?.end() }
+
+// This needn't be the last pass's time, since an earlier one may be thicker.
+pub fn Day.all_open(self) -> Int? { @runs.map(run => run.opens()).max() }
+
+pub data Step { minute: Int, count: Int }
+
+// How many addresses are cut off, at each minute when that may change.
+pub fn Day.cut_off_counts(self) -> List<Step> {
+  changes = Set.of(@outages.flat_map(hours => hours.spans.flat_map(span => [span.from, span.to])))
+  changes.keys()
+    .sorted()
+    .map(minute => Step { minute, count: @outages.count(hours => hours.has(minute)) })
+}

@@ -42,6 +42,12 @@ pub fn Run.start(self) -> Int { @time_after(0) }
 pub fn Run.end(self) -> Int { @time_after(@pass.panel_count()) }
 pub fn Run.opens(self) -> Int { @end() + @cooling_minutes }
 
+pub fn Run.panels_entered(self, minute: Int) -> Int {
+  var count = 0
+  while count < @pass.panel_count() and @time_after(count) <= minute { count += 1 }
+  count
+}
+
 // A panel is closed from when the paver enters it until all of it has cooled.
 pub fn Run.hot_span(self, count: Int) -> Span {
   // Nobody is let onto mix that was laid less than the cooling time ago.

@@ -1,0 +1,74 @@
+// The streets' surfaces at the clock's minute, and the passes that are planned over them.
+import ../rules/network { panels }
+import ../rules/pass { Pass }
+import ../state/clock
+import ../state/desk
+import ./geometry { Pose, lane_center, outline, svg_points }
+
+pub view Pavement() {
+  <defs>
+    <pattern
+      id="milling"
+      width="7"
+      height="7"
+      patternUnits="userSpaceOnUse"
+      patternTransform="rotate(45)"
+    >
+      <rect width="7" height="7"/>
+      <path d="M1 0v7"/>
+    </pattern>
+  </defs>
+  <g class="pavement">
+    for place in 0..panels.size { <PanelSurface place={place}/> }
+  </g>
+}
+
+view PanelSurface(place: Int) {
+  live points = svg_points(outline(panels[place]))
+
+  <polygon
+    class="surface-{clock.snapshot.surfaces[place].name}"
+    style.--heat={heat(place)}
+    points={@points}
+  />
+}
+
+// The share of a panel's hot spell that's still to come, which fades its color as it cools.
+fn heat(place: Int) -> F64 {
+  hot = desk.day.closures[place] else return 0.0
+  if hot.has(clock.minute) { F64(hot.to - clock.minute) / F64(hot.minutes()) } else { 0.0 }
+}
+
+// The point this many panels into a pass, facing the way that the paver goes.
+fn along(pass: Pass, count: F64) -> Pose {
+  if pass.from < pass.to { return lane_center(pass.lane, F64(pass.from) + count) }
+  lane_center(pass.lane, F64(pass.from) - count).turned(180.0)
+}
+
+pub view PassArrows() {
+  for at, run in desk.day.runs key run.pass.id() { <Arrow pass={run.pass} number={at + 1}/> }
+}
+
+pub view Arrow(pass: Pass, number: Int) {
+  live shaft =
+    svg_points(List.filled_by(pass.panel_count(), count => along(pass, F64(count) + 0.5).point()))
+
+  <g class="arrow">
+    <polyline class="halo" points={@shaft}/>
+    <polyline points={@shaft}/>
+    <path d="M-20 -7 L-2 0 L-20 7 Z" transform={along(pass, F64(pass.panel_count())).transform()}/>
+    <g class="order" transform={along(pass, 0.5).point().transform()}>
+      <circle r="15"/>
+      <text>"{number}"</text>
+    </g>
+  </g>
+}
+
+pub view Paver() {
+  run = desk.day.runs.first_where(it => it.start() <= clock.minute < it.end()) else return
+
+  <g class="paver" transform={along(run.pass, F64(run.panels_entered(clock.minute))).transform()}>
+    <path d="M-8 -10 h18 l4 -3 h14 v26 h-14 l-4 -3 h-18 z"/>
+    <path class="screed" d="M-14 -16 h7 v32 h-7 z M15 -8 h9 v16 h-9 z"/>
+  </g>
+}
