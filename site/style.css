@@ -1,6 +1,7 @@
 @import "stet/look";
 @import "./styles/sheet.css";
 @import "./styles/timeline.css";
+@import "./styles/sidebar.css";
 
 @palette { color: #1f4e79; gray: warm }
 
@@ -25,7 +26,7 @@
 p { margin: 0 }
 h1, h2, h3 { margin: 0; font-family: var(--lettering); font-weight: bold; letter-spacing: 0.06em; text-transform: uppercase }
 
-.planner { display: grid; grid-template: auto minmax(0, 1fr) / minmax(0, 1fr); height: 100dvh; background: var(--desk); color: var(--ink) }
+.planner { display: grid; grid-template: auto minmax(0, 1fr) / minmax(0, 1fr) 370px; height: 100dvh; background: var(--desk); color: var(--ink) }
 .planner > main { display: grid; grid-template: minmax(0, 1fr) auto / minmax(0, 1fr) }
 .top { grid-column: 1 / -1; display: flex; align-items: center; gap: 8px 20px; padding: 6px 14px; background: var(--paper); border-bottom: 2px solid var(--ink) }
 .top h1 { font-size: 20px; white-space: nowrap }

@@ -1,12 +1,52 @@
+import icons { Icon }
+import widgets/shortcuts { Command, Listener }
+import widgets/tooltips { Tooltips }
 import ./map/sheet { Sheet }
+import ./sidebar/pass_list { PassList }
+import ./state/desk
 import ./timeline/timeline { Timeline }
 
+type Shortcut = undo | redo
+
+const commands: List<Command<Shortcut>> = [
+  Command { id: :undo, label: "Undo", keys: "mod+z" },
+  Command { id: :redo, label: "Redo", keys: "mod+shift+z" },
+]
+
+fn run(shortcut: Shortcut) {
+  match shortcut {
+    :undo => desk.undo()
+    :redo => desk.redo()
+  }
+}
+
 view Page() {
-  <div class="planner light">
-    <header class="top"><h1>"Paving Day Access Planner"</h1></header>
+  var listener = Listener()
+
+  <div
+    class="planner light"
+    on.keydown={if @listener.press(event, commands) is some(shortcut) { run(shortcut) }}
+  >
+    <header class="top">
+      <h1>"Paving Day Access Planner"</h1>
+      <UndoButtons/>
+    </header>
     <main>
       <div class="drawing"><Sheet/></div>
       <Timeline/>
     </main>
+    <aside class="sidebar" aria-label="The plan"><PassList/></aside>
+    <Tooltips/>
+  </div>
+}
+
+view UndoButtons() {
+  <div class="undo-buttons">
+    <button class="ghost small" disabled={not desk.can_undo} on.click={run(:undo)}>
+      <Icon name={icons.undo_2}/>"Undo"
+    </button>
+    <button class="ghost small" disabled={not desk.can_redo} on.click={run(:redo)}>
+      <Icon name={icons.redo_2}/>"Redo"
+    </button>
   </div>
 }

@@ -1,0 +1,31 @@
+// Steps and readings that the page tests share.
+import json
+import test_tabs { BrowserTab, css, open_blank_tab }
+import ./rules/helpers { at, pass_on, plan_of }
+import ./rules/plan { Plan }
+
+pub fn open_plan(plan: Plan) -> BrowserTab {
+  tab = open_blank_tab()
+  tab.store(:local, "plan", json.encode(plan))
+  tab.visit("/")
+  tab
+}
+
+// At 180 tons an hour these take 24 minutes and 12, and each needs 80 to cool. The move between
+// them is 275 feet, so it takes 6.
+pub fn open_two_passes() -> BrowserTab {
+  open_plan(plan_of([pass_on(:alder, :left, 0, 20), pass_on(:alder, :right, 10, 0)]))
+}
+
+pub const two_pass_times: List<Text> = [
+  "7:00 AM – 7:24 AM · open 8:44 AM",
+  "7:30 AM – 7:42 AM · open 9:02 AM",
+]
+
+pub fn set_clock(tab: BrowserTab, hour: Int, minute: Int) {
+  tab.type("Time of day", "{at(hour, minute)}")
+}
+
+pub fn pass_lanes(tab: BrowserTab) -> List<Text> { tab.texts(css(".pass b")) }
+pub fn pass_times(tab: BrowserTab) -> List<Text> { tab.texts(css(".pass small")) }
+pub fn flagged(tab: BrowserTab) -> List<Text> { tab.texts(css(".address.cut-off text")) }

@@ -1,0 +1,73 @@
+import icons { Icon }
+import extra/sortable { Sortable }
+import ../rules/example { example_plan }
+import ../rules/schedule { Run }
+import ../rules/sequence { Sequence }
+import ../state/desk
+import ../wording
+
+data Row { at: Size, run: Run }
+
+pub view PassList() {
+  live rows = List.filled_by(desk.day.runs.size, at => Row { at, run: desk.day.runs[at] })
+
+  <section class="passes" tabindex="-1">
+    <header>
+      <h2>"Passes, in order"</h2>
+      <button
+        class="ghost small"
+        disabled={@rows.is_empty()}
+        on.click={desk.change(plan => plan.sequence = Sequence())}
+      >
+        "Clear"
+      </button>
+    </header>
+    if @rows.is_empty() {
+      <div class="empty">
+        <p>"No passes yet. Drag along a lane on the map to lay the first one."</p>
+        <button on.click={desk.change(plan => plan = example_plan())}>
+          "Load the example day"
+        </button>
+      </div>
+    } else {
+      <Sortable
+        items={@rows}
+        id={row => row.run.pass.id()}
+        name={row => row.run.pass.lane.title()}
+        label="Passes"
+        class="pass-list"
+        on.move={desk.change(plan => plan.sequence.move(value.from.index, value.to.index))}
+      >
+        view row(item) { <PassRow at={item.at} run={item.run}/> }
+      </Sortable>
+    }
+  </section>
+}
+
+view PassRow(at: Size, run: Run) {
+  <div class="pass">
+    <div class="pass-summary">
+      <span class="pass-number">"{at + 1}"</span>
+      <b>{run.pass.lane.title()}</b>
+      <small>
+        "{wording.time(run.start())} – {wording.time(run.end())} · open {wording.time(run.opens())}"
+      </small>
+    </div>
+    <button
+      class="ghost icon small"
+      aria-label="Reverse pass {at + 1}"
+      data-tip="Reverse direction"
+      on.click={desk.change(plan => plan.sequence.reverse(at))}
+    >
+      <Icon name={icons.arrow_left_right}/>
+    </button>
+    <button
+      class="ghost icon small"
+      aria-label="Delete pass {at + 1}"
+      data-tip="Delete"
+      on.click={desk.change(plan => plan.sequence.remove(at))}
+    >
+      <Icon name={icons.trash_2}/>
+    </button>
+  </div>
+}

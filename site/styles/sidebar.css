@@ -1,0 +1,13 @@
+.sidebar { display: flex; flex-direction: column; overflow-y: auto; background: var(--paper); border-left: 1px solid var(--ink) }
+.sidebar > section { display: flex; flex: none; flex-direction: column; gap: 6px; padding: 10px 14px }
+.sidebar > section + section { border-top: 1px solid var(--ink) }
+.sidebar header { display: flex; align-items: center; gap: 4px }
+.sidebar h2 { margin-right: auto; font-size: 15px }
+
+.sidebar > .passes { flex: 1 1 0; min-height: 180px; padding-bottom: 0; outline: none }
+.passes .pass-list { flex: 1; gap: 0; margin: 0 -14px; overflow-y: auto }
+.passes .pass-list > li { gap: 0; padding: 0 6px 0 2px; border: 0; border-top: 1px solid var(--rule); border-radius: 0; background: var(--paper) }
+.pass { display: flex; flex: 1; align-items: center }
+.pass .pass-summary { display: grid; flex: 1; grid-template-columns: auto 1fr; align-items: center; gap: 0 8px; padding: 4px 2px; line-height: 1.25; text-align: left }
+.pass-summary small { color: var(--pencil); font-size: 12px }
+.pass-number { grid-row: span 2; width: 24px; border: 1.5px solid; border-radius: 50%; background: white; font: bold 14px/21px var(--lettering); text-align: center }
