@@ -2,6 +2,7 @@ import icons { Icon }
 import widgets/shortcuts { Command, Listener }
 import widgets/tooltips { Tooltips }
 import ./map/sheet { Sheet }
+import ./sidebar/conditions { Conditions }
 import ./sidebar/pass_list { PassList }
 import ./state/desk
 import ./timeline/timeline { Timeline }
@@ -35,7 +36,10 @@ view Page() {
       <div class="drawing"><Sheet/></div>
       <Timeline/>
     </main>
-    <aside class="sidebar" aria-label="The plan"><PassList/></aside>
+    <aside class="sidebar" aria-label="The plan">
+      <PassList/>
+      <Conditions/>
+    </aside>
     <Tooltips/>
   </div>
 }

@@ -29,3 +29,6 @@ pub fn set_clock(tab: BrowserTab, hour: Int, minute: Int) {
 pub fn pass_lanes(tab: BrowserTab) -> List<Text> { tab.texts(css(".pass b")) }
 pub fn pass_times(tab: BrowserTab) -> List<Text> { tab.texts(css(".pass small")) }
 pub fn flagged(tab: BrowserTab) -> List<Text> { tab.texts(css(".address.cut-off text")) }
+
+// The asphalt, the longest cut off, and when it's all laid and all open.
+pub fn totals(tab: BrowserTab) -> List<Text> { tab.texts(css(".title-block .figure")) }

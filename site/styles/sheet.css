@@ -50,3 +50,12 @@
 .sheet .order text { font-size: 20px; font-weight: bold }
 .sheet .paver { fill: #ffd400; stroke: var(--ink); stroke-width: 2 }
 .sheet .paver .screed { fill: var(--ink) }
+
+.sheet :is(.legend, .title-block) text { text-anchor: start }
+.sheet .legend text { font-size: 20px }
+.sheet .legend rect { stroke: var(--ink) }
+.sheet .title-block :is(rect, path) { fill: var(--paper); stroke: var(--ink); stroke-width: 1.5 }
+.sheet .title-block rect { stroke-width: 3 }
+.sheet .title-block .caption { fill: var(--pencil); text-transform: uppercase }
+.sheet .title-block .title { font-size: 30px; font-weight: bold; letter-spacing: 2px; text-transform: uppercase }
+.sheet .title-block .figure { font-size: 22px; font-weight: bold; text-anchor: end }

@@ -3,6 +3,7 @@ import ./buildings { Buildings }
 import ./geometry { sheet_height, sheet_width }
 import ./pavement { PassArrows, Pavement, Paver }
 import ./scenery { Grounds, NorthArrow, ScaleBar, StreetLines }
+import ./title_block { Legend, TitleBlock }
 
 pub view Sheet() {
   <svg
@@ -19,6 +20,8 @@ pub view Sheet() {
     <Paver/>
     <NorthArrow/>
     <ScaleBar/>
+    <Legend/>
+    <TitleBlock/>
     <rect class="border" width={sheet_width} height={sheet_height}/>
   </svg>
 }

@@ -61,6 +61,11 @@ pub fn Day.paving_ends(self) -> Int? { @runs.last()?.end() }
 // This needn't be the last pass's time, since an earlier one may be thicker.
 pub fn Day.all_open(self) -> Int? { @runs.map(run => run.opens()).max() }
 
+// The longest that any address is cut off at a stretch.
+pub fn Day.longest_outage(self) -> Int {
+  @outages.flat_map(hours => hours.spans.map(span => span.minutes())).max() else 0
+}
+
 pub data Step { minute: Int, count: Int }
 
 // How many addresses are cut off, at each minute when that may change.

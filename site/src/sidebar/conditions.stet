@@ -1,0 +1,35 @@
+import ../state/desk
+import ./fields { Measure, TimeSelect }
+
+pub view Conditions() {
+  <section>
+    <h2>"Plant and weather"</h2>
+    <div class="fields">
+      <label>
+        "Start"
+        <TimeSelect
+          time={desk.plan.start}
+          earliest={5 * 60}
+          latest={20 * 60}
+          on.pick={desk.change(plan => plan.start = value)}
+        />
+      </label>
+      <Measure label="Delivery" unit="tons/h">
+        <input
+          inputmode="numeric"
+          aria-label="Delivery, in tons an hour"
+          value={desk.plan.delivery}
+          on.change={desk.change(plan => plan.delivery = value)}
+        />
+      </Measure>
+      <Measure label="Cooling" unit="min/inch">
+        <input
+          inputmode="numeric"
+          aria-label="Cooling, in minutes for each inch"
+          value={desk.plan.cooling}
+          on.change={desk.change(plan => plan.cooling = value)}
+        />
+      </Measure>
+    </div>
+  </section>
+}
