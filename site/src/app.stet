@@ -3,6 +3,7 @@ import widgets/shortcuts { Command, Listener }
 import widgets/tooltips { Tooltips }
 import ./map/sheet { Sheet }
 import ./sidebar/conditions { Conditions }
+import ./sidebar/pass_editor { PassEditor }
 import ./sidebar/pass_list { PassList }
 import ./state/desk
 import ./timeline/timeline { Timeline }
@@ -38,6 +39,7 @@ view Page() {
     </main>
     <aside class="sidebar" aria-label="The plan">
       <PassList/>
+      <PassEditor/>
       <Conditions/>
     </aside>
     <Tooltips/>

@@ -1,4 +1,5 @@
 // How times, weights and distances are written, so that the map and the notices say them alike.
+import ./rules/pass { Pass }
 import ./rules/schedule { pounds_per_ton }
 import ./rules/span { Hours, Span, minutes_per_day }
 import ./rules/streets { panel_feet }
@@ -53,5 +54,9 @@ pub fn station(panels: Int) -> Text {
 }
 
 expect [0, 13].map(station) == ["0+00", "3+25"]
+
+pub fn extent(pass: Pass) -> Text {
+  "{station(pass.from)} to {station(pass.to)} · {pass.feet().with_commas()} ft · {tons(pass.pounds())}"
+}
 
 pub fn addresses(count: Int) -> Text { count.with_noun("address", "addresses") }

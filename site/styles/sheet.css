@@ -48,6 +48,10 @@
 .sheet .arrow path { fill: var(--ink); stroke: white; stroke-width: 1.5 }
 .sheet .order circle { fill: white; stroke: var(--ink); stroke-width: 2 }
 .sheet .order text { font-size: 20px; font-weight: bold }
+.sheet .arrow.selected polyline { stroke: var(--blue); stroke-width: 6 }
+.sheet .arrow.selected .halo { stroke: white; stroke-width: 11 }
+.sheet .arrow.selected :is(path, circle) { fill: var(--blue); stroke: white; scale: 1.25 }
+.sheet .arrow.selected text { fill: white }
 .sheet .paver { fill: #ffd400; stroke: var(--ink); stroke-width: 2 }
 .sheet .paver .screed { fill: var(--ink) }
 

@@ -3,6 +3,7 @@ import ../rules/network { panels }
 import ../rules/pass { Pass }
 import ../state/clock
 import ../state/desk
+import ../state/selection
 import ./geometry { Pose, lane_center, outline, svg_points }
 
 pub view Pavement() {
@@ -46,14 +47,16 @@ fn along(pass: Pass, count: F64) -> Pose {
 }
 
 pub view PassArrows() {
-  for at, run in desk.day.runs key run.pass.id() { <Arrow pass={run.pass} number={at + 1}/> }
+  for at, run in desk.day.runs key run.pass.id() {
+    <Arrow pass={run.pass} number={at + 1} is_selected={selection.pass == at}/>
+  }
 }
 
-pub view Arrow(pass: Pass, number: Int) {
+pub view Arrow(pass: Pass, number: Int, is_selected: Bool) {
   live shaft =
     svg_points(List.filled_by(pass.panel_count(), count => along(pass, F64(count) + 0.5).point()))
 
-  <g class="arrow">
+  <g class="arrow" class.selected={is_selected}>
     <polyline class="halo" points={@shaft}/>
     <polyline points={@shaft}/>
     <path d="M-20 -7 L-2 0 L-20 7 Z" transform={along(pass, F64(pass.panel_count())).transform()}/>

@@ -4,6 +4,7 @@ import ../rules/example { example_plan }
 import ../rules/schedule { Run }
 import ../rules/sequence { Sequence }
 import ../state/desk
+import ../state/selection
 import ../wording
 
 data Row { at: Size, run: Run }
@@ -45,14 +46,20 @@ pub view PassList() {
 }
 
 view PassRow(at: Size, run: Run) {
-  <div class="pass">
-    <div class="pass-summary">
+  live is_selected = selection.pass == at
+
+  <div class="pass" class.selected={@is_selected}>
+    <button
+      class="plain pass-summary"
+      aria-expanded={@is_selected}
+      on.click={selection.select_pass(if @is_selected { none } else { run.pass.id() })}
+    >
       <span class="pass-number">"{at + 1}"</span>
       <b>{run.pass.lane.title()}</b>
       <small>
         "{wording.time(run.start())} – {wording.time(run.end())} · open {wording.time(run.opens())}"
       </small>
-    </div>
+    </button>
     <button
       class="ghost icon small"
       aria-label="Reverse pass {at + 1}"

@@ -1,0 +1,87 @@
+import icons { Icon }
+import ../rules/pass { Pass }
+import ../rules/schedule { Run }
+import ../rules/streets { Station }
+import ../state/desk
+import ../state/selection
+import ../wording
+import ./fields { Measure }
+
+pub view PassEditor() {
+  at = selection.pass else return
+  run = desk.day.runs[at]
+
+  // The key starts the fields over when another pass is chosen, or this one is split.
+  <section class="pass-editor" aria-label="Selected pass" key={(run.pass.id(), run.pass.high())}>
+    <header>
+      <h2>"Pass {at + 1}: {run.pass.lane.title()}"</h2>
+      <button
+        class="ghost icon small"
+        aria-label="Close pass"
+        on.click={selection.select_pass(none)}
+      >
+        <Icon name={icons.x}/>
+      </button>
+    </header>
+    <Facts run={run}/>
+    <MatFields at={at} pass={run.pass}/>
+    if run.pass.panel_count() > 1 { <Splitter at={at} pass={run.pass}/> }
+  </section>
+}
+
+view Facts(run: Run) {
+  <p class="facts">
+    "{wording.extent(run.pass)}"
+    if run.move_minutes > 0 { " · after a {run.move_minutes} min move" }
+  </p>
+}
+
+view MatFields(at: Size, pass: Pass) {
+  <div class="fields">
+    <Measure label="Width" unit="ft">
+      <input
+        inputmode="numeric"
+        aria-label="Width, in feet"
+        value={pass.width}
+        on.change={desk.change(plan => plan.sequence.set_width(at, value))}
+      />
+    </Measure>
+    <label>
+      "Thickness"
+      <select
+        value={pass.thickness}
+        on.change={desk.change(plan => plan.sequence.set_thickness(at, value))}
+      >
+        for quarters in 4..=16 {
+          <option value="{quarters}">{wording.inches(quarters)}</option>
+        }
+      </select>
+    </label>
+    <Measure label="Wait first" unit="min">
+      <input
+        inputmode="numeric"
+        aria-label="Wait first, in minutes"
+        value={pass.wait}
+        on.change={desk.change(plan => plan.sequence.set_wait(at, value))}
+      />
+    </Measure>
+  </div>
+}
+
+view Splitter(at: Size, pass: Pass) {
+  var cut: Station = (pass.low() + pass.high()) / 2
+
+  <div class="fields">
+    <label>
+      "Split at station"
+      <select value={edit @cut}>
+        for station in pass.low() + 1..pass.high() {
+          <option value="{station}">{wording.station(station)}</option>
+        }
+      </select>
+    </label>
+    <button on.click={selection.split(at, @cut)}>
+      <Icon name={icons.scissors}/>"Split pass"
+    </button>
+  </div>
+}

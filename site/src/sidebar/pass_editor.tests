@@ -1,0 +1,46 @@
+import test_tabs { css }
+import ../driver { open_two_passes, pass_times, totals, two_pass_times }
+
+with test_tabs
+
+test "a pass's width, thickness and wait change its own times and the later ones" {
+  tab = open_two_passes()
+  tab.click(css(".pass-number", text: "1"))
+  tab.type("Width, in feet", "16")
+  tab.type("Thickness", "3 in")
+  tab.type("Wait first, in minutes", "10")
+  tab.press("enter")
+  expect tab.texts(css(".facts")) == ["0+00 to 5+00 · 500 ft · 144.0 tons"]
+  expect pass_times(tab) == ["7:10 AM – 7:58 AM · open 9:58 AM", "8:04 AM – 8:16 AM · open 9:36 AM"]
+  expect totals(tab) == ["180.0 tons", "2 h 3 min", "8:16 AM", "9:58 AM"]
+  for _ in 0..3 { tab.click("Undo") }
+  expect pass_times(tab) == two_pass_times
+}
+
+test "splitting leaves the tonnage and the day's times as they were" {
+  tab = open_two_passes()
+  before = totals(tab)
+  tab.click(css(".pass-number", text: "2"))
+  tab.type("Split at station", "2+25")
+  tab.click("Split pass")
+  expect tab.texts(css(".facts")) == ["2+50 to 2+25 · 25 ft · 3.6 tons · after a 6 min move"]
+  expect pass_times(tab)[2] == "7:32 AM – 7:42 AM · open 9:02 AM"
+  expect totals(tab) == before and not tab.is_visible("Split pass")
+}
+
+test "a width that's left unfinished goes to its own pass, and not to the next one chosen" {
+  tab = open_two_passes()
+  tab.click(css(".pass-number", text: "1"))
+  tab.type("Width, in feet", "8")
+  tab.click(css(".pass-number", text: "2"))
+  expect tab.value("Width, in feet") == "12" and totals(tab)[0] == "84.0 tons"
+}
+
+test "the editor follows its pass up the order, and closes when it's deleted" {
+  tab = open_two_passes()
+  tab.click(css(".pass-number", text: "2"))
+  tab.click("Delete pass 1")
+  expect tab.texts(css(".pass-editor h2")) == ["Pass 1: Alder Avenue, inner lane"]
+  tab.click("Delete pass 1")
+  expect tab.count(css(".pass-editor")) == 0
+}
