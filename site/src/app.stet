@@ -2,23 +2,27 @@ import icons { Icon }
 import widgets/shortcuts { Command, Listener }
 import widgets/tooltips { Tooltips }
 import ./map/sheet { Sheet }
+import ./map/tools { Toolbar }
 import ./sidebar/conditions { Conditions }
 import ./sidebar/pass_editor { PassEditor }
 import ./sidebar/pass_list { PassList }
 import ./state/desk
+import ./state/drawing
 import ./timeline/timeline { Timeline }
 
-type Shortcut = undo | redo
+type Shortcut = undo | redo | cancel
 
 const commands: List<Command<Shortcut>> = [
   Command { id: :undo, label: "Undo", keys: "mod+z" },
   Command { id: :redo, label: "Redo", keys: "mod+shift+z" },
+  Command { id: :cancel, label: "Drop the pass being drawn", keys: "escape" },
 ]
 
 fn run(shortcut: Shortcut) {
   match shortcut {
     :undo => desk.undo()
     :redo => desk.redo()
+    :cancel => drawing.cancel()
   }
 }
 
@@ -34,7 +38,8 @@ view Page() {
       <UndoButtons/>
     </header>
     <main>
-      <div class="drawing"><Sheet/></div>
+      <Toolbar/>
+      <Sheet/>
       <Timeline/>
     </main>
     <aside class="sidebar" aria-label="The plan">

@@ -32,3 +32,11 @@ pub fn flagged(tab: BrowserTab) -> List<Text> { tab.texts(css(".address.cut-off 
 
 // The asphalt, the longest cut off, and when it's all laid and all open.
 pub fn totals(tab: BrowserTab) -> List<Text> { tab.texts(css(".title-block .figure")) }
+
+pub fn point_at(tab: BrowserTab, x: F64, y: F64) { tab.point_at(css(".sheet"), x, y) }
+
+pub fn click_map(tab: BrowserTab, x: F64, y: F64) {
+  point_at(tab, x, y)
+  tab.pointer_down()
+  tab.pointer_up()
+}

@@ -1,5 +1,5 @@
 /* The plan sheet. Lengths are in the map's feet. */
-.sheet { display: block; width: 100%; background: var(--paper); user-select: none }
+.sheet { display: block; width: 100%; background: var(--paper); user-select: none; touch-action: none }
 .sheet text { font: 18px var(--lettering); fill: var(--ink); text-anchor: middle; dominant-baseline: central }
 .sheet .border { fill: none; stroke: var(--ink); stroke-width: 6 }
 
@@ -50,8 +50,11 @@
 .sheet .order text { font-size: 20px; font-weight: bold }
 .sheet .arrow.selected polyline { stroke: var(--blue); stroke-width: 6 }
 .sheet .arrow.selected .halo { stroke: white; stroke-width: 11 }
-.sheet .arrow.selected :is(path, circle) { fill: var(--blue); stroke: white; scale: 1.25 }
+.sheet .arrow.selected :is(path, circle) { fill: var(--blue); stroke: white }
 .sheet .arrow.selected text { fill: white }
+.sheet .draft:not(.held) { opacity: 0.4 }
+.sheet .cut { fill: var(--blue); stroke: white; stroke-width: 2 }
+.sheet.over-street { cursor: crosshair }
 .sheet .paver { fill: #ffd400; stroke: var(--ink); stroke-width: 2 }
 .sheet .paver .screed { fill: var(--ink) }
 

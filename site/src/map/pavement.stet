@@ -59,7 +59,7 @@ pub view Arrow(pass: Pass, number: Int, is_selected: Bool) {
   <g class="arrow" class.selected={is_selected}>
     <polyline class="halo" points={@shaft}/>
     <polyline points={@shaft}/>
-    <path d="M-20 -7 L-2 0 L-20 7 Z" transform={along(pass, F64(pass.panel_count())).transform()}/>
+    <path d="M-23 -9 L-1 0 L-23 9 Z" transform={along(pass, F64(pass.panel_count())).transform()}/>
     <g class="order" transform={along(pass, 0.5).point().transform()}>
       <circle r="15"/>
       <text>"{number}"</text>

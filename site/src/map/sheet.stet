@@ -1,27 +1,53 @@
 // The plan sheet, with its layers from the bottom up.
+import extra/zoomable { Zoomable }
+import ../state/drawing
 import ./buildings { Buildings }
-import ./geometry { sheet_height, sheet_width }
+import ./geometry { Point, sheet_height, sheet_width }
 import ./pavement { PassArrows, Pavement, Paver }
 import ./scenery { Grounds, NorthArrow, ScaleBar, StreetLines }
 import ./title_block { Legend, TitleBlock }
+import ./tools { Preview }
 
 pub view Sheet() {
-  <svg
-    class="sheet"
-    viewBox="0 0 {sheet_width} {sheet_height}"
-    role="img"
-    aria-label="Map of Millbrook"
-  >
-    <Grounds/>
-    <Pavement/>
-    <StreetLines/>
-    <Buildings/>
-    <PassArrows/>
-    <Paver/>
-    <NorthArrow/>
-    <ScaleBar/>
-    <Legend/>
-    <TitleBlock/>
-    <rect class="border" width={sheet_width} height={sheet_height}/>
-  </svg>
+  <div class="drawing">
+    <Zoomable label="Plan sheet" most={5.0}>
+      <svg
+        class="sheet"
+        class.over-street={drawing.hovered is not none}
+        viewBox="0 0 {sheet_width} {sheet_height}"
+        role="img"
+        aria-label="Map of Millbrook"
+        on.pointerdown={press(event)}
+        on.pointermove={drawing.move_to(point_of(event))}
+        on.pointerup={drawing.release()}
+        on.pointercancel={drawing.cancel()}
+        on.pointerleave={drawing.cancel()}
+      >
+        <Grounds/>
+        <Pavement/>
+        <StreetLines/>
+        <Buildings/>
+        <PassArrows/>
+        <Paver/>
+        <Preview/>
+        <NorthArrow/>
+        <ScaleBar/>
+        <Legend/>
+        <TitleBlock/>
+        <rect class="border" width={sheet_width} height={sheet_height}/>
+      </svg>
+    </Zoomable>
+  </div>
+}
+
+fn point_of(event: PointerEvent) -> Point {
+  Point { x: event.x * sheet_width / event.width, y: event.y * sheet_height / event.height }
+}
+
+fn press(event: PointerEvent) {
+  if event.button != 0 { return }
+  drawing.press(point_of(event))
+
+  // The frame would otherwise take the stroke for a drag that pans the sheet.
+  if drawing.is_stroking { event.stop_propagation() }
 }

@@ -1,7 +1,7 @@
 // The day's passes, in the order that they're laid.
 import json { Json }
 import ./pass { Pass, Quarters, Wait, Width }
-import ./streets { Panel, Station }
+import ./streets { Lane, Panel, Station, lanes }
 
 pub type Sequence { pub readonly passes: List<Pass> }
   // No panel is paved twice.
@@ -89,6 +89,17 @@ pub fn Sequence.gap_around(self, panel: Panel) -> Pass? {
   low = (try @free_stretch(panel, 0)).id()
   upward = try @free_stretch(low, panel.lane.street.length)
   if panel.lane.side == :right { upward } else { upward.reversed() }
+}
+
+// A pass for each lane that has room for one.
+pub fn Sequence.first_gaps(self) -> List<Pass> { lanes.filter_map(lane => @first_gap(lane)) }
+
+fn Sequence.first_gap(self, lane: Lane) -> Pass? {
+  for station in 0..lane.street.length {
+    if @gap_around(Panel { lane, station }) is some(gap) { return gap }
+  }
+
+  none
 }
 
 fn Sequence.is_free(self, panel: Panel) -> Bool {

@@ -1,5 +1,3 @@
-import ./streets { Lane }
-
 const north = Lane { street: :mill, side: :left }
 
 fn along_mill(ends: [(Station, Station)]) -> Sequence {

@@ -1,9 +1,11 @@
 import icons { Icon }
 import extra/sortable { Sortable }
+import widgets/menus { Menu, MenuItem }
 import ../rules/example { example_plan }
 import ../rules/schedule { Run }
 import ../rules/sequence { Sequence }
 import ../state/desk
+import ../state/drawing
 import ../state/selection
 import ../wording
 
@@ -12,9 +14,16 @@ data Row { at: Size, run: Run }
 pub view PassList() {
   live rows = List.filled_by(desk.day.runs.size, at => Row { at, run: desk.day.runs[at] })
 
+  task reveal_selection {
+    restart on selection.pass
+
+    if selection.pass is some(at) { Window.scroll_into_view("pass-{at}") }
+  }
+
   <section class="passes" tabindex="-1">
     <header>
       <h2>"Passes, in order"</h2>
+      <AddMenu/>
       <button
         class="ghost small"
         disabled={@rows.is_empty()}
@@ -45,10 +54,21 @@ pub view PassList() {
   </section>
 }
 
+view AddMenu() {
+  live gaps = desk.plan.sequence.first_gaps()
+
+  <Menu class="ghost small" disabled={@gaps.is_empty()}>
+    view label() { <Icon name={icons.plus}/>"Add" }
+    for gap in @gaps key gap.lane {
+      <MenuItem on.click={drawing.lay(gap)}>{gap.lane.title()}</MenuItem>
+    }
+  </Menu>
+}
+
 view PassRow(at: Size, run: Run) {
   live is_selected = selection.pass == at
 
-  <div class="pass" class.selected={@is_selected}>
+  <div id="pass-{at}" class="pass" class.selected={@is_selected}>
     <button
       class="plain pass-summary"
       aria-expanded={@is_selected}

@@ -1,0 +1,88 @@
+import test_tabs { BrowserTab, css, role, wait }
+import ../driver { click_map, open_two_passes, pass_lanes, point_at, totals }
+
+with test_tabs
+
+// Alder Avenue begins at x = 375, and its inner lane is free from x = 625 on.
+const inner_lane = 187.0
+
+fn begin_stroke(tab: BrowserTab, from: F64, to: F64) {
+  point_at(tab, from, inner_lane)
+  tab.pointer_down()
+  point_at(tab, to, inner_lane + 40.0)
+}
+
+fn selected_facts(tab: BrowserTab) -> Text { tab.texts(css(".facts")).join("") }
+
+test "a drag lays a pass in its own direction, even if it strays from the lane" {
+  tab = open_two_passes()
+  begin_stroke(tab, 860, 760)
+  expect tab.texts(css(".hint")) == ["Alder Avenue, inner lane: 5+00 to 3+75 · 125 ft · 18.0 tons"]
+  expect pass_lanes(tab).size == 2
+  tab.pointer_up()
+  expect selected_facts(tab).starts_with("5+00 to 3+75") and totals(tab)[0] == "126.0 tons"
+
+  // This one runs into the pass that ends at 2+50.
+  begin_stroke(tab, 710, 400)
+  tab.pointer_up()
+  expect selected_facts(tab).starts_with("3+50 to 2+50")
+}
+
+test "a click paves all that's free, and a second click only selects it" {
+  tab = open_two_passes()
+  for _ in 0..2 { click_map(tab, 860, inner_lane) }
+  expect selected_facts(tab).starts_with("2+50 to 9+00") and pass_lanes(tab).size == 3
+  click_map(tab, 500, 162)
+  expect tab.texts(css(".arrow.selected text")) == ["1"]
+}
+
+test "Escape, an interrupted touch and a second finger each drop the stroke" {
+  tab = open_two_passes()
+  begin_stroke(tab, 860, 760)
+  tab.press("escape")
+  tab.pointer_up()
+
+  tab.finger_down(css(".sheet"), 860, inner_lane)
+  tab.finger_move(css(".sheet"), 760, inner_lane)
+  expect tab.count(css(".draft.held")) == 1
+  tab.cancel_touch()
+
+  tab.finger_down(css(".sheet"), 860, inner_lane)
+  tab.finger_down(css(".sheet"), 700, 487, finger: 2)
+  tab.finger_up(finger: 2)
+  tab.finger_up()
+  expect pass_lanes(tab).size == 2 and tab.is_disabled("Undo")
+}
+
+test "a stroke lands in the same place when the sheet is zoomed in" {
+  tab = open_two_passes()
+  tab.click("Zoom in")
+  wait(1s)
+  point_at(tab, 610, 487)
+  tab.pointer_down()
+  point_at(tab, 990, 487)
+  tab.pointer_up()
+  expect pass_lanes(tab)[2] == "Mill Road, south lane"
+    and selected_facts(tab).starts_with("6+00 to 10+00")
+}
+
+test "the split tool cuts once where it says it will, and lays nothing" {
+  tab = open_two_passes()
+  before = totals(tab)
+  tab.click("Split")
+  point_at(tab, 570, 162)
+  expect tab.texts(css(".hint")) == ["Split pass 1 at station 2+00."]
+  for _ in 0..2 { click_map(tab, 570, 162) }
+  expect selected_facts(tab).starts_with("0+00 to 2+00")
+  click_map(tab, 860, inner_lane)
+  expect pass_lanes(tab).size == 3 and totals(tab) == before
+}
+
+test "a pass can be added from a menu, without the map" {
+  tab = open_two_passes()
+  tab.click("Add")
+  tab.click("Birch Street, east lane")
+  expect selected_facts(tab).starts_with("2+50 to 0+00")
+  tab.click("Add")
+  expect tab.count(role(:menuitem)) == 15
+}

@@ -1,0 +1,83 @@
+// What the pointer does on the map. A stroke changes nothing until it's finished.
+import ../map/geometry { Point }
+import ../map/picking { nearest_panel, nearest_station, panel_at }
+import ../rules/pass { Pass }
+import ../rules/streets { Lane, Panel, Station }
+import ./desk
+import ./selection
+
+// A hand that slips by less than this many feet is still clicking.
+const click_slop = 15.0
+
+pub type Tool = lay | split
+pub data Cut { at: Size, lane: Lane, station: Station }
+data Stroke { start: Panel, pressed_at: Point, is_dragged: Bool = false }
+
+pub var tool = Tool.lay
+var pointer: Point? = none
+var stroke: Stroke? = none
+
+pub live hovered = if @pointer is some(point) { panel_at(point) } else { none }
+pub live is_stroking = @stroke is not none
+
+// The pass that letting go, or a click, would lay.
+pub live draft = find_draft()
+
+// Where a click would split a pass.
+pub live cut = find_cut()
+
+fn find_draft() -> Pass? {
+  if @tool != :lay { return none }
+  held = @stroke else return desk.plan.sequence.gap_around(try @hovered)
+  if not held.is_dragged { return desk.plan.sequence.gap_around(held.start) }
+  desk.plan.sequence.free_stretch(held.start, nearest_panel(held.start.lane, try @pointer).station)
+}
+
+fn find_cut() -> Cut? {
+  if @tool != :split { return none }
+  at = try desk.plan.sequence.position_of(try @hovered)
+  pass = desk.plan.sequence.passes[at]
+  station = nearest_station(pass.lane, try @pointer)
+  if pass.can_split_at(station) { Cut { at, lane: pass.lane, station } } else { none }
+}
+
+pub fn choose(next: Tool) {
+  @tool = next
+  @stroke = none
+}
+
+pub fn press(point: Point) {
+  // A second finger means that the person is pinching, and not drawing.
+  if @is_stroking { return cancel() }
+  @pointer = point
+  panel = copy (@hovered else return)
+  if copy @cut is some(chosen) {
+    selection.split(chosen.at, chosen.station)
+  } else if @draft is none {
+    selection.select_pass(panel)
+  } else {
+    @stroke = Stroke { start: panel, pressed_at: point }
+  }
+}
+
+pub fn move_to(point: Point) {
+  @pointer = point
+  if edit @stroke is some(held) and held.pressed_at.distance_to(point) > click_slop {
+    held.is_dragged = true
+  }
+}
+
+pub fn release() {
+  if @is_stroking and copy @draft is some(pass) { lay(pass) }
+  @stroke = none
+}
+
+pub fn cancel() {
+  @stroke = none
+  @pointer = none
+}
+
+pub fn lay(pass: Pass) {
+  desk.change(plan => _ = plan.sequence.add(pass))
+  selection.select_pass(pass.id())
+}
