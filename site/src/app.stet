@@ -1,11 +1,13 @@
 import icons { Icon }
 import widgets/shortcuts { Command, Listener }
+import widgets/toasts { ToastList }
 import widgets/tooltips { Tooltips }
 import ./map/sheet { Sheet }
 import ./map/tools { Toolbar }
 import ./sidebar/conditions { Conditions }
 import ./sidebar/pass_editor { PassEditor }
 import ./sidebar/pass_list { PassList }
+import ./sidebar/protections { Protections }
 import ./state/desk
 import ./state/drawing
 import ./timeline/timeline { Timeline }
@@ -43,11 +45,13 @@ view Page() {
       <Timeline/>
     </main>
     <aside class="sidebar" aria-label="The plan">
+      <Protections/>
       <PassList/>
       <PassEditor/>
       <Conditions/>
     </aside>
     <Tooltips/>
+    <ToastList/>
   </div>
 }
 

@@ -1,7 +1,7 @@
 // How times, weights and distances are written, so that the map and the notices say them alike.
 import ./rules/pass { Pass }
 import ./rules/schedule { pounds_per_ton }
-import ./rules/span { Hours, Span, minutes_per_day }
+import ./rules/span { Span, minutes_per_day }
 import ./rules/streets { panel_feet }
 
 fn twelve_hour(minute: Int) -> Int { (minute / 60 + 11) % 12 + 1 }
@@ -26,7 +26,7 @@ expect [0, 545, 720, 1439].map(time) == ["12:00 AM", "9:05 AM", "12:00 PM", "11:
 expect [1440, 2940].map(time) == ["12:00 AM next day", "1:00 AM 2 days later"]
 
 pub fn span(times: Span) -> Text { "{time(times.from)} – {time(times.to)}" }
-pub fn hours(times: Hours) -> Text { times.spans.map(span).join(", ") }
+pub fn spans(times: [Span]) -> Text { times.map(span).join(", ") }
 
 pub fn duration(minutes: Int) -> Text {
   if minutes < 60 { return "{minutes} min" }

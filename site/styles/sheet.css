@@ -16,7 +16,7 @@
 .sheet .centerline { fill: none; stroke: #8b9097; stroke-width: 1.2; stroke-dasharray: 22 5 4 5 }
 .sheet .street-name {
   font-weight: bold;
-  letter-spacing: 1.5px;
+  letter-spacing: 0.5px;
   text-transform: uppercase;
   stroke: var(--paper);
   stroke-width: 5;

@@ -19,3 +19,12 @@
 .fields label { gap: 2px; margin: 0; font-size: 12px }
 .fields :is(input, select) { width: 100%; min-width: 0 }
 .fields .unit { flex: none; color: var(--pencil); font-size: 12px; font-weight: normal }
+
+.protections .school { display: flex; align-items: center; gap: 4px }
+.protections select { width: auto; height: 26px; min-height: 0; padding: 0 26px 0 6px; font-size: 12px }
+.protections .protect { margin: 0 auto 0 0; font-size: 13px; font-weight: bold; white-space: nowrap }
+.verdict { display: flex; align-items: center; gap: 7px; padding: 3px 8px; background: #e4f2e5; color: var(--go); font-size: 13px }
+.verdict.broken { background: #fbe3e7; color: var(--alarm); font-weight: bold }
+.verdict button { flex: none; margin-left: auto; color: inherit; font-size: inherit; font-weight: normal; text-decoration: underline }
+.searching { display: flex; align-items: center; gap: 10px }
+.searching progress { flex: 1 }

@@ -12,6 +12,8 @@
 .bar { position: absolute; top: 3px; bottom: 3px; min-width: 2px; overflow: hidden; line-height: 15px; text-align: center }
 .bar.cooling { background: #ffe3b0 }
 .bar.laying { background: #c93c0c; color: white; font-weight: bold; box-shadow: -1px 0 var(--paper) }
+.bar.protected { top: 1px; bottom: 1px; border: 1px solid var(--go); background: #d9eddc }
+.bar.outage { top: 6px; bottom: 6px; background: var(--alarm) }
 .chart { display: block; width: 100%; height: 32px; margin-top: 4px; overflow: visible }
 .chart path { fill: #b5123e30; stroke: var(--alarm); vector-effect: non-scaling-stroke }
 .peak { position: absolute; top: 1px; left: 3px; color: var(--alarm) }

@@ -23,6 +23,8 @@ pub const school = Address {
 
 pub const addresses: List<Address> = list_addresses()
 
+pub fn index_of(address: Address) -> Size { addresses.find(address) else panic("no such address") }
+
 pub fn Address.street(self) -> Street { @front.lane.street }
 
 // Numbers rise with the stations, and the odd ones are on the left.

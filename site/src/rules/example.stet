@@ -6,13 +6,13 @@ import ./streets { Lane, Side, Station, Street }
 
 const passes: List<(Street, Side, Station, Station)> = [
   (:mill, :left, 46, 0),
+  (:depot, :left, 18, 0),
   (:wren, :right, 10, 0),
   (:wren, :left, 10, 0),
-  (:depot, :left, 18, 0),
   (:depot, :right, 0, 18),
   (:mill, :right, 0, 46),
-  (:schoolhouse, :left, 46, 0),
-  (:schoolhouse, :right, 0, 46),
+  (:schoolhouse, :right, 46, 0),
+  (:schoolhouse, :left, 0, 46),
   (:heron, :left, 18, 0),
   (:heron, :right, 18, 0),
 ]

@@ -4,7 +4,7 @@ import ./desk
 
 const quitting_time = 17 * 60
 
-var chosen = 11 * 60 + 15
+var chosen = 11 * 60 + 30
 pub var is_playing = false
 
 // The clock runs over whole hours, from before the paver starts until every street is open.

@@ -1,5 +1,7 @@
 // The day from left to right. A slider lies over all of its tracks, so it can be dragged anywhere.
 import icons { Icon }
+import ../rules/addresses { fire_station, index_of, school }
+import ../rules/protection { protections }
 import ../rules/span { Span }
 import ../state/clock
 import ../state/desk
@@ -14,6 +16,8 @@ pub view Timeline() {
       <HourMarks/>
       <Track label="Paver"><PassBars/></Track>
       <Track label="Cut off"><CutOffChart/></Track>
+      <Track label="Fire station"><OutageBars address={index_of(fire_station)}/></Track>
+      <Track label="School"><OutageBars address={index_of(school)}/></Track>
       <div class="needle" style.left="{percent(clock.minute)}%"></div>
       <input
         type="range"
@@ -79,6 +83,15 @@ view PassBars() {
   }
   for at, run in desk.day.runs key run.pass.id() {
     <Bar class="bar laying" span={Span { from: run.start(), to: run.end() }}>"{at + 1}"</Bar>
+  }
+}
+
+view OutageBars(address: Size) {
+  if protections(desk.plan).first_where(it => it.address == address) is some(protected) {
+    <Bar class="bar protected" span={protected.span.overlap(clock.range)}/>
+  }
+  for outage in desk.day.outages[address].spans key outage {
+    <Bar class="bar outage" span={outage}/>
   }
 }
 

@@ -1,0 +1,59 @@
+import icons { Icon }
+import widgets/toasts
+import ../rules/improve { Improver, Score }
+import ../state/desk
+import ../wording
+
+const tries = 300
+
+var tried = 0
+
+pub view BetterOrder() {
+  if find_order.running {
+    <div class="searching">
+      <progress aria-label="Orders tried" max={tries} value={@tried}></progress>
+      <button on.click={find_order.stop()}>"Stop"</button>
+    </div>
+  } else {
+    <button class="primary" disabled={desk.day.runs.is_empty()} on.click={find_order()}>
+      <Icon name={icons.shuffle}/>"Find a better order"
+    </button>
+  }
+}
+
+action find_order() {
+  skip if running
+
+  original = copy desk.plan
+  var improver = Improver(original, u64(Random.below(1_000_000)))
+  before = copy improver.best_score
+  for count in 0..tries {
+    @tried = count
+
+    // This lets the page draw, and take the person's clicks, between one try and the next.
+    await sleep(1ms)
+    if desk.plan != original {
+      return toasts.show("The plan changed, so the search stopped.")
+    }
+
+    improver.try_another()
+  }
+
+  desk.change(plan => plan = copy improver.best)
+  toasts.show(report(before, improver.best_score), duration: 10s)
+}
+
+fn report(before: Score, after: Score) -> Text {
+  (was, now) = (wording.duration(before.cut_off_minutes), wording.duration(after.cut_off_minutes))
+  outcome = if after == before {
+    "No better order turned up."
+  } else {
+    "Reordered. Time cut off, over all addresses, went from {was} to {now}."
+  }
+
+  if after.breach_minutes > 0 {
+    return "{outcome} A protected place is still cut off, so try splitting a pass or adding a wait."
+  }
+
+  if before.breach_minutes > 0 { "{outcome} The protected places now stay open." } else { outcome }
+}

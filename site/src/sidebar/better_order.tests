@@ -1,0 +1,50 @@
+import test_tabs { BrowserTab, css, wait }
+import ../driver { open_plan, pass_lanes, pass_times, totals }
+import ../rules/helpers { pass_on, plan_of }
+import ../rules/pass { Pass }
+
+with test_tabs
+
+const apron = pass_on(:mill, :left, 19, 20)
+const back_drive = pass_on(:depot, :left, 14, 15)
+
+// This takes 83 minutes, which is long enough for one driveway to cool before the other is paved.
+const long_pass = Pass { ..pass_on(:schoolhouse, :right, 0, 46), thickness: 12 }
+
+fn search(tab: BrowserTab) {
+  tab.click("Find a better order")
+  wait(2s)
+}
+
+test "the search keeps the fire station open, as one step that Undo takes back" {
+  set_time_limit(120s)
+  tab = open_plan(plan_of([apron, back_drive, long_pass]))
+  (times, tons) = (pass_times(tab), totals(tab)[0])
+  search(tab)
+  expect pass_lanes(tab)[1] == "Schoolhouse Loop, outer lane" and totals(tab)[0] == tons
+  expect tab.is_visible("Open all day") and tab.has_text(css(".toast"), "now stay open")
+  tab.click("Undo")
+  expect pass_times(tab) == times and tab.is_disabled("Undo")
+}
+
+test "it says so when no order that it tried keeps the fire station open" {
+  set_time_limit(120s)
+  tab = open_plan(plan_of([apron, back_drive]))
+  search(tab)
+  expect tab.has_text(css(".toast"), "A protected place is still cut off")
+}
+
+test "Stop leaves the plan alone, and an edit during the search isn't overwritten" {
+  set_time_limit(120s)
+  tab = open_plan(plan_of([apron, back_drive, long_pass]))
+  tab.click("Find a better order")
+  tab.click("Stop")
+  wait(2s)
+  expect tab.is_disabled("Undo")
+
+  tab.click("Find a better order")
+  tab.click("Delete pass 3")
+  wait(2s)
+  expect pass_lanes(tab) == ["Mill Road, north lane", "Depot Street, east lane"]
+  expect tab.has_text(css(".toast"), "the search stopped")
+}
