@@ -31,7 +31,9 @@ h1, h2, h3 { margin: 0; font-family: var(--lettering); font-weight: bold; letter
 .top { grid-column: 1 / -1; display: flex; align-items: center; gap: 8px 20px; padding: 6px 14px; background: var(--paper); border-bottom: 2px solid var(--ink) }
 .top h1 { font-size: 20px; white-space: nowrap }
 .toolbar { display: flex; align-items: center; gap: 12px; height: 44px; padding: 6px 10px 0 }
-.hint { font-size: 13px; line-height: 1.2 }
+.address-status { flex: none; border: 1px solid; line-height: 1.15 }
+.address-status span { display: block; font-weight: normal }
+.hint { flex: 1; font-size: 13px; line-height: 1.2 }
 .drawing { display: grid; place-items: center; container-type: size; margin: 10px }
 .drawing > * { width: min(100cqw, 100cqh * 1600 / 950) }
 

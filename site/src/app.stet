@@ -11,20 +11,21 @@ import ./sidebar/protections { Protections }
 import ./state/desk
 import ./state/drawing
 import ./timeline/timeline { Timeline }
+import ./state/selection
 
 type Shortcut = undo | redo | cancel
 
 const commands: List<Command<Shortcut>> = [
   Command { id: :undo, label: "Undo", keys: "mod+z" },
   Command { id: :redo, label: "Redo", keys: "mod+shift+z" },
-  Command { id: :cancel, label: "Drop the pass being drawn", keys: "escape" },
+  Command { id: :cancel, label: "Drop the stroke or the selection", keys: "escape" },
 ]
 
 fn run(shortcut: Shortcut) {
   match shortcut {
     :undo => desk.undo()
     :redo => desk.redo()
-    :cancel => drawing.cancel()
+    :cancel => if drawing.is_stroking { drawing.cancel() } else { selection.clear() }
   }
 }
 

@@ -30,7 +30,9 @@
 .sheet .address:not(.home) text { font-weight: bold; text-transform: uppercase }
 .sheet .cut-off .walls { fill: var(--alarm); stroke: #6d0823 }
 .sheet .cut-off text { fill: white; font-weight: bold }
-.sheet .flag { fill: var(--alarm); stroke: white; stroke-width: 2 }
+.sheet .address { cursor: pointer }
+.sheet .address:is(:hover, .selected) .walls { stroke: var(--blue); stroke-width: 6 }
+.sheet :is(.flag, .stranded) { fill: var(--alarm); stroke: white; stroke-width: 2 }
 .sheet .flag path { stroke-width: 4 }
 
 #milling rect { fill: #e6e1d3 }
@@ -55,6 +57,9 @@
 .sheet .draft:not(.held) { opacity: 0.4 }
 .sheet .cut { fill: var(--blue); stroke: white; stroke-width: 2 }
 .sheet.over-street { cursor: crosshair }
+.sheet .way-out { fill: none; stroke-linejoin: round }
+.sheet .way-out .halo { stroke: white; stroke-width: 14 }
+.sheet .way-out .route { stroke: #0c9a4b; stroke-width: 8; stroke-dasharray: 18 7 }
 .sheet .paver { fill: #ffd400; stroke: var(--ink); stroke-width: 2 }
 .sheet .paver .screed { fill: var(--ink) }
 

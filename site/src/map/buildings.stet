@@ -1,9 +1,10 @@
 import ../rules/addresses { Address, Building, addresses }
 import ../rules/network { panels }
 import ../state/clock
+import ../state/selection
 import ./geometry { Point, Pose, curb }
 
-const setback = 28.0
+pub const setback = 28.0
 
 // The width along the street, and the depth.
 table footprint(building: Building) -> (F64, F64) {
@@ -12,9 +13,18 @@ table footprint(building: Building) -> (F64, F64) {
   :school       => (270.0, 76.0)
 }
 
-pub fn center_of(address: Address) -> Pose {
+fn center_of(address: Address) -> Pose {
   curb(address.front.lane, F64(address.front.station) + 0.5)
     .ahead(setback + footprint(address.building).1 / 2.0)
+}
+
+// A building is a little larger to the pointer than it's drawn.
+pub fn address_at(point: Point) -> Size? {
+  addresses.find_where(address => {
+    (width, depth) = footprint(address.building)
+    offset = center_of(address).offset_of(point)
+    offset.x.abs() <= depth / 2.0 + 8.0 and offset.y.abs() <= width / 2.0 + 8.0
+  })
 }
 
 pub view Buildings() {
@@ -22,7 +32,7 @@ pub view Buildings() {
     <g
       class="address {address.building.name}"
       class.cut-off={not clock.snapshot.is_reachable[i]}
-      data-address={address.title()}
+      class.selected={selection.address == i}
     >
       for place in address.driveways {
         <rect
@@ -43,7 +53,7 @@ pub view Buildings() {
   }
 }
 
-fn mouth_of(driveway: Int) -> Pose {
+pub fn mouth_of(driveway: Int) -> Pose {
   curb(panels[driveway].lane, F64(panels[driveway].station) + 0.5)
 }
 

@@ -28,7 +28,13 @@ pub fn Pose.aside(self, side: Side, feet: F64) -> Pose {
   @turned(quarter).ahead(feet).turned(-quarter)
 }
 
-pub fn quarter_turn(side: Side) -> F64 {
+// How far the point is ahead, and how far to the right.
+pub fn Pose.offset_of(self, point: Point) -> Point {
+  (east, south, angle) = (point.x - @x, point.y - @y, @heading.to_radians())
+  Point { x: east * angle.cos() + south * angle.sin(), y: south * angle.cos() - east * angle.sin() }
+}
+
+fn quarter_turn(side: Side) -> F64 {
   if side == :right { 90.0 } else { -90.0 }
 }
 

@@ -4,7 +4,7 @@ import ../rules/pass { Pass }
 import ../state/clock
 import ../state/desk
 import ../state/selection
-import ./geometry { Pose, lane_center, outline, svg_points }
+import ./geometry { Pose, lane_center, outline, panel_center, svg_points }
 
 pub view Pavement() {
   <defs>
@@ -38,6 +38,15 @@ view PanelSurface(place: Int) {
 fn heat(place: Int) -> F64 {
   hot = desk.day.closures[place] else return 0.0
   if hot.has(clock.minute) { F64(hot.to - clock.minute) / F64(hot.minutes()) } else { 0.0 }
+}
+
+// Dots show the pavement that's walled in, which explains a flag on a street that isn't hot.
+pub view StrandedMarks() {
+  for place, panel in panels key place {
+    if clock.snapshot.is_stranded(place) {
+      <circle class="stranded" r="6.5" transform={panel_center(panel).transform()}/>
+    }
+  }
 }
 
 // The point this many panels into a pass, facing the way that the paver goes.

@@ -1,12 +1,14 @@
 // The plan sheet, with its layers from the bottom up.
 import extra/zoomable { Zoomable }
 import ../state/drawing
-import ./buildings { Buildings }
+import ../state/selection
+import ./buildings { Buildings, address_at }
 import ./geometry { Point, sheet_height, sheet_width }
-import ./pavement { PassArrows, Pavement, Paver }
+import ./pavement { PassArrows, Pavement, Paver, StrandedMarks }
 import ./scenery { Grounds, NorthArrow, ScaleBar, StreetLines }
 import ./title_block { Legend, TitleBlock }
 import ./tools { Preview }
+import ./way_out { WayOut }
 
 pub view Sheet() {
   <div class="drawing">
@@ -27,7 +29,9 @@ pub view Sheet() {
         <Pavement/>
         <StreetLines/>
         <Buildings/>
+        <StrandedMarks/>
         <PassArrows/>
+        <WayOut/>
         <Paver/>
         <Preview/>
         <NorthArrow/>
@@ -46,6 +50,7 @@ fn point_of(event: PointerEvent) -> Point {
 
 fn press(event: PointerEvent) {
   if event.button != 0 { return }
+  if address_at(point_of(event)) is some(address) { selection.select_address(address) }
   drawing.press(point_of(event))
 
   // The frame would otherwise take the stroke for a drag that pans the sheet.

@@ -5,6 +5,7 @@ import ../state/drawing
 import ../wording
 import ./geometry { lane_center }
 import ./pavement { Arrow }
+import ./way_out { AddressStatus }
 
 pub view Toolbar() {
   <div class="toolbar">
@@ -17,6 +18,7 @@ pub view Toolbar() {
       </button>
     </div>
     <p class="hint">{hint()}</p>
+    <AddressStatus/>
   </div>
 }
 

@@ -1,6 +1,6 @@
 // Everything that follows from a plan. The map draws a Snapshot, and the notices list `outages`.
 import ./access { find_outages, forever, has_way_out, is_exact, open_at }
-import ./addresses { addresses }
+import ./addresses { Address, addresses }
 import ./network { network, panels }
 import ./plan { Plan }
 import ./routes { Search }
@@ -54,6 +54,18 @@ pub fn Day.at(self, minute: Size) -> Snapshot {
   search = routes.search(network, open_at(@closures, minute))
   is_reachable = addresses.map(address => address.driveways.any(place => search.is_reached[place]))
   Snapshot { surfaces, search, is_reachable }
+}
+
+// The shortest open route from one of its driveways to the map's edge, or no places if there's
+// none.
+pub fn Snapshot.way_out(self, address: Address) -> List<Int> {
+  ways = address.driveways.map(place => @search.way_back(place))
+  ways.filter(way => not way.is_empty()).min_by(way => way.size) else []
+}
+
+// Whether this place could be driven on, but has no way out.
+pub fn Snapshot.is_stranded(self, place: Int) -> Bool {
+  @surfaces[place] != :hot and not @search.is_reached[place]
 }
 
 pub fn Day.paving_ends(self) -> Int? { @runs.last()?.end() }

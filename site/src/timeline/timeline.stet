@@ -5,6 +5,7 @@ import ../rules/protection { protections }
 import ../rules/span { Span }
 import ../state/clock
 import ../state/desk
+import ../state/selection
 import ../wording
 
 const most_hour_marks = 14
@@ -18,6 +19,13 @@ pub view Timeline() {
       <Track label="Cut off"><CutOffChart/></Track>
       <Track label="Fire station"><OutageBars address={index_of(fire_station)}/></Track>
       <Track label="School"><OutageBars address={index_of(school)}/></Track>
+      <Track label="Address">
+        if selection.address is some(address) {
+          <OutageBars address={address}/>
+        } else {
+          <i class="muted">"Click a house to see its hours and its way out."</i>
+        }
+      </Track>
       <div class="needle" style.left="{percent(clock.minute)}%"></div>
       <input
         type="range"

@@ -1,0 +1,50 @@
+import test_tabs { BrowserTab, css }
+import ../driver { click_map, flagged, open_plan, set_clock }
+import ../rules/helpers { pass_on, plan_of }
+
+with test_tabs
+
+fn card(tab: BrowserTab) -> List<Text> { tab.texts(css(".address-status p > *")) }
+fn route(tab: BrowserTab) -> Text { tab.attribute(css(".route"), "points") else "" }
+
+// The paver goes south along Depot Street's west lane, across the mouth of Wren Court.
+fn open_depot_pass() -> BrowserTab { open_plan(plan_of([pass_on(:depot, :right, 0, 18)])) }
+
+test "a house shows its way out, loses it to the minute, and gets it back" {
+  tab = open_depot_pass()
+  set_clock(tab, 6, 30)
+  click_map(tab, 262, 103)
+  expect card(tab) == ["6 Wren Court", "Can get out until 7:09 AM"]
+  expect route(tab).starts_with("262.5,122.0 262.5,162.5") and route(tab).ends_with(" 337.5,12.5")
+
+  // Now it has to cross to the east lane, just ahead of the paver.
+  set_clock(tab, 7, 8)
+  expect route(tab).contains("337.5,187.5 362.5,187.5") and route(tab).ends_with(" 362.5,12.5")
+
+  set_clock(tab, 7, 9)
+  expect card(tab)[1] == "No way out until 8:29 AM" and tab.count(css(".route")) == 0
+  set_clock(tab, 8, 29)
+  expect card(tab)[1] == "Can get out from now on" and tab.count(css(".route")) == 1
+  tab.press("escape")
+  expect card(tab).is_empty()
+}
+
+test "the surfaces, the paver, the flags and the chart all follow the clock" {
+  tab = open_depot_pass()
+  set_clock(tab, 7, 9)
+  expect ["milled", "hot", "open"].map(name => tab.count(css(".pavement .surface-{name}")))
+    == [10, 8, 0]
+  expect tab.attribute(css(".paver"), "transform") == "translate(337.5 200.0) rotate(90)"
+  expect flagged(tab) == ["4", "6", "12", "17", "18"] and tab.is_visible("5 addresses cut off")
+  expect tab.count(css(".stranded")) == 20
+
+  set_clock(tab, 8, 29)
+  expect ["milled", "hot", "open"].map(name => tab.count(css(".pavement .surface-{name}")))
+    == [0, 11, 7]
+  expect flagged(tab) == ["26"] and tab.count(css(".paver, .stranded")) == 0
+
+  // These are 4 Depot Street, then Wren Court, then 26 Depot Street.
+  expect tab.attribute(css(".chart path"), "d")
+    == "M360 0 H422 V-1 H429 V-5 H435 V-6 H503 V-5 H509 V-1 H516 V0"
+  expect tab.is_visible("peak 6")
+}
