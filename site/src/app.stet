@@ -1,9 +1,11 @@
 import icons { Icon }
 import widgets/shortcuts { Command, Listener }
+import widgets/tabs
 import widgets/toasts { ToastList }
 import widgets/tooltips { Tooltips }
 import ./map/sheet { Sheet }
 import ./map/tools { Toolbar }
+import ./reports/notices { Notices }
 import ./sidebar/conditions { Conditions }
 import ./sidebar/pass_editor { PassEditor }
 import ./sidebar/pass_list { PassList }
@@ -12,6 +14,13 @@ import ./state/desk
 import ./state/drawing
 import ./timeline/timeline { Timeline }
 import ./state/selection
+
+table Screen | title: Str {
+  sheet      | "Plan sheet"
+  notices    | "Door notices"
+}
+
+var screen = Screen.sheet
 
 type Shortcut = undo | redo | cancel
 
@@ -38,13 +47,18 @@ view Page() {
   >
     <header class="top">
       <h1>"Paving Day Access Planner"</h1>
+      <tabs.Tabs
+        id="screens"
+        aria-label="Views"
+        items={Screen.all}
+        selected={@screen}
+        on.select={@screen = value}
+      >
+        view label(choice) { {choice.title} }
+      </tabs.Tabs>
       <UndoButtons/>
     </header>
-    <main>
-      <Toolbar/>
-      <Sheet/>
-      <Timeline/>
-    </main>
+    <main><Workspace/></main>
     <aside class="sidebar" aria-label="The plan">
       <Protections/>
       <PassList/>
@@ -54,6 +68,19 @@ view Page() {
     <Tooltips/>
     <ToastList/>
   </div>
+}
+
+view Workspace() {
+  <tabs.Panel id="screens" class="workspace">
+    match @screen {
+      :sheet => {
+        <Toolbar/>
+        <Sheet/>
+        <Timeline/>
+      }
+      :notices => <Notices/>
+    }
+  </tabs.Panel>
 }
 
 view UndoButtons() {

@@ -3,7 +3,7 @@
 import random
 import ./day { Day }
 import ./plan { Plan }
-import ./protection { protections }
+import ./protection { breaches }
 import ./sequence { Sequence }
 
 // Lower is better, and each field only matters when those above it are equal.
@@ -12,9 +12,8 @@ pub Score is Ordered
 
 pub fn score(plan: Plan) -> Score {
   day = Day(plan)
-  breaches = protections(plan).flat_map(protected => protected.breaches(day))
   Score {
-    breach_minutes: breaches.sum(span => span.minutes()),
+    breach_minutes: breaches(plan, day).sum(span => span.minutes()),
     cut_off_minutes: day.outages.sum(hours => hours.minutes()),
     all_open: day.all_open() else plan.start,
   }
@@ -27,7 +26,7 @@ pub fn Improver.new(plan: Plan, seed: u64) -> Improver {
 }
 
 pub fn Improver.try_another(edit self) {
-  claim @best.sequence.pounds() == old @best.sequence.pounds()
+  claim @best.sequence.weight() == old @best.sequence.weight()
   claim @best_score.breach_minutes <= old @best_score.breach_minutes
 
   var candidate = @best
@@ -41,7 +40,7 @@ pub fn Improver.try_another(edit self) {
 }
 
 fn shuffle_once(edit sequence: Sequence, edit dice: random.Rng) {
-  claim sequence.pounds() == old sequence.pounds()
+  claim sequence.weight() == old sequence.weight()
 
   count = sequence.passes.size
   if count == 0 { return }

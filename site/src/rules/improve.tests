@@ -1,4 +1,5 @@
 import ./example { example_plan }
+import ./protection { protections }
 
 test "the example breaks both protections, and reordering alone mends them" {
   example = example_plan()

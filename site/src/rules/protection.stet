@@ -37,3 +37,7 @@ pub fn Protection.breaches(self, day: Day) -> List<Span> {
 
   day.outages[@address].within(@span)
 }
+
+pub fn breaches(plan: Plan, day: Day) -> List<Span> {
+  protections(plan).flat_map(protected => protected.breaches(day))
+}

@@ -14,7 +14,14 @@ pub Sequence is Json
 
 pub fn Sequence.new() -> Sequence { Sequence { passes: [] } }
 
-pub fn Sequence.pounds(self) -> Int { @passes.sum(pass => pass.pounds()) }
+// The claims use this in place of `pounds`, since its sum can't overflow.
+pub spec fn Sequence.weight(self) -> Int { @passes.sum(pass => pass.pounds()) }
+
+pub fn Sequence.pounds(self) -> Int {
+  claim result == @weight()
+
+  @passes.sum(pass => pass.pounds())
+}
 
 // The position of the pass that paves this panel.
 pub fn Sequence.position_of(self, panel: Panel) -> Size? {
@@ -32,14 +39,14 @@ pub fn Sequence.add(edit self, pass: Pass) -> Bool {
 }
 
 pub fn Sequence.remove(edit self, at: Size) {
-  claim @pounds() == old @pounds() - (old @passes[at]).pounds()
+  claim @weight() == old @weight() - (old @passes[at]).pounds()
 
   _ = @passes.remove(at)
 }
 
 // A station that isn't inside the pass leaves it whole.
 pub fn Sequence.split(edit self, at: Size, station: Station) {
-  claim @pounds() == old @pounds()
+  claim @weight() == old @weight()
   claim if (old @passes[at]).can_split_at(station) { @passes.size == old @passes.size + 1 }
 
   if not @passes[at].can_split_at(station) { return }
@@ -49,7 +56,7 @@ pub fn Sequence.split(edit self, at: Size, station: Station) {
 }
 
 pub fn Sequence.move(edit self, from: Size, to: Size) {
-  claim @pounds() == old @pounds()
+  claim @weight() == old @weight()
   claim @passes[to] == old @passes[from] and @passes.without(to) == (old @passes).without(from)
 
   pass = @passes.remove(from)
@@ -57,7 +64,7 @@ pub fn Sequence.move(edit self, from: Size, to: Size) {
 }
 
 pub fn Sequence.reverse(edit self, at: Size) {
-  claim @pounds() == old @pounds()
+  claim @weight() == old @weight()
 
   @passes[at] = @passes[at].reversed()
 }

@@ -48,6 +48,20 @@ pub fn Hours.add(edit self, span: Span) {
   }
 }
 
+pub fn union(all: [Hours]) -> Hours {
+  claim every minute: Int { result.has(minute) == all.any(hours => hours.has(minute)) }
+
+  spans = all.flat_map(hours => hours.spans).sorted_by(span => span.from)
+  var merged = Hours()
+  for at, span in spans {
+    invariant every minute: Int { merged.has(minute) == spans[..at].any(it => it.has(minute)) }
+
+    merged.add(span)
+  }
+
+  merged
+}
+
 test "spans that touch or overlap become one" {
   var hours = Hours()
   for (from, to) in [(0, 5), (5, 9), (6, 7), (10, 12)] { hours.add(Span { from, to }) }

@@ -1,0 +1,31 @@
+.report { grid-row: 1 / -1; padding: 16px; overflow-y: auto }
+.print-bar { display: flex; flex-wrap: wrap; align-items: end; gap: 10px; margin-bottom: 16px }
+.print-bar label { margin: 0 }
+.print-bar .verdict { padding-block: 5px }
+
+.notices { columns: 350px; gap: 16px }
+.door-notice { display: grid; gap: 0.6em; margin: 0 0 16px; break-inside: avoid; padding: 0 1.4em 1.4em; border: 2px solid var(--ink); background: white }
+.door-notice > * { margin: 0 }
+.door-notice header { display: flex; justify-content: space-between; margin: 0 -1.4em 0.3em; padding: 0.6em 1.4em; border-bottom: 2px solid; background: #ff9a3c; font-family: var(--lettering); text-transform: uppercase }
+.door-notice h2 { font-size: 2em }
+.door-notice h3 { margin-top: 0.4em; font-size: 1em }
+.street-hours { padding: 0.4em 0.7em; border: 2px solid; font-size: 1.3em; font-weight: bold; list-style: none; text-align: center }
+.door-notice dl { display: block }
+.door-notice dl div { display: grid; grid-template-columns: 1fr auto; gap: 0 1em; padding: 0.15em 0; border-top: 1px solid var(--rule); break-inside: avoid }
+.door-notice dt { color: inherit; font: inherit }
+.door-notice dd { grid-column: 2; margin: 0; text-align: right; font-variant-numeric: tabular-nums }
+.door-notice footer { display: grid; gap: 0.6em; font-size: 0.93em }
+.blank { display: inline-block; width: 14em; border-bottom: 1px solid }
+
+@media print {
+  .top, .sidebar, .toolbar, .print-bar, .readout button, .drawing .zoomable-buttons { display: none }
+  .planner, .planner > main, .workspace, .notices { display: block; height: auto; background: none }
+  .planner { print-color-adjust: exact }
+  .drawing { aspect-ratio: 1600 / 950 }
+  .report { padding: 0; overflow: visible }
+  .notices { columns: auto }
+
+  /* Two columns fit the longest street on one page. */
+  .door-notice dl { columns: 2; gap: 2em; font-size: 0.86em }
+  .door-notice + .door-notice { break-before: page }
+}
