@@ -5,6 +5,7 @@ import widgets/toasts { ToastList }
 import widgets/tooltips { Tooltips }
 import ./map/sheet { Sheet }
 import ./map/tools { Toolbar }
+import ./reports/address_table { AddressTable }
 import ./reports/notices { Notices }
 import ./sidebar/conditions { Conditions }
 import ./sidebar/pass_editor { PassEditor }
@@ -13,14 +14,8 @@ import ./sidebar/protections { Protections }
 import ./state/desk
 import ./state/drawing
 import ./timeline/timeline { Timeline }
+import ./state/navigation { Screen }
 import ./state/selection
-
-table Screen | title: Str {
-  sheet      | "Plan sheet"
-  notices    | "Door notices"
-}
-
-var screen = Screen.sheet
 
 type Shortcut = undo | redo | cancel
 
@@ -51,8 +46,8 @@ view Page() {
         id="screens"
         aria-label="Views"
         items={Screen.all}
-        selected={@screen}
-        on.select={@screen = value}
+        selected={navigation.screen}
+        on.select={navigation.go_to(value)}
       >
         view label(choice) { {choice.title} }
       </tabs.Tabs>
@@ -72,12 +67,13 @@ view Page() {
 
 view Workspace() {
   <tabs.Panel id="screens" class="workspace">
-    match @screen {
+    match navigation.screen {
       :sheet => {
         <Toolbar/>
         <Sheet/>
         <Timeline/>
       }
+      :addresses => <AddressTable/>
       :notices => <Notices/>
     }
   </tabs.Panel>

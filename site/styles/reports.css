@@ -1,4 +1,6 @@
 .report { grid-row: 1 / -1; padding: 16px; overflow-y: auto }
+.address-table { --background: var(--paper); background: var(--paper) }
+.day-strip { position: relative; width: 24vw; height: 22px; background: var(--desk) }
 .print-bar { display: flex; flex-wrap: wrap; align-items: end; gap: 10px; margin-bottom: 16px }
 .print-bar label { margin: 0 }
 .print-bar .verdict { padding-block: 5px }

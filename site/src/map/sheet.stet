@@ -11,7 +11,7 @@ import ./tools { Preview }
 import ./way_out { WayOut }
 
 pub view Sheet() {
-  <div class="drawing">
+  <div id="map" class="drawing">
     <Zoomable label="Plan sheet" most={5.0}>
       <svg
         class="sheet"

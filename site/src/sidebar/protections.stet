@@ -1,7 +1,7 @@
 import icons { Icon }
 import ../rules/protection { Protection, all_day_for_fire, dismissal }
-import ../state/clock
 import ../state/desk
+import ../state/navigation
 import ../wording
 import ./better_order { BetterOrder }
 import ./fields { TimeSelect }
@@ -59,7 +59,9 @@ view Verdict(protected: Protection) {
     if @breaches.first() is some(first) {
       <Icon name={icons.triangle_alert}/>
       <p>"Cut off {wording.spans(@breaches)}"</p>
-      <button class="link" on.click={clock.set(first.from)}>"Show me"</button>
+      <button class="link" on.click={navigation.show_on_map(protected.address, first.from)}>
+        "Show me"
+      </button>
     } else {
       <Icon name={icons.shield_check}/>
       <p>

@@ -5,7 +5,7 @@ import ../rules/plan { Plan }
 
 with test_tabs
 
-fn verdicts(tab: BrowserTab) -> List<Text> { tab.texts(css(".verdict p")) }
+fn verdicts(tab: BrowserTab) -> List<Text> { tab.texts(css(".protections .verdict p")) }
 
 test "the fire station is flagged while both driveways are hot, and a wait mends that" {
   tab = open_plan(plan_of([pass_on(:mill, :left, 19, 20), pass_on(:depot, :left, 14, 15)]))

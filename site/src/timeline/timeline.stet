@@ -94,7 +94,7 @@ view PassBars() {
   }
 }
 
-view OutageBars(address: Size) {
+pub view OutageBars(address: Size) {
   if protections(desk.plan).first_where(it => it.address == address) is some(protected) {
     <Bar class="bar protected" span={protected.span.overlap(clock.range)}/>
   }
