@@ -1,8 +1,9 @@
 import icons { Icon }
-import widgets/shortcuts { Command, Listener }
+import widgets/shortcuts { Listener }
 import widgets/tabs
 import widgets/toasts { ToastList }
 import widgets/tooltips { Tooltips }
+import ./help { Help }
 import ./map/sheet { Sheet }
 import ./map/tools { Toolbar }
 import ./reports/address_table { AddressTable }
@@ -12,47 +13,17 @@ import ./sidebar/pass_editor { PassEditor }
 import ./sidebar/pass_list { PassList }
 import ./sidebar/protections { Protections }
 import ./state/desk
-import ./state/drawing
-import ./timeline/timeline { Timeline }
 import ./state/navigation { Screen }
-import ./state/selection
-
-type Shortcut = undo | redo | cancel
-
-const commands: List<Command<Shortcut>> = [
-  Command { id: :undo, label: "Undo", keys: "mod+z" },
-  Command { id: :redo, label: "Redo", keys: "mod+shift+z" },
-  Command { id: :cancel, label: "Drop the stroke or the selection", keys: "escape" },
-]
-
-fn run(shortcut: Shortcut) {
-  match shortcut {
-    :undo => desk.undo()
-    :redo => desk.redo()
-    :cancel => if drawing.is_stroking { drawing.cancel() } else { selection.clear() }
-  }
-}
+import ./timeline/timeline { Timeline }
 
 view Page() {
   var listener = Listener()
 
   <div
     class="planner light"
-    on.keydown={if @listener.press(event, commands) is some(shortcut) { run(shortcut) }}
+    on.keydown={if @listener.press(event, help.commands) is some(shortcut) { help.run(shortcut) }}
   >
-    <header class="top">
-      <h1>"Paving Day Access Planner"</h1>
-      <tabs.Tabs
-        id="screens"
-        aria-label="Views"
-        items={Screen.all}
-        selected={navigation.screen}
-        on.select={navigation.go_to(value)}
-      >
-        view label(choice) { {choice.title} }
-      </tabs.Tabs>
-      <UndoButtons/>
-    </header>
+    <TopBar/>
     <main><Workspace/></main>
     <aside class="sidebar" aria-label="The plan">
       <Protections/>
@@ -63,6 +34,28 @@ view Page() {
     <Tooltips/>
     <ToastList/>
   </div>
+}
+
+view TopBar() {
+  var shows_help = false
+
+  <header class="top">
+    <h1>"Paving Day Access Planner"</h1>
+    <tabs.Tabs
+      id="screens"
+      aria-label="Views"
+      items={Screen.all}
+      selected={navigation.screen}
+      on.select={navigation.go_to(value)}
+    >
+      view label(choice) { {choice.title} }
+    </tabs.Tabs>
+    <UndoButtons/>
+    <button class="ghost small" on.click={@shows_help = true}>
+      <Icon name={icons.info}/>"Help"
+    </button>
+  </header>
+  if @shows_help { <Help on.close={@shows_help = false}/> }
 }
 
 view Workspace() {
@@ -81,10 +74,10 @@ view Workspace() {
 
 view UndoButtons() {
   <div class="undo-buttons">
-    <button class="ghost small" disabled={not desk.can_undo} on.click={run(:undo)}>
+    <button class="ghost small" disabled={not desk.can_undo} on.click={desk.undo()}>
       <Icon name={icons.undo_2}/>"Undo"
     </button>
-    <button class="ghost small" disabled={not desk.can_redo} on.click={run(:redo)}>
+    <button class="ghost small" disabled={not desk.can_redo} on.click={desk.redo()}>
       <Icon name={icons.redo_2}/>"Redo"
     </button>
   </div>

@@ -1,4 +1,5 @@
 import test_tabs { css, open_tab, wait }
+import ./driver { click_map, open_two_passes, pass_lanes }
 
 with test_tabs
 
@@ -16,4 +17,23 @@ test "the example's 276 panels all begin milled, and all end open" {
   wait(5s)
   expect tab.count(css(".pavement .surface-open")) == 276
   expect tab.is_visible("Play the day") and tab.is_visible("Everyone can get out")
+}
+
+test "the keys do what Help says, and leave a field its typing" {
+  tab = open_two_passes()
+  tab.click("Help")
+  expect tab.has_text(css("dialog"), "40 minutes for each inch")
+  tab.click("Close")
+
+  tab.press("s")
+  click_map(tab, 570, 162)
+  tab.press("r")
+  expect tab.has_text(css(".facts"), "2+00 to 0+00")
+  tab.press_in("Width, in feet", "delete")
+  expect pass_lanes(tab).size == 3
+  tab.press_in("Close pass", "delete")
+  expect pass_lanes(tab).size == 2
+  tab.press("l")
+  tab.press("p")
+  expect tab.attribute("Lay", "aria-pressed") == "true" and tab.is_visible("Pause")
 }

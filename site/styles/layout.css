@@ -16,3 +16,5 @@ h1, h2, h3 { margin: 0; font-family: var(--lettering); font-weight: bold; letter
 
 /* These would otherwise cover the title block. */
 .drawing .zoomable-buttons { bottom: 18.5% }
+
+dialog.help { width: min(840px, 94vw); max-width: none }

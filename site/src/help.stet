@@ -1,0 +1,72 @@
+// The keyboard's shortcuts, and the dialog that explains them and the page's rules.
+import widgets/dialog { Dialog }
+import widgets/shortcuts { Command }
+import ./rules/schedule { setup_minutes, travel_feet_per_minute }
+import ./rules/streets { panel_feet }
+import ./state/clock
+import ./state/desk
+import ./state/drawing
+import ./state/selection
+
+pub type Shortcut = undo | redo | lay | split | reverse | delete | play | cancel
+
+pub const commands: List<Command<Shortcut>> = [
+  Command { id: :undo, label: "Undo", keys: "mod+z" },
+  Command { id: :redo, label: "Redo", keys: "mod+shift+z" },
+  Command { id: :lay, label: "Lay passes", keys: "l" },
+  Command { id: :split, label: "Split passes", keys: "s" },
+  Command { id: :reverse, label: "Reverse the selected pass", keys: "r" },
+  Command { id: :delete, label: "Delete the selected pass", keys: "delete" },
+  Command { id: :play, label: "Play or pause", keys: "p" },
+  Command { id: :cancel, label: "Drop the stroke or the selection", keys: "escape" },
+]
+
+pub fn run(shortcut: Shortcut) {
+  match shortcut {
+    :undo => desk.undo()
+    :redo => desk.redo()
+    :lay => drawing.choose(:lay)
+    :split => drawing.choose(:split)
+    :reverse => if selection.pass is some(at) { desk.change(plan => plan.sequence.reverse(at)) }
+    :delete => if selection.pass is some(at) { desk.change(plan => plan.sequence.remove(at)) }
+    :play => clock.toggle_play()
+    :cancel => if drawing.is_stroking { drawing.cancel() } else { selection.clear() }
+  }
+}
+
+pub view Help(on.close) {
+  <Dialog class="help" aria-label="How it works" on.close={on.close()}>
+    <div class="columns">
+      <Rules/>
+      <div class="stack"><h2>"Keys"</h2><shortcuts.Sheet commands={commands}/></div>
+    </div>
+    <footer><button on.click={on.close()}>"Close"</button></footer>
+  </Dialog>
+}
+
+view Rules() {
+  <div class="stack wide">
+    <h2>"How it works"</h2>
+    <p>
+      <b>"Timing. "</b>
+      "The paver lays mix as fast as the plant delivers it. Between passes it travels at "
+      "{travel_feet_per_minute} feet a minute and takes {setup_minutes} minutes to set up, "
+      "unless it's carrying straight on. Drag a pass in the list to change the order."
+    </p>
+    <p>
+      <b>"Cooling. "</b>
+      "Each {panel_feet} feet of a lane closes as the paver enters it. Once it's laid, it needs "
+      "{desk.plan.cooling} minutes for each inch of thickness. Cars can use a milled street."
+    </p>
+    <p>
+      <b>"Getting out. "</b>
+      "An address is reachable while open pavement joins one of its driveways to the edge of the "
+      "map. One open lane is enough. Red dots mark pavement that's walled in."
+    </p>
+    <p>
+      <b>"Protection. "</b>
+      "You're warned while a plan cuts off a protected place, and “Find a better order” tries to "
+      "mend that before anything else."
+    </p>
+  </div>
+}
