@@ -4,6 +4,7 @@
 @import "./styles/timeline.css";
 @import "./styles/sidebar.css";
 @import "./styles/reports.css";
+@import "./styles/narrow.css";
 
 @palette { color: #1f4e79; gray: warm }
 

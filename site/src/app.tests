@@ -37,3 +37,17 @@ test "the keys do what Help says, and leave a field its typing" {
   tab.press("p")
   expect tab.attribute("Lay", "aria-pressed") == "true" and tab.is_visible("Pause")
 }
+
+test "every screen fits a phone, and picking a pass doesn't scroll the map away" {
+  set_time_limit(120s)
+  tab = open_tab("/")
+  tab.resize(390, 700)
+  before = tab.bounding_box(css(".sheet"))
+  click_map(tab, 1100, 637)
+  expect tab.has_text(css(".pass-editor"), "4+50 to 0+00")
+  expect tab.bounding_box(css(".sheet")) == before
+  for screen in ["Plan sheet", "Addresses", "Door notices"] {
+    tab.click(screen)
+    expect not tab.overflows_horizontally(css("html"))
+  }
+}

@@ -45,7 +45,7 @@ pub view Help(on.close) {
 }
 
 view Rules() {
-  <div class="stack wide">
+  <div class="stack">
     <h2>"How it works"</h2>
     <p>
       <b>"Timing. "</b>

@@ -7,14 +7,14 @@ h1, h2, h3 { margin: 0; font-family: var(--lettering); font-weight: bold; letter
 .top h1 { font-size: 20px; white-space: nowrap }
 .top [role="tablist"] { margin: 0; border: 0; box-shadow: none }
 .undo-buttons { display: flex; margin-left: auto }
-.toolbar { display: flex; align-items: center; gap: 12px; height: 44px; padding: 6px 10px 0 }
+.toolbar { display: flex; align-items: center; gap: 12px; height: 44px; padding: 6px 124px 0 10px }
 .address-status { flex: none; border: 1px solid; line-height: 1.15 }
 .address-status span { display: block; font-weight: normal }
 .hint { flex: 1; font-size: 13px; line-height: 1.2 }
-.drawing { display: grid; place-items: center; container-type: size; margin: 10px }
-.drawing > * { width: min(100cqw, 100cqh * 1600 / 950) }
+.drawing { position: relative; display: grid; place-items: center; container-type: size; margin: 10px }
+.drawing > div { position: static; width: min(100cqw, 100cqh * 1600 / 950) }
 
-/* These would otherwise cover the title block. */
-.drawing .zoomable-buttons { bottom: 18.5% }
+/* The zoom buttons go at the end of the toolbar, where they cover nothing on the sheet. */
+.drawing .zoomable-buttons { inset: -44px 0 auto auto }
 
 dialog.help { width: min(840px, 94vw); max-width: none }

@@ -7,7 +7,7 @@
 .tracks { position: relative; flex: 1; margin-left: 76px; font: 13px var(--lettering) }
 .hour-marks { position: relative; height: 22px }
 .hour-marks span { position: absolute; bottom: 0; padding-left: 3px; border-left: 1px solid var(--pencil); color: var(--pencil); white-space: nowrap }
-.track { position: relative; min-height: 22px; border-top: 1px solid var(--rule) }
+.track { position: relative; min-height: 22px; line-height: 21px; border-top: 1px solid var(--rule) }
 .track-label { position: absolute; top: 50%; right: calc(100% + 10px); translate: 0 -50%; white-space: nowrap }
 .bar { position: absolute; top: 3px; bottom: 3px; min-width: 2px; overflow: hidden; line-height: 15px; text-align: center }
 .bar.cooling { background: #ffe3b0 }
@@ -16,7 +16,7 @@
 .bar.outage { top: 6px; bottom: 6px; background: var(--alarm) }
 .chart { display: block; width: 100%; height: 32px; margin-top: 4px; overflow: visible }
 .chart path { fill: #b5123e30; stroke: var(--alarm); vector-effect: non-scaling-stroke }
-.peak { position: absolute; top: 1px; left: 3px; color: var(--alarm) }
+.peak { position: absolute; top: 1px; left: 3px; line-height: 1.2; color: var(--alarm) }
 
 .needle { position: absolute; top: 0; bottom: -4px; width: 2px; margin-left: -1px; background: var(--blue) }
 .needle::before {

@@ -17,6 +17,8 @@ pub view PassList() {
   task reveal_selection {
     restart on selection.pass
 
+    // Where the list is below the map, scrolling to it would take the map out of sight.
+    if Window.matches_media("(max-width: 980px)") { return }
     if selection.pass is some(at) { Window.scroll_into_view("pass-{at}") }
   }
 
