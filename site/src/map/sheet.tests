@@ -78,6 +78,36 @@ test "the split tool cuts once where it says it will, and lays nothing" {
   expect pass_lanes(tab).size == 3 and totals(tab) == before
 }
 
+test "a pinch that begins on a pass doesn't split it" {
+  tab = open_two_passes()
+  tab.click("Split")
+  tab.finger_down(css(".sheet"), 570, 162)
+  tab.finger_down(css(".sheet"), 770, 162, finger: 2)
+  tab.finger_up()
+  tab.finger_up(finger: 2)
+  expect pass_lanes(tab).size == 2
+}
+
+test "leaving the sheet drops a stroke" {
+  tab = open_two_passes()
+  begin_stroke(tab, 860, 760)
+  tab.press_in(role(:tab, "Plan sheet"), "left")
+  tab.pointer_up()
+  tab.press("right")
+  expect tab.count(css(".sheet")) == 1
+    and tab.count(css(".draft.held")) == 0
+    and pass_lanes(tab).size == 2
+}
+
+test "a double click on a free lane lays one pass, and doesn't zoom" {
+  tab = open_two_passes()
+  before = tab.bounding_box(css(".sheet"))
+  point_at(tab, 860, inner_lane)
+  tab.double_click(css(".sheet"))
+  wait(1s)
+  expect pass_lanes(tab).size == 3 and tab.bounding_box(css(".sheet")) == before
+}
+
 test "a pass can be added from a menu, without the map" {
   tab = open_two_passes()
   tab.click("Add")

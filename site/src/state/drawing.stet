@@ -51,9 +51,7 @@ pub fn press(point: Point) {
   if @is_stroking { return cancel() }
   @pointer = point
   panel = copy (@hovered else return)
-  if copy @cut is some(chosen) {
-    selection.split(chosen.at, chosen.station)
-  } else if @draft is none {
+  if @draft is none and @cut is none {
     selection.select_pass(panel)
   } else {
     @stroke = Stroke { start: panel, pressed_at: point }
@@ -68,7 +66,9 @@ pub fn move_to(point: Point) {
 }
 
 pub fn release() {
-  if @is_stroking and copy @draft is some(pass) { lay(pass) }
+  if not @is_stroking { return }
+  if copy @draft is some(pass) { lay(pass) }
+  if copy @cut is some(chosen) { selection.split(chosen.at, chosen.station) }
   @stroke = none
 }
 

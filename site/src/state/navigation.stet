@@ -1,4 +1,5 @@
 import ./clock
+import ./drawing
 import ./selection
 
 pub table Screen | title: Str {
@@ -9,7 +10,10 @@ pub table Screen | title: Str {
 
 pub var screen = Screen.sheet
 
-pub fn go_to(next: Screen) { @screen = next }
+pub fn go_to(next: Screen) {
+  drawing.cancel()
+  @screen = next
+}
 
 pub fn show_on_map(address: Size, minute: Int) {
   @screen = :sheet
