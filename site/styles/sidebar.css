@@ -18,6 +18,8 @@
 .fields { display: grid; grid-template-columns: repeat(3, minmax(0, 1fr)); align-items: end; gap: 8px }
 .fields label { gap: 2px; margin: 0; font-size: 12px }
 .fields :is(input, select) { width: 100%; min-width: 0 }
+.fields input { appearance: textfield }
+.fields input::-webkit-inner-spin-button { display: none }
 .fields .unit { flex: none; color: var(--pencil); font-size: 12px; font-weight: normal }
 
 .protections .school { display: flex; align-items: center; gap: 4px }

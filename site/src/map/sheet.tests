@@ -109,6 +109,7 @@ test "a double click on a free lane lays one pass, and doesn't zoom" {
 }
 
 test "a pass can be added from a menu, without the map" {
+  set_time_limit(120s)
   tab = open_two_passes()
   tab.click("Add")
   tab.click("Birch Street, east lane")

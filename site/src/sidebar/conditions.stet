@@ -16,7 +16,9 @@ pub view Conditions() {
       </label>
       <Measure label="Delivery" unit="tons/h">
         <input
-          inputmode="numeric"
+          type="number"
+          min="50"
+          max="400"
           aria-label="Delivery, in tons an hour"
           value={desk.plan.delivery}
           on.change={desk.change(plan => plan.delivery = value)}
@@ -24,7 +26,9 @@ pub view Conditions() {
       </Measure>
       <Measure label="Cooling" unit="min/inch">
         <input
-          inputmode="numeric"
+          type="number"
+          min="10"
+          max="120"
           aria-label="Cooling, in minutes for each inch"
           value={desk.plan.cooling}
           on.change={desk.change(plan => plan.cooling = value)}

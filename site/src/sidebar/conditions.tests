@@ -1,4 +1,4 @@
-import test_tabs { css }
+import test_tabs { css, role }
 import ../driver { open_plan, open_two_passes, pass_times, totals, two_pass_times }
 import ../rules/plan { Plan }
 
@@ -23,13 +23,15 @@ test "the start, the delivery rate and the cooling rule retime the day, even pas
   expect pass_times(tab) == two_pass_times and tab.value(delivery) == "180"
 }
 
-test "a rate that makes no sense changes nothing" {
+test "a rate that makes no sense changes nothing, and the limit is given" {
   tab = open_two_passes()
   for entry in ["0", "", "fast", "401"] {
     tab.type(delivery, entry)
     tab.focus(cooling)
     expect tab.value(delivery) == "180" and tab.is_disabled("Undo")
   }
+
+  expect tab.has_text(role(:alert), "400")
 }
 
 test "an empty plan has no finishing times" {

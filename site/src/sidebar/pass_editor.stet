@@ -40,7 +40,9 @@ view MatFields(at: Size, pass: Pass) {
   <div class="fields">
     <Measure label="Width" unit="ft">
       <input
-        inputmode="numeric"
+        type="number"
+        min="8"
+        max="16"
         aria-label="Width, in feet"
         value={pass.width}
         on.change={desk.change(plan => plan.sequence.set_width(at, value))}
@@ -59,7 +61,9 @@ view MatFields(at: Size, pass: Pass) {
     </label>
     <Measure label="Wait first" unit="min">
       <input
-        inputmode="numeric"
+        type="number"
+        min="0"
+        max="240"
         aria-label="Wait first, in minutes"
         value={pass.wait}
         on.change={desk.change(plan => plan.sequence.set_wait(at, value))}
