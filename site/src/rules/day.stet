@@ -73,6 +73,11 @@ pub fn Day.paving_ends(self) -> Int? { @runs.last()?.end() }
 // This needn't be the last pass's time, since an earlier one may be thicker.
 pub fn Day.all_open(self) -> Int? { @runs.map(run => run.opens()).max() }
 
+pub fn Day.affected_count(self) -> Int { @outages.count(hours => not hours.is_empty()) }
+
+// The time without a way out, added up over all the addresses.
+pub fn Day.cut_off_minutes(self) -> Int { @outages.sum(hours => hours.minutes()) }
+
 // The longest that any address is cut off at a stretch.
 pub fn Day.longest_outage(self) -> Int {
   @outages.flat_map(hours => hours.spans.map(span => span.minutes())).max() else 0

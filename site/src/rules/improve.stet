@@ -14,7 +14,7 @@ pub fn score(plan: Plan) -> Score {
   day = Day(plan)
   Score {
     breach_minutes: breaches(plan, day).sum(span => span.minutes()),
-    cut_off_minutes: day.outages.sum(hours => hours.minutes()),
+    cut_off_minutes: day.cut_off_minutes(),
     all_open: day.all_open() else plan.start,
   }
 }

@@ -9,6 +9,10 @@ const tries = 300
 var tried = 0
 
 pub view BetterOrder() {
+  <p class="impact">
+    "This order cuts off " <b>{wording.addresses(desk.day.affected_count())}</b>
+    ", for " <b>{wording.duration(desk.day.cut_off_minutes())}</b> " in all."
+  </p>
   if find_order.running {
     <div class="searching">
       <progress aria-label="Orders tried" max={tries} value={@tried}></progress>

@@ -16,6 +16,13 @@ fn search(tab: BrowserTab) {
   wait(2s)
 }
 
+test "the cost of an order adds up everyone's time" {
+  tab = open_plan(plan_of([pass_on(:depot, :right, 0, 18)]))
+
+  // Two homes on Depot Street wait 81 minutes each, and four on Wren Court wait 80.
+  expect tab.texts(css(".impact")) == ["This order cuts off 6 addresses, for 8 h 2 min in all."]
+}
+
 test "the search keeps the fire station open, as one step that Undo takes back" {
   set_time_limit(120s)
   tab = open_plan(plan_of([apron, back_drive, long_pass]))
