@@ -1,5 +1,9 @@
-import test_tabs { css, open_tab, wait }
-import ./driver { click_map, open_two_passes, pass_lanes }
+import test_tabs { css, open_blank_tab, open_tab, wait }
+import ./driver { click_map, open_plan, open_two_passes, pass_lanes, totals }
+import ./rules/helpers { plan_of }
+import ./rules/network { panels }
+import ./rules/pass { Pass }
+import ./rules/plan { Plan }
 
 with test_tabs
 
@@ -50,4 +54,35 @@ test "every screen fits a phone, and picking a pass doesn't scroll the map away"
     tab.click(screen)
     expect not tab.overflows_horizontally(css("html"))
   }
+}
+
+test "the largest and slowest plan that can be drawn still opens" {
+  set_time_limit(120s)
+  passes = panels.map(panel => Pass {
+    lane: panel.lane,
+    from: panel.station + 1,
+    to: panel.station,
+    width: 16,
+    thickness: 16,
+    wait: 240,
+  })
+
+  tab = open_plan(Plan { ..plan_of(passes), delivery: 50, cooling: 120 })
+
+  // There are 434 panels of 9.6 tons.
+  expect totals(tab)[0] == "4,166.4 tons"
+  tab.click("Door notices")
+  expect tab.is_visible("Print 8 notices")
+}
+
+test "a saved plan that can't be read gives way to the example" {
+  tab = open_blank_tab()
+  tab.store(:local, "plan", `{"delivery":0}`)
+  tab.visit("/")
+  expect pass_lanes(tab).size == 10
+}
+
+test "nothing that's done at random breaks the page" {
+  set_time_limit(180s)
+  open_tab("/").run_random_steps(60)
 }

@@ -19,7 +19,14 @@ pub type Day {
   }
 
 pub fn Day.new(plan: Plan) -> Day {
-  claim result.runs == time_passes(plan)
+  claim result.runs.map(run => run.pass) == plan.sequence.passes
+
+  // A panel is closed for a time exactly when some pass paves it.
+  claim result.closures.size == panels.size
+  claim every place in 0..panels.size {
+    (result.closures[place] is none)
+      == every run in result.runs { not run.pass.covers(panels[place]) }
+  }
 
   runs = time_passes(plan)
   closures = panels.map(panel => closure(runs, panel))

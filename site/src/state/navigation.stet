@@ -3,9 +3,9 @@ import ./drawing
 import ./selection
 
 pub table Screen | title: Str {
-  sheet | "Plan sheet"
-  addresses | "Addresses"
-  notices | "Door notices"
+  sheet          | "Plan sheet"
+  addresses      | "Addresses"
+  notices        | "Door notices"
 }
 
 pub var screen = Screen.sheet

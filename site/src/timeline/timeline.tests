@@ -1,0 +1,43 @@
+import test_tabs { BrowserTab, css, wait }
+import ../driver { open_two_passes, set_clock }
+
+with test_tabs
+
+fn shown_time(tab: BrowserTab) -> Text { tab.texts(css(".readout .time")).join("") }
+
+test "the needle stays under the pointer as it's dragged over the tracks" {
+  tab = open_two_passes()
+  tracks = tab.bounding_box(css(".tracks"))
+  tab.point_at(css(".tracks"), 300, 60)
+  tab.pointer_down()
+
+  // The tracks show the eleven hours from 6 AM.
+  for hours in [1.0, 10.0] {
+    x = tracks.width * hours / 11.0
+    tab.point_at(css(".tracks"), x, 60)
+    expect (tab.bounding_box(css(".needle")).x + 1.0 - tracks.x - x).abs() < 1.5
+  }
+
+  tab.pointer_up()
+  expect tab.texts(css(".hour-marks span"))[10] == "4 PM" and shown_time(tab) == "4:00 PM"
+}
+
+test "setting the clock stops the play, and playing from the end starts over" {
+  tab = open_two_passes()
+  tab.click("Play the day")
+  set_clock(tab, 9, 0)
+  wait(1s)
+  expect shown_time(tab) == "9:00 AM"
+  set_clock(tab, 17, 0)
+  tab.click("Play the day")
+  wait(500ms)
+  expect shown_time(tab) == "6:12 AM"
+}
+
+test "the slider keeps up with the clock when the day's hours move" {
+  tab = open_two_passes()
+  tab.type("Start", "8:00 PM")
+  expect tab.value("Time of day") == "{19 * 60}"
+  tab.click("Undo")
+  expect shown_time(tab) == "11:30 AM" and tab.value("Time of day") == "690"
+}
