@@ -3,6 +3,8 @@ import json
 import test_tabs { BrowserTab, css, open_blank_tab }
 import ./rules/helpers { at, pass_on, plan_of }
 import ./rules/plan { Plan }
+import ./rules/span { Span }
+import ./wording
 
 pub fn open_plan(plan: Plan) -> BrowserTab {
   tab = open_blank_tab()
@@ -39,4 +41,18 @@ pub fn click_map(tab: BrowserTab, x: F64, y: F64) {
   point_at(tab, x, y)
   tab.pointer_down()
   tab.pointer_up()
+}
+
+// Measures a bar on the timeline, and gives the times that it covers.
+pub fn bar_times(tab: BrowserTab, track: Str, bar: Str) -> Text {
+  box = tab.bounding_box(css(".track[aria-label='{track}'] {bar}"))
+  wording.span(Span { from: minute_at(tab, box.x), to: minute_at(tab, box.x + box.width) })
+}
+
+fn minute_at(tab: BrowserTab, x: F64) -> Int {
+  first = tab.attribute("Time of day", "min")?.to_int() else panic("the slider has no min")
+  last = tab.attribute("Time of day", "max")?.to_int() else panic("the slider has no max")
+  tracks = tab.bounding_box(css(".tracks"))
+  elapsed = (F64(last - first) * (x - tracks.x) / tracks.width).round()
+  first + (elapsed.to_int() else panic("the tracks have no width"))
 }

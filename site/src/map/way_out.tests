@@ -1,5 +1,5 @@
 import test_tabs { BrowserTab, css }
-import ../driver { click_map, flagged, open_plan, set_clock }
+import ../driver { bar_times, click_map, flagged, open_plan, set_clock }
 import ../rules/helpers { pass_on, plan_of }
 
 with test_tabs
@@ -15,6 +15,7 @@ test "a house shows its way out, loses it to the minute, and gets it back" {
   set_clock(tab, 6, 30)
   click_map(tab, 262, 103)
   expect card(tab) == ["6 Wren Court", "Can get out until 7:09 AM"]
+  expect bar_times(tab, "Address", ".outage") == "7:09 AM – 8:29 AM"
   expect route(tab).starts_with("262.5,122.0 262.5,162.5") and route(tab).ends_with(" 337.5,12.5")
 
   // Now it has to cross to the east lane, just ahead of the paver.
@@ -47,4 +48,13 @@ test "the surfaces, the paver, the flags and the chart all follow the clock" {
   expect tab.attribute(css(".chart path"), "d")
     == "M360 0 H422 V-1 H429 V-5 H435 V-6 H503 V-5 H509 V-1 H516 V0"
   expect tab.is_visible("peak 6")
+}
+
+test "the hot panels are drawn behind the paver, and the newest is the hottest" {
+  tab = open_depot_pass()
+  set_clock(tab, 7, 0)
+  hot = css(".pavement .surface-hot")
+  outline = tab.attribute(hot, "points") else ""
+  expect outline.starts_with("325.0,0.0") and outline.ends_with("325.0,25.0 350.0,25.0 350.0,0.0")
+  expect tab.attribute(hot, "style") == "--heat: 1;"
 }

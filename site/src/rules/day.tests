@@ -32,6 +32,14 @@ test "the fire station is only cut off while both of its driveways are" {
   expect outages_of(station, [apron, Pass { ..back_drive, wait: 74 }]).is_empty()
 }
 
+test "the longest outage is one stretch, and not an address's total" {
+  day = Day(plan_of([
+    pass_on(:depot, :right, 0, 18),
+    Pass { ..pass_on(:wren, :right, 2, 3), wait: 120 },
+  ]))
+  expect day.longest_outage() == 81
+}
+
 // Lets "can get out" spread from the map's edge until it stops, using only the surfaces that are
 // drawn.
 fn flood(surfaces: [Surface]) -> List<Bool> {

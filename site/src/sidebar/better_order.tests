@@ -55,3 +55,10 @@ test "Stop leaves the plan alone, and an edit during the search isn't overwritte
   expect pass_lanes(tab) == ["Mill Road, north lane", "Depot Street, east lane"]
   expect tab.has_text(css(".toast"), "the search stopped")
 }
+
+test "the report gives the old cost and then the new" {
+  before = Score { breach_minutes: 0, cut_off_minutes: 200, all_open: 900 }
+  expect report(before, Score { ..before, cut_off_minutes: 120 })
+    .ends_with("from 3 h 20 min to 2 h.")
+  expect report(before, before) == "No better order turned up."
+}

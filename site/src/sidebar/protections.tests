@@ -1,5 +1,5 @@
 import test_tabs { BrowserTab, css }
-import ../driver { flagged, open_plan, set_clock }
+import ../driver { bar_times, flagged, open_plan, set_clock }
 import ../rules/helpers { at, pass_on, plan_of }
 import ../rules/plan { Plan }
 
@@ -14,6 +14,11 @@ test "the fire station is flagged while both driveways are hot, and a wait mends
   expect flagged(tab).is_empty() and tab.count(css(".address .flag")) == 1
   tab.click("Show me")
   expect flagged(tab) == ["Fire station"] and tab.count(css(".address .flag")) == 2
+  expect bar_times(tab, "Fire station", ".outage") == "7:08 AM – 8:22 AM"
+
+  // A minute earlier, its way out is by the back drive.
+  set_clock(tab, 7, 7)
+  expect tab.count(css(`.route[points^="403.0,362.5 362.5,362.5"]`)) == 1
 
   tab.click(css(".pass-number", text: "2"))
   for (wait, verdict) in [("73", "Cut off 8:21 AM – 8:22 AM"), ("74", "Open all day")] {
@@ -33,20 +38,11 @@ test "the school only counts as cut off during dismissal, and only while it's pr
   tab.type("Dismissal lasts", "15 min")
   expect verdicts(tab)[1] == "Cut off 2:00 PM – 2:15 PM"
 
-  // The timeline runs from noon to five.
-  expect drawn_minutes(tab, ".track[aria-label=School] .protected") == (120, 135)
-  expect drawn_minutes(tab, ".track[aria-label=School] .outage") == (70, 142)
-  expect drawn_minutes(tab, ".bar.laying") == (60, 71)
-    and drawn_minutes(tab, ".bar.cooling") == (60, 151)
+  expect bar_times(tab, "School", ".protected") == "2:00 PM – 2:15 PM"
+  expect bar_times(tab, "School", ".outage") == "1:10 PM – 2:22 PM"
+  expect bar_times(tab, "Paver", ".laying") == "1:00 PM – 1:11 PM"
+  expect bar_times(tab, "Paver", ".cooling") == "1:00 PM – 2:31 PM"
 
   tab.click("Protect the school")
   expect verdicts(tab) == ["Open all day"]
-}
-
-fn drawn_minutes(tab: BrowserTab, selector: Str) -> (Int, Int) {
-  (tracks, bar) = (tab.bounding_box(css(".tracks")), tab.bounding_box(css(selector)))
-  ends = [bar.x, bar.x + bar.width].map(
-    x => (300.0 * (x - tracks.x) / tracks.width).round().to_int_clamped(-1, 301)
-  )
-  (ends[0], ends[1])
 }
