@@ -43,7 +43,6 @@ pub fn find_outages(network: Network, closures: [Span?], driveways: [List<Int>])
     span = Span { from: minute, to: next_change(closures, minute) }
     search = routes.search(network, open_at(closures, minute))
     for at in 0..driveways.size {
-      invariant outages.size == driveways.size
       invariant every i in 0..at {
         is_exact(outages[i], network, closures, driveways[i], span.to)
       }

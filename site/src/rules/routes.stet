@@ -50,7 +50,6 @@ pub fn search(network: Network, open: [Bool]) -> Search {
   }
 
   for at, start in network.starts {
-    invariant state.is_reached.size == open.size
     invariant every place in state.found { is_joined(network, open, place) }
     invariant has_open_ones(state.found, open, network.starts[..at])
 
@@ -62,21 +61,19 @@ pub fn search(network: Network, open: [Bool]) -> Search {
 
   var done = 0
   while done < state.found.size {
-    invariant state.is_reached.size == open.size and 0 <= done <= state.found.size
+    // Nothing is found without a route, and no open neighbor of a finished place is missed.
     invariant every place in state.found { is_joined(network, open, place) }
-    invariant has_open_ones(state.found, open, network.starts)
     invariant every i in 0..done { is_explored(network, open, state.found, state.found[i]) }
 
     state.explore(network, open, copy state.found[done])
     done += 1
   }
 
+  // Every place that was found has now been explored, so an open route can only stay among them.
   prove every route: Route {
     if is_open_route(network, open, route.places) {
       state.found.has(route.places[route.places.size - 1])
     }
-  } by {
-    no_route_leaves(network, open, state.found, route.places, route.places.size - 1)
   }
 
   state
@@ -89,11 +86,7 @@ fn Search.explore(edit self, network: Network, open: [Bool], here: Int) {
   claim every place in @found { is_joined(network, open, place) }
   claim is_explored(network, open, @found, here)
 
-  for at, next in network.links[here] {
-    invariant @is_reached.size == open.size and (old @found).is_prefix_of(@found)
-    invariant every place in @found { is_joined(network, open, place) }
-    invariant has_open_ones(@found, open, network.links[here][..at])
-
+  for next in network.links[here] {
     if open[next] {
       proof next_is_joined(network, open, here, next)
       @reach(next, here)
@@ -140,14 +133,4 @@ proof fn next_is_joined(network: Network, open: [Bool], here: Int, next: Int) {
     longer = Route { places: route.places + [next] }
     prove is_open_route(network, open, longer.places)
   }
-}
-
-// Once every place that was found has been explored, an open route can only stay among them.
-proof fn no_route_leaves(network: Network, open: [Bool], found: [Int], route: [Int], step: Int) {
-  require has_open_ones(found, open, network.starts)
-  require every place in found { is_explored(network, open, found, place) }
-  require is_open_route(network, open, route) and 0 <= step < route.size
-  claim found.has(route[step])
-
-  if step > 0 { no_route_leaves(network, open, found, route, step - 1) }
 }

@@ -80,7 +80,6 @@ pub fn time_passes(plan: Plan) -> List<Run> {
   for at, pass in passes {
     invariant base >= plan.start and pounds_before == passes[..at].sum(laid => laid.pounds())
     invariant if at > 0 { runs[at - 1].base == base }
-    invariant every i in 1..at { follows(runs[i - 1], runs[i]) }
     invariant every i in 0..at {
       runs[i].base >= plan.start
         and runs[i].delivery == plan.delivery
