@@ -4,7 +4,7 @@ import ./addresses { Address, addresses }
 import ./network { network, panels }
 import ./plan { Plan }
 import ./routes { Search }
-import ./schedule { Run, Surface, closure, surface, time_passes }
+import ./schedule { Run, Surface, closure, is_closure_of, is_timed_by, surface, time_passes }
 import ./span { Hours, Span }
 
 // `closures` has an item for each of `panels`, and `outages` has one for each of `addresses`.
@@ -26,6 +26,12 @@ pub fn Day.new(plan: Plan) -> Day {
   claim every place in 0..panels.size {
     (result.closures[place] is none)
       == every run in result.runs { not run.pass.covers(panels[place]) }
+  }
+
+  // It closes as the paver enters it, and opens when it has cooled by the plan's rule.
+  claim result.runs == time_passes(plan)
+  claim every place in 0..panels.size {
+    is_closure_of(result.closures[place], panels[place], plan, result.runs)
   }
 
   runs = time_passes(plan)

@@ -1,5 +1,5 @@
 import ./pass { Pass, Quarters, Wait, Width }
-import ./plan { Plan }
+import ./plan { MinutesPerInch, Plan, TimeOfDay, TonsPerHour }
 import ./streets { Lane, Panel, Side, Station, Street }
 
 pub fn at(hour: Int, minute: Int) -> Int { hour * 60 + minute }
@@ -38,4 +38,16 @@ pub fn drawn_plan(strokes: [Stroke]) -> Plan {
   }
 
   plan
+}
+
+// A generated plan, whose settings vary too.
+pub data Sketch {
+  strokes: List<Stroke>,
+  start: TimeOfDay,
+  delivery: TonsPerHour,
+  cooling: MinutesPerInch,
+}
+
+pub fn Sketch.plan(self) -> Plan {
+  Plan { ..drawn_plan(@strokes), start: @start, delivery: @delivery, cooling: @cooling }
 }

@@ -47,6 +47,11 @@ pub fn Pass.count_before(self, panel: Panel) -> Int {
     0 <= result < @panel_count() and @panel_after(result) == panel
   }
 
+  // They're the ones between `from` and the nearer end of this one.
+  claim if @covers(panel) {
+    result == min((panel.station - @from).abs(), (panel.station + 1 - @from).abs())
+  }
+
   if @from < @to { panel.station - @from } else { @from - panel.station - 1 }
 }
 
@@ -59,7 +64,13 @@ pub fn Pass.overlaps(self, other: Pass) -> Bool {
 }
 
 pub fn Pass.panel_pounds(self) -> Int { panel_feet * @width * @thickness * pounds_per_quarter_inch }
-pub fn Pass.pounds(self) -> Int { @panel_count() * @panel_pounds() }
+
+pub fn Pass.pounds(self) -> Int {
+  // It's the mat's volume at 144 pounds a cubic foot, and a foot has 48 quarter inches.
+  claim result * 48 == (@to - @from).abs() * 25 * @width * @thickness * 144
+
+  @panel_count() * @panel_pounds()
+}
 
 pub fn Pass.reversed(self) -> Pass { Pass { ..self, from: @to, to: @from } }
 

@@ -60,8 +60,53 @@ spec fn follows(done: Run, next: Run) -> Bool {
   next.start() == done.end() + next.move_minutes + next.pass.wait
 }
 
+// When `count` panels of the pass at `at` are down. That's the day's start, plus every move and
+// wait so far, plus the time that the plant takes to deliver all the mix so far.
+spec fn laid_by(plan: Plan, runs: [Run], at: Int, count: Int) -> Int {
+  require 0 <= at < runs.size
+
+  idle = runs[..at + 1].sum(run => run.move_minutes + run.pass.wait)
+  pounds = runs[..at].sum(run => run.pass.pounds()) + count * runs[at].pass.panel_pounds()
+  plan.start + idle + minutes_to_deliver(pounds, plan.delivery)
+}
+
+// The plan gives minutes for each inch, and a thickness is in quarters.
+spec fn minutes_to_cool(plan: Plan, pass: Pass) -> Int {
+  (plan.cooling * pass.thickness).ceil_div(4)
+}
+
+// Whether the runs go by the plan's start, delivery rate and cooling rule.
+pub spec fn is_timed_by(plan: Plan, runs: [Run]) -> Bool {
+  every at, run in runs {
+    run.base == plan.start + runs[..at + 1].sum(it => it.move_minutes + it.pass.wait)
+      and run.pounds_before == runs[..at].sum(it => it.pass.pounds())
+      and run.delivery == plan.delivery
+      and run.cooling_minutes == minutes_to_cool(plan, run.pass)
+  }
+}
+
+// Whether `closed` lasts from when the paver enters this panel until all of it has cooled, and is
+// none if no pass paves it.
+pub spec fn is_closure_of(closed: Span?, panel: Panel, plan: Plan, runs: [Run]) -> Bool {
+  span = closed else return every run in runs { not run.pass.covers(panel) }
+  any at, run in runs {
+    run.pass.covers(panel)
+      and span.from == laid_by(plan, runs, at, run.pass.count_before(panel))
+      and span.to
+        == laid_by(plan, runs, at, run.pass.count_before(panel) + 1)
+          + minutes_to_cool(plan, run.pass)
+  }
+}
+
 pub fn time_passes(plan: Plan) -> List<Run> {
   claim result.map(run => run.pass) == plan.sequence.passes
+  claim is_timed_by(plan, result)
+
+  // The paver begins the day at its first pass, and moves from each one to the next.
+  claim if result.first() is some(first) { first.start() == plan.start + first.pass.wait }
+  claim every i in 1..result.size {
+    result[i].move_minutes == minutes_to_move(result[i - 1].pass, result[i].pass)
+  }
 
   // The paver is never on two passes at once.
   claim every i in 1..result.size { follows(result[i - 1], result[i]) }
@@ -79,7 +124,10 @@ pub fn time_passes(plan: Plan) -> List<Run> {
   var runs = List<Run>(), base: Int = plan.start, pounds_before = 0
   for at, pass in passes {
     invariant base >= plan.start and pounds_before == passes[..at].sum(laid => laid.pounds())
-    invariant if at > 0 { runs[at - 1].base == base }
+    invariant if at > 0 { runs[at - 1].base == base and runs[0].move_minutes == 0 }
+    invariant base == plan.start + runs.sum(run => run.move_minutes + run.pass.wait)
+    invariant pounds_before == runs.sum(run => run.pass.pounds())
+    invariant is_timed_by(plan, runs)
     invariant every i in 0..at {
       runs[i].base >= plan.start
         and runs[i].delivery == plan.delivery
@@ -108,6 +156,8 @@ pub fn time_passes(plan: Plan) -> List<Run> {
 // Unless it's carrying straight on, the paver goes by the shortest way along the streets, and is
 // set up again.
 fn minutes_to_move(done: Pass, next: Pass) -> Size {
+  claim if next.from == done.to and next.lane == done.lane { result == 0 } else { result >= 4 }
+
   if done.lane == next.lane and done.to == next.from { return 0 }
   here = place_of(done.panel_after(done.panel_count() - 1))
   search = routes.search(Network { ..network, starts: [here] }, List.filled(panels.size, true))
@@ -118,6 +168,9 @@ fn minutes_to_move(done: Pass, next: Pass) -> Size {
 // When this panel is closed, or none if it isn't paved today.
 pub fn closure(runs: [Run], panel: Panel) -> Span? {
   claim (result is none) == every run in runs { not run.pass.covers(panel) }
+  claim every plan: Plan {
+    if is_timed_by(plan, runs) { is_closure_of(result, panel, plan, runs) }
+  }
 
   run = try runs.first_where(run => run.pass.covers(panel))
   run.hot_span(run.pass.count_before(panel))

@@ -1,4 +1,4 @@
-import ./helpers { Stroke, at, drawn_plan, pass_on, plan_of }
+import ./helpers { Sketch, Stroke, at, drawn_plan, pass_on, plan_of }
 
 // This is 36 tons, which takes 12 minutes at 180 tons an hour, and then 80 to cool.
 const ten_panels = pass_on(:alder, :left, 0, 10)
@@ -50,4 +50,49 @@ test "a panel is milled, then hot, then open" {
   surfaces = [9, 10, 19, 20].map(minute => surface(Span { from: 10, to: 20 }, minute))
   expect surfaces == [:milled, :hot, :hot, :open]
   expect surface(none, 10) == :untouched
+}
+
+// Spreads out from one panel, a step at a time, until it meets the other.
+fn steps_between(from: Panel, to: Panel) -> Int {
+  var near = Set.of([place_of(from)]), steps = 0
+  while not near.has(place_of(to)) {
+    for next in near.keys().flat_map(place => network.links[place]) { near.add(next) }
+    steps += 1
+  }
+
+  steps
+}
+
+// Drives the paver a panel at a time, by the rules in README.md. A tick is so short that the plant
+// takes a whole number of them, three, to deliver a pound.
+fn closures_by_hand(plan: Plan) -> Map<Panel, Span> {
+  ticks_a_minute = plan.delivery * 100
+  var closed = Map<Panel, Span>(), ticks = plan.start * ticks_a_minute
+  var last: Panel? = none, stopped_at = 0
+  for pass in plan.sequence.passes {
+    step = if pass.to > pass.from { 1 } else { -1 }
+    var station: Int = pass.from
+    ticks += pass.wait * ticks_a_minute
+    while station != pass.to {
+      panel = Panel { lane: pass.lane, station: min(station, station + step) }
+      if last is some(left) and (left.lane != pass.lane or stopped_at != station) {
+        ticks += (4 + (steps_between(left, panel) * 25).ceil_div(200)) * ticks_a_minute
+      }
+
+      entered = ticks.ceil_div(ticks_a_minute)
+      ticks += 3 * (25 * pass.width * pass.thickness * 144 / 48)
+      cooled = ticks.ceil_div(ticks_a_minute) + (pass.thickness * plan.cooling).ceil_div(4)
+      closed[panel] = Span { from: entered, to: cooled }
+      station += step
+      (last, stopped_at) = (panel, station)
+    }
+  }
+
+  closed
+}
+
+test "every panel's times match a paver that's driven by hand" (sketch: Sketch) {
+  plan = sketch.plan()
+  (runs, expected) = (time_passes(plan), closures_by_hand(plan))
+  for panel in panels { expect closure(runs, panel) == expected.get(panel) }
 }
