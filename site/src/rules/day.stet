@@ -3,7 +3,7 @@ import ./access { find_outages, forever, has_way_out, is_exact, open_at }
 import ./addresses { Address, addresses }
 import ./network { network, panels }
 import ./plan { Plan }
-import ./routes { Search }
+import ./routes { Search, is_joined, is_linked }
 import ./schedule { Run, Surface, closure, is_closure_of, is_timed_by, surface, time_passes }
 import ./span { Hours, Span }
 
@@ -41,10 +41,33 @@ pub fn Day.new(plan: Plan) -> Day {
 }
 
 // The neighborhood at one minute. `is_reachable` has an item for each of `addresses`.
-pub data Snapshot { surfaces: List<Surface>, search: Search, is_reachable: List<Bool> }
+pub type Snapshot {
+  pub readonly surfaces: List<Surface>,
+  pub readonly search: Search,
+  pub readonly is_reachable: List<Bool>,
+}
+  // The search, which places the flags, is stopped by the panels that are drawn hot and no others.
+  claim @search.is_reached.size == @surfaces.size
+  claim every place in 0..@surfaces.size {
+    @search.is_reached[place] == is_joined(network, not_hot(@surfaces), place)
+  }
+  claim @search.leads_back(network)
+
+spec fn not_hot(surfaces: [Surface]) -> [Bool] { surfaces.map(drawn => drawn != :hot) }
 
 pub fn Day.at(self, minute: Size) -> Snapshot {
   claim result.is_reachable.size == addresses.size
+
+  // A panel is milled until it closes, hot while it's closed, and open from then on.
+  claim result.surfaces.size == @closures.size
+  claim every place, closed in @closures {
+    match result.surfaces[place] {
+      :untouched => closed is none
+      :milled => closed is some(span) and minute < span.from
+      :hot => closed is some(span) and span.from <= minute < span.to
+      :open => closed is some(span) and span.to <= minute
+    }
+  }
 
   // An address is reachable exactly when an unbroken open route joins it to the map's edge.
   claim every i in 0..addresses.size {
@@ -72,12 +95,23 @@ pub fn Day.at(self, minute: Size) -> Snapshot {
 // The shortest open route from one of its driveways to the map's edge, or no places if there's
 // none.
 pub fn Snapshot.way_out(self, address: Address) -> List<Int> {
+  claim result.is_empty()
+    == not any place in address.driveways { is_joined(network, not_hot(@surfaces), place) }
+
+  // It leads from a driveway to the edge without a break, and nobody is sent over hot asphalt.
+  claim if result.first() is some(first) { address.driveways.has(first) }
+  claim if result.last() is some(last) { network.starts.has(last) }
+  claim every i in 1..result.size { is_linked(network, result[i], result[i - 1]) }
+  claim every place in result { @surfaces.get(place) is some(:untouched | :milled | :open) }
+
   ways = address.driveways.map(place => @search.way_back(place))
   ways.filter(way => not way.is_empty()).min_by(way => way.size) else []
 }
 
 // Whether this place could be driven on, but has no way out.
 pub fn Snapshot.is_stranded(self, place: Int) -> Bool {
+  claim result == (@surfaces[place] != :hot and not is_joined(network, not_hot(@surfaces), place))
+
   @surfaces[place] != :hot and not @search.is_reached[place]
 }
 

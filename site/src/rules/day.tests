@@ -66,3 +66,25 @@ test "the hours match a plain flood over the surfaces" (strokes: List<Stroke>, e
     expect day.outages[i].has(minute) == not address.driveways.any(place => is_out[place])
   }
 }
+
+// The fewest panels by which each place can get out, or none if it can't.
+fn panels_to_edge(surfaces: [Surface]) -> List<Int?> {
+  var fewest = List<Int?>.filled(panels.size, none), ring = network.starts, count = 1
+  while not ring.is_empty() {
+    fresh = Set.of(ring.filter(place => surfaces[place] != :hot and fewest[place] is none)).keys()
+    for place in fresh { fewest[place] = count }
+    ring = fresh.flat_map(place => network.links[place])
+    count += 1
+  }
+
+  fewest
+}
+
+test "the way out that's traced is as short as any" (strokes: List<Stroke>, elapsed: u8) {
+  snapshot = Day(drawn_plan(strokes)).at(at(7, 0) + 2 * Int(elapsed))
+  fewest = panels_to_edge(snapshot.surfaces)
+  for address in addresses {
+    shortest = address.driveways.filter_map(place => fewest[place]).min() else 0
+    expect snapshot.way_out(address).size == shortest
+  }
+}

@@ -11,7 +11,7 @@ spec fn is_open_route(network: Network, open: [Bool], route: [Int]) -> Bool {
     and every i in 1..route.size { is_linked(network, route[i - 1], route[i]) }
 }
 
-spec fn is_linked(network: Network, from: Int, to: Int) -> Bool {
+pub spec fn is_linked(network: Network, from: Int, to: Int) -> Bool {
   0 <= from < network.links.size and network.links[from].has(to)
 }
 
@@ -31,6 +31,16 @@ pub type Search { pub readonly is_reached: List<Bool>, came_from: List<Int?>, fo
   claim every place in 0..@is_reached.size { @is_reached[place] == @found.has(place) }
   claim every place in @found { 0 <= place < @is_reached.size }
 
+// Whether each place that's been reached is a start, or was reached in one step from another.
+pub spec fn Search.leads_back(self, network: Network) -> Bool {
+  @came_from.size == @is_reached.size and every place in @found {
+    match @came_from[place] {
+      some(previous) => @found.has(previous) and is_linked(network, previous, place)
+      none => network.starts.has(place)
+    }
+  }
+}
+
 fn Search.reach(edit self, place: Int, from: Int?) {
   if @is_reached[place] { return }
   @is_reached[place] = true
@@ -42,6 +52,7 @@ fn Search.reach(edit self, place: Int, from: Int?) {
 pub fn search(network: Network, open: [Bool]) -> Search {
   claim result.is_reached.size == open.size
   claim every place in 0..open.size { result.is_reached[place] == is_joined(network, open, place) }
+  claim result.leads_back(network)
 
   var state = Search {
     is_reached: List.filled(open.size, false),
@@ -82,6 +93,8 @@ pub fn search(network: Network, open: [Bool]) -> Search {
 fn Search.explore(edit self, network: Network, open: [Bool], here: Int) {
   proved require @is_reached.size == open.size and is_joined(network, open, here)
   proved require every place in @found { is_joined(network, open, place) }
+  proved require @leads_back(network) and @found.has(here)
+  claim @leads_back(network)
   claim @is_reached.size == open.size and (old @found).is_prefix_of(@found)
   claim every place in @found { is_joined(network, open, place) }
   claim is_explored(network, open, @found, here)
@@ -94,8 +107,21 @@ fn Search.explore(edit self, network: Network, open: [Bool], here: Int) {
   }
 }
 
+// Whether the way is unbroken, keeps to the places that were reached, and ends at a start.
+pub spec fn Search.is_way_back(self, network: Network, way: [Int]) -> Bool {
+  way.size > 0
+    and network.starts.has(way[way.size - 1])
+    and (every place in way { @found.has(place) })
+    and every i in 1..way.size { is_linked(network, way[i], way[i - 1]) }
+}
+
 // The places from this one back to a start, or no places if it wasn't reached.
 pub fn Search.way_back(self, place: Int) -> List<Int> {
+  claim result.first() == if @is_reached[place] { some(place) } else { none }
+  claim every network: Network {
+    if @leads_back(network) and @is_reached[place] { @is_way_back(network, result) }
+  }
+
   if not @is_reached[place] { return [] }
   var way: List<Int> = [place]
   while @came_from[way[way.size - 1]] is some(previous) { way.push(previous) }
