@@ -1,7 +1,8 @@
-import test_tabs { css, open_tab }
-import ../driver { open_plan, open_two_passes }
-import ../rules/helpers { pass_on, plan_of }
+import test_tabs { BrowserTab, css, open_tab }
+import ../driver { flagged, open_plan, open_two_passes }
+import ../rules/helpers { busy_plan, pass_on, plan_of }
 import ../rules/pass { Pass }
+import ../rules/span { Span }
 
 with test_tabs
 
@@ -54,4 +55,69 @@ test "a broken protection is pointed out before printing, and only the notices a
   expect not tab.is_visible(css(".top, .sidebar, .print-bar"))
   last = tab.bounding_box(css(".door-notice:last-child"))
   expect last.y + last.height <= tab.bounding_box(css(".planner")).height + 1.0
+}
+
+// Reads "7:09 AM" or "1:00 AM 2 days later" as a resident would, without the page's own code.
+fn read_time(text: Str) -> Int {
+  words = text.replace(":", " ").words().list().map(word => "{word}")
+  numbers = words.filter_map(word => word.to_int())
+  days = if words.has("next") { 1 } else { numbers.get(2) else 0 }
+  (days * 24 + numbers[0] % 12 + if words[2] == "PM" { 12 } else { 0 }) * 60 + numbers[1]
+}
+
+// `label` is what the map writes on the building.
+data Printed { label: Text, spans: List<Span> = [] }
+
+fn label_of(title: Str) -> Text {
+  if title.ends_with("(fire station)") { return "Fire station" }
+  if title.ends_with("(school)") { "Millbrook School" } else { title.cut(' ').0 }
+}
+
+fn read_notices(tab: BrowserTab) -> List<Printed> {
+  var printed = List<Printed>()
+  for line in tab.texts(css(".door-notice dt, .door-notice dd:not(.muted)")) {
+    match line.cut_text(" – ") {
+      (from, some(to)) =>
+        printed[printed.size - 1].spans.push(Span { from: read_time(from), to: read_time(to) })
+      (title, none) => printed.push(Printed { label: label_of(title) })
+    }
+  }
+
+  printed
+}
+
+// Sets the clock to both ends of the day, and to both sides of up to `most` of the printed times.
+fn compare_notices_with_map(tab: BrowserTab, most: Int) {
+  tab.click("Door notices")
+  printed = read_notices(tab)
+  tab.click("Plan sheet")
+
+  changes = Set.of(printed.flat_map(it => it.spans.flat_map(span => [span.from, span.to]))).keys()
+  var minutes = ["min", "max"].filter_map(end => tab.attribute("Time of day", end)?.to_int())
+  for at in 0..min(most, changes.size) {
+    change = changes[at * changes.size / min(most, changes.size)]
+    minutes.extend([max(change - 1, 0), change])
+  }
+
+  for minute in minutes {
+    tab.type("Time of day", "{minute}")
+    expect tab.texts(css(".readout .time")).map(shown => read_time(shown)) == [minute]
+    warned = printed.filter(it => it.spans.any(span => span.from <= minute < span.to))
+    expect flagged(tab) == warned.map(it => it.label)
+
+    // A home's flag is placed apart from its color.
+    homes = warned.count(it => it.label.to_int() is not none)
+    expect tab.count(css(".home .flag")) == homes and tab.count(css(".home.cut-off .flag")) == homes
+  }
+}
+
+test "the example's printed hours are when the map flags those addresses" {
+  set_time_limit(180s)
+  compare_notices_with_map(open_tab("/"), 20)
+}
+
+// Each plan takes seconds, so these come from a few seeds, and not from a parameter's 200 runs.
+test "a generated plan's printed hours agree with its flags too" {
+  set_time_limit(180s)
+  compare_notices_with_map(open_plan(busy_plan(each(1, 2, 3, 4, 5, 6))), 8)
 }

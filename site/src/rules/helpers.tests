@@ -1,6 +1,7 @@
+import random
 import ./pass { Pass, Quarters, Wait, Width }
 import ./plan { MinutesPerInch, Plan, TimeOfDay, TonsPerHour }
-import ./streets { Lane, Panel, Side, Station, Street }
+import ./streets { Lane, Panel, Side, Station, Street, lanes }
 
 pub fn at(hour: Int, minute: Int) -> Int { hour * 60 + minute }
 
@@ -50,4 +51,24 @@ pub data Sketch {
 
 pub fn Sketch.plan(self) -> Plan {
   Plan { ..drawn_plan(@strokes), start: @start, delivery: @delivery, cooling: @cooling }
+}
+
+// Twenty strokes at random, with settings that the page offers. Most follow on without a wait, so
+// that several lanes are hot at once.
+pub fn busy_plan(seed: u64) -> Plan {
+  var dice = random.new(seed), strokes = List<Stroke>()
+  for _ in 0..20 {
+    lane = lanes[dice.below(lanes.size)]
+    strokes.push(Stroke {
+      lane,
+      start: dice.below(lane.street.length),
+      goal: dice.below(lane.street.length),
+      width: 8 + dice.below(9),
+      thickness: 4 + dice.below(13),
+      wait: if dice.below(8) == 0 { dice.below(241) } else { 0 },
+    })
+  }
+
+  start = 5 * 60 + 15 * dice.below(61)
+  Sketch { strokes, start, delivery: 50 + dice.below(351), cooling: 10 + dice.below(111) }.plan()
 }

@@ -12,6 +12,8 @@ pub data Entry { address: Address, hours: Hours }
 pub data Notice { street: Street, entries: List<Entry>, hours: Hours }
 
 pub fn notice_for(street: Street, day: Day) -> Notice {
+  claim result.street == street
+
   // It lists all of the street's addresses, and no others.
   claim every address in addresses {
     (address.street() == street) == result.entries.any(entry => entry.address == address)
@@ -34,7 +36,39 @@ pub fn notice_for(street: Street, day: Day) -> Notice {
   Notice { street, entries, hours: union(entries.map(entry => entry.hours)) }
 }
 
+// Whether its street's notice gives this address every minute in which it has no way out.
+spec fn is_warned(address: Address, notices: [Notice], day: Day) -> Bool {
+  every minute: Size {
+    has_way_out(network, day.closures, address.driveways, minute) or any notice in notices {
+      notice.street == address.street()
+        and any entry in notice.entries { entry.address == address and entry.hours.has(minute) }
+    }
+  }
+}
+
 // A street needs a notice if anyone on it is cut off, whether or not it's being paved itself.
 pub fn needed_notices(day: Day) -> List<Notice> {
-  Street.all.map(street => notice_for(street, day)).filter(notice => not notice.hours.is_empty())
+  // Nobody is cut off without notice.
+  claim every address in addresses { is_warned(address, result, day) }
+
+  // Each is a street's whole notice. No street gets two, or one that it doesn't need.
+  claim every notice in result {
+    notice == notice_for(notice.street, day) and not notice.hours.is_empty()
+  }
+  claim every later in 0..result.size {
+    every earlier in 0..later { result[earlier].street != result[later].street }
+  }
+
+  var needed = List<Notice>()
+  for at, street in Street.all {
+    invariant every notice in needed { Street.all[..at].has(notice.street) }
+    invariant every address in addresses {
+      if Street.all[..at].has(address.street()) { is_warned(address, needed, day) }
+    }
+
+    notice = notice_for(street, day)
+    if not notice.hours.is_empty() { needed.push(notice) }
+  }
+
+  needed
 }
