@@ -57,6 +57,16 @@ test "a broken protection is pointed out before printing, and only the notices a
   expect last.y + last.height <= tab.bounding_box(css(".planner")).height + 1.0
 }
 
+test "either protection alone gives the warning beside Print, and neither gives none" {
+  tab = open_tab("/")
+  tab.click("Door notices")
+  (fire_station, school) = ("Protect the fire station all day", "Protect the school")
+  for (switch, warns) in [(fire_station, true), (school, false), (fire_station, true)] {
+    tab.click(switch)
+    expect tab.is_visible("This plan still cuts off a protected place.") == warns
+  }
+}
+
 // Reads "7:09 AM" or "1:00 AM 2 days later" as a resident would, without the page's own code.
 fn read_time(text: Str) -> Int {
   words = text.replace(":", " ").words().list().map(word => "{word}")

@@ -55,6 +55,7 @@ pub fn needed_notices(day: Day) -> List<Notice> {
   claim every notice in result {
     notice == notice_for(notice.street, day) and not notice.hours.is_empty()
   }
+
   claim every later in 0..result.size {
     every earlier in 0..later { result[earlier].street != result[later].street }
   }

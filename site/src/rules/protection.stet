@@ -20,6 +20,12 @@ pub fn dismissal(plan: Plan) -> Protection {
 }
 
 pub fn protections(plan: Plan) -> List<Protection> {
+  claim every protected: Protection {
+    result.has(protected)
+      == ((plan.protects_fire_station and protected == all_day_for_fire)
+        or (plan.protects_school and protected == dismissal(plan)))
+  }
+
   var chosen = List<Protection>()
   if plan.protects_fire_station { chosen.push(all_day_for_fire) }
   if plan.protects_school { chosen.push(dismissal(plan)) }
@@ -38,6 +44,25 @@ pub fn Protection.breaches(self, day: Day) -> List<Span> {
   day.outages[@address].within(@span)
 }
 
+spec fn traps_fire_station(plan: Plan, day: Day, minute: Size) -> Bool {
+  plan.protects_fire_station
+    and not has_way_out(network, day.closures, fire_station.driveways, minute)
+}
+
+spec fn traps_school(plan: Plan, day: Day, minute: Size) -> Bool {
+  plan.protects_school
+    and plan.dismissal <= minute < plan.dismissal + plan.dismissal_minutes
+    and not has_way_out(network, day.closures, school.driveways, minute)
+}
+
 pub fn breaches(plan: Plan, day: Day) -> List<Span> {
+  claim every minute: Size {
+    result.any(span => span.has(minute))
+      == (traps_fire_station(plan, day, minute) or traps_school(plan, day, minute))
+  }
+
+  // So that there's no warning without cause, each has at least one of the day's minutes.
+  claim every span in result { 0 <= span.from < span.to }
+
   protections(plan).flat_map(protected => protected.breaches(day))
 }
