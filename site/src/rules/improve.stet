@@ -10,8 +10,9 @@ import ./sequence { Sequence }
 pub data Score { breach_minutes: Int, cut_off_minutes: Int, all_open: Int }
 pub Score is Ordered
 
-pub fn score(plan: Plan) -> Score {
-  day = Day(plan)
+pub fn score(plan: Plan, day: Day) -> Score {
+  claim (result.breach_minutes > 0) == not breaches(plan, day).is_empty()
+
   Score {
     breach_minutes: breaches(plan, day).sum(span => span.minutes()),
     cut_off_minutes: day.cut_off_minutes(),
@@ -19,13 +20,34 @@ pub fn score(plan: Plan) -> Score {
   }
 }
 
-pub type Improver { pub readonly best: Plan, pub readonly best_score: Score, dice: random.Rng }
+pub type Improver {
+  original: Plan,
+  pub readonly best: Plan,
+  pub readonly best_score: Score,
+  dice: random.Rng,
+}
+  // Only the order and the directions differ from the plan that the search began with.
+  claim @best == Plan { ..@original, sequence: @best.sequence }
+  claim @best.sequence.is_reordering_of(@original.sequence)
+  claim @best.sequence.weight() == @original.sequence.weight()
+
+  // The score is that plan's own, and no worse than the first.
+  claim @best_score == score(@best, Day(@best))
+  claim @best_score <= score(@original, Day(@original))
 
 pub fn Improver.new(plan: Plan, seed: u64) -> Improver {
-  Improver { best: plan, best_score: score(plan), dice: random.new(seed) }
+  claim result.original == plan and result.best == plan
+
+  Improver {
+    original: plan,
+    best: plan,
+    best_score: score(plan, Day(plan)),
+    dice: random.new(seed),
+  }
 }
 
 pub fn Improver.try_another(edit self) {
+  claim @original == old @original
   claim @best.sequence.weight() == old @best.sequence.weight()
   claim @best_score.breach_minutes <= old @best_score.breach_minutes
 
@@ -35,12 +57,13 @@ pub fn Improver.try_another(edit self) {
   shuffle_once(edit candidate.sequence, edit @dice)
   if @dice.below(2) == 0 { shuffle_once(edit candidate.sequence, edit @dice) }
 
-  candidate_score = score(candidate)
+  candidate_score = score(candidate, Day(candidate))
   if candidate_score < @best_score { (@best, @best_score) = (candidate, candidate_score) }
 }
 
 fn shuffle_once(edit sequence: Sequence, edit dice: random.Rng) {
   claim sequence.weight() == old sequence.weight()
+  claim sequence.is_reordering_of(old sequence)
 
   count = sequence.passes.size
   if count == 0 { return }

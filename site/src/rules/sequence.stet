@@ -17,6 +17,13 @@ pub fn Sequence.new() -> Sequence { Sequence { passes: [] } }
 // The claims use this in place of `pounds`, since its sum can't overflow.
 pub spec fn Sequence.weight(self) -> Int { @passes.sum(pass => pass.pounds()) }
 
+// Whether it has the same passes as the other, in any order and either direction.
+pub spec fn Sequence.is_reordering_of(self, other: Sequence) -> Bool {
+  is_permutation(@passes.map(undirected), other.passes.map(undirected))
+}
+
+spec fn undirected(pass: Pass) -> Pass { Pass { ..pass, from: pass.low(), to: pass.high() } }
+
 pub fn Sequence.pounds(self) -> Int {
   claim result == @weight()
 
@@ -40,6 +47,7 @@ pub fn Sequence.add(edit self, pass: Pass) -> Bool {
 
 pub fn Sequence.remove(edit self, at: Size) {
   claim @weight() == old @weight() - (old @passes[at]).pounds()
+  claim @passes == (old @passes).without(at)
 
   _ = @passes.remove(at)
 }
@@ -58,6 +66,7 @@ pub fn Sequence.split(edit self, at: Size, station: Station) {
 pub fn Sequence.move(edit self, from: Size, to: Size) {
   claim @weight() == old @weight()
   claim @passes[to] == old @passes[from] and @passes.without(to) == (old @passes).without(from)
+  claim @is_reordering_of(old self)
 
   pass = @passes.remove(from)
   @passes.insert(to, pass)
@@ -65,6 +74,7 @@ pub fn Sequence.move(edit self, from: Size, to: Size) {
 
 pub fn Sequence.reverse(edit self, at: Size) {
   claim @weight() == old @weight()
+  claim @is_reordering_of(old self) and @passes[at].from == old @passes[at].to
 
   @passes[at] = @passes[at].reversed()
 }
