@@ -39,6 +39,8 @@ The brief leaves these open, so they're this page's own choices.
   through their lots.
 - Protection warns, and never refuses an edit, since the way to a good plan often goes through a bad
   one. The warning is repeated beside the Print button.
+- The search never cuts off a protected place that the plan kept open, even where that would free the
+  other one for longer.
 
 ## What's proved
 

@@ -3,7 +3,7 @@
 import random
 import ./day { Day }
 import ./plan { Plan }
-import ./protection { breaches }
+import ./protection { Protection, breaches, protections }
 import ./sequence { Sequence }
 
 // Lower is better, and each field only matters when those above it are equal.
@@ -22,6 +22,7 @@ pub fn score(plan: Plan, day: Day) -> Score {
 
 pub type Improver {
   original: Plan,
+  kept: List<Protection>,
   pub readonly best: Plan,
   pub readonly best_score: Score,
   dice: random.Rng,
@@ -35,13 +36,21 @@ pub type Improver {
   claim @best_score == score(@best, Day(@best))
   claim @best_score <= score(@original, Day(@original))
 
+  // A protected place that stayed open is never cut off, even to free the other one for longer.
+  claim every protected in protections(@original) {
+    @kept.has(protected) == protected.is_kept(Day(@original))
+  }
+  claim every protected in @kept { protected.is_kept(Day(@best)) }
+
 pub fn Improver.new(plan: Plan, seed: u64) -> Improver {
   claim result.original == plan and result.best == plan
 
+  day = Day(plan)
   Improver {
     original: plan,
+    kept: protections(plan).filter(protected => protected.is_kept(day)),
     best: plan,
-    best_score: score(plan, Day(plan)),
+    best_score: score(plan, day),
     dice: random.new(seed),
   }
 }
@@ -57,7 +66,9 @@ pub fn Improver.try_another(edit self) {
   shuffle_once(edit candidate.sequence, edit @dice)
   if @dice.below(2) == 0 { shuffle_once(edit candidate.sequence, edit @dice) }
 
-  candidate_score = score(candidate, Day(candidate))
+  day = Day(candidate)
+  if not @kept.all(protected => protected.is_kept(day)) { return }
+  candidate_score = score(candidate, day)
   if candidate_score < @best_score { (@best, @best_score) = (candidate, candidate_score) }
 }
 

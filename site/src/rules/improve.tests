@@ -1,6 +1,7 @@
 import ./example { example_plan }
 import ./helpers { at, pass_on, plan_of }
-import ./protection { protections }
+import ./pass { Pass }
+import ./protection { all_day_for_fire, protections }
 
 test "the example breaks both protections, and reordering alone mends them" {
   example = example_plan()
@@ -21,4 +22,20 @@ test "a score counts the protected minutes and everyone's minutes, and when the 
   expect score(plan, Day(plan)) == expected
   expect score(Plan { ..plan, protects_fire_station: false }, Day(plan))
     == Score { ..expected, breach_minutes: 0 }
+}
+
+// Another order frees the school's 41 minutes, by cutting the fire station off for 5.
+test "the search doesn't cut off the fire station to free the school" {
+  passes = [
+    pass_on(:mill, :left, 19, 20),
+    Pass { ..pass_on(:schoolhouse, :left, 0, 46), thickness: 10 },
+    pass_on(:depot, :left, 14, 15),
+    pass_on(:mill, :right, 0, 46),
+  ]
+
+  plan = Plan { ..plan_of(passes), start: at(12, 45) }
+  var improver = Improver(plan, 1)
+  expect all_day_for_fire.breaches(Day(plan)) == [] and improver.best_score.breach_minutes == 41
+  for _ in 0..100 { improver.try_another() }
+  expect all_day_for_fire.breaches(Day(improver.best)) == []
 }

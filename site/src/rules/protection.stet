@@ -7,7 +7,7 @@ import ./plan { Plan }
 import ./span { Span }
 
 // `address` is a position in `addresses`.
-pub data Protection { address: Size, span: Span }
+pub data Protection { address: Size, span: Span } where address < addresses.size
 
 pub const all_day_for_fire = Protection {
   address: index_of(fire_station),
@@ -34,7 +34,6 @@ pub fn protections(plan: Plan) -> List<Protection> {
 
 // The protected minutes in which the address is cut off.
 pub fn Protection.breaches(self, day: Day) -> List<Span> {
-  require @address < addresses.size
   claim every minute: Size {
     result.any(span => span.has(minute))
       == (@span.has(minute)
@@ -42,6 +41,18 @@ pub fn Protection.breaches(self, day: Day) -> List<Span> {
   }
 
   day.outages[@address].within(@span)
+}
+
+pub fn Protection.is_kept(self, day: Day) -> Bool {
+  claim if result {
+    every minute: Size {
+      if @span.has(minute) {
+        has_way_out(network, day.closures, addresses[@address].driveways, minute)
+      }
+    }
+  }
+
+  @breaches(day).is_empty()
 }
 
 spec fn traps_fire_station(plan: Plan, day: Day, minute: Size) -> Bool {
