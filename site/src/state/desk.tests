@@ -1,0 +1,220 @@
+import json
+import random
+import test_tabs { BrowserTab, css, role, wait }
+import ../driver { click_map, flagged, open_plan, pass_lanes, pass_times, point_at, totals }
+import ../map/geometry { lane_center, panel_center }
+import ../rules/helpers { pass_on, plan_of }
+import ../wording
+
+with test_tabs
+
+// Every control that changes the plan.
+type Edit =
+  | stroke
+  | click_lane
+  | add_from_menu
+  | split_on_map
+  | split_in_editor
+  | move
+  | reverse
+  | reverse_by_key
+  | delete
+  | delete_by_key
+  | width
+  | thickness
+  | wait
+  | start
+  | delivery
+  | cooling
+  | protect_fire_station
+  | protect_school
+  | dismissal
+  | dismissal_minutes
+  | search
+  | clear
+  | load_example
+
+const settings: List<Text> = [
+  "Start",
+  "Delivery, in tons an hour",
+  "Cooling, in minutes for each inch",
+  "Dismissal begins",
+  "Dismissal lasts",
+]
+
+// The plan that's saved, and what the page shows of it.
+data Reading { plan: Plan, shown: List<List<Text>> }
+
+fn saved_plan(tab: BrowserTab) -> Plan {
+  json.try_decode<Plan>(tab.stored(:local, "plan") else "") else panic("no plan is saved")
+}
+
+fn read(tab: BrowserTab) -> Reading {
+  shown: List<List<Text>> = [
+    pass_lanes(tab),
+    pass_times(tab),
+    totals(tab),
+    flagged(tab),
+    tab.texts(css(".protections .verdict p, .impact, .protect:has(:checked)")),
+    settings.map(label => tab.value(label)),
+  ]
+
+  Reading { plan: saved_plan(tab), shown }
+}
+
+fn select_pass(tab: BrowserTab, at: Int) {
+  if tab.count(css("#pass-{at}.selected")) == 0 { tab.click(css("#pass-{at} .pass-number")) }
+}
+
+fn enter(tab: BrowserTab, label: Str, number: Int) {
+  tab.type(label, "{number}")
+  tab.press("enter")
+}
+
+// Makes the edit with a value that differs from the plan's. One that needs a pass takes that at
+// `at`.
+fn make(tab: BrowserTab, kind: Edit, plan: Plan, at: Size) {
+  passes = plan.sequence.passes
+  gap = plan.sequence.first_gaps().max_by(it => it.panel_count()) else panic("the map is full")
+  if kind is :split_in_editor | :reverse_by_key | :delete_by_key | :width | :thickness | :wait {
+    select_pass(tab, at)
+  }
+
+  match kind {
+    :stroke => {
+      (from, to) = (panel_center(gap.panel_after(5)), panel_center(gap.panel_after(1)))
+      point_at(tab, from.x, from.y)
+      tab.pointer_down()
+      point_at(tab, to.x, to.y)
+      tab.pointer_up()
+    }
+    :click_lane => {
+      middle = panel_center(gap.panel_after(3))
+      click_map(tab, middle.x, middle.y)
+    }
+    :add_from_menu => {
+      tab.click("Add")
+      tab.click(role(:menuitem, gap.lane.title()))
+    }
+    :split_on_map => {
+      cut = lane_center(passes[at].lane, F64(passes[at].low() + 1))
+      tab.click("Split")
+      click_map(tab, cut.x, cut.y)
+      tab.click("Lay")
+    }
+    :split_in_editor => tab.click("Split pass")
+    :move => tab.drag(css("#pass-1 b"), css("#pass-0 b"))
+    :reverse => tab.click("Reverse pass {at + 1}")
+    :reverse_by_key => tab.press_in("Close pass", "r")
+    :delete => tab.click("Delete pass {at + 1}")
+    :delete_by_key => tab.press_in("Close pass", "delete")
+    :width => enter(tab, "Width, in feet", 8 + (passes[at].width + 1) % 8)
+    :thickness => tab.type("Thickness", wording.inches(passes[at].thickness + 3))
+    :wait => enter(tab, "Wait first, in minutes", passes[at].wait + 25)
+    :start => tab.type("Start", wording.time(plan.start + 45))
+    :delivery => enter(tab, "Delivery, in tons an hour", plan.delivery + 35)
+    :cooling => enter(tab, "Cooling, in minutes for each inch", plan.cooling + 15)
+    :protect_fire_station => tab.click("Protect the fire station all day")
+    :protect_school => tab.click("Protect the school")
+    :dismissal => tab.type("Dismissal begins", wording.time(plan.dismissal - 90))
+    :dismissal_minutes => tab.type("Dismissal lasts", "{plan.dismissal_minutes - 15} min")
+    :search => {
+      tab.click("Find a better order")
+
+      // Its report covers part of the map until it fades.
+      wait(15s)
+    }
+    :clear => tab.click("Clear")
+    :load_example => tab.click("Load the example day")
+  }
+}
+
+// What was read after each edit that can still be reached, and which of those should be showing.
+data Trail { readings: List<Reading>, at: Int = 0 }
+
+fn Trail.compare(self, tab: BrowserTab) {
+  expect read(tab) == @readings[@at]
+  expect tab.is_disabled("Undo") == (@at == 0)
+  expect tab.is_disabled("Redo") == (@at == @readings.size - 1)
+
+  // The selection isn't part of the history, but its fields have to follow the plan.
+  if tab.texts(css(".pass.selected .pass-number")).first()?.to_int() is some(number) {
+    pass = @readings[@at].plan.sequence.passes[number - 1]
+    expect ["Width, in feet", "Thickness", "Wait first, in minutes"].map(label => tab.value(label))
+      == ["{pass.width}", "{pass.thickness}", "{pass.wait}"]
+  }
+}
+
+fn Trail.record(edit self, tab: BrowserTab, kind: Edit, edit dice: random.Rng) {
+  before = copy @readings[@at].plan
+  passes = before.sequence.passes
+  splittable = List.filled_by(passes.size, at => at).filter(at => passes[at].panel_count() > 1)
+  make(
+    tab,
+    kind,
+    before,
+    if passes.is_empty() { 0 } else { splittable[dice.below(splittable.size)] },
+  )
+  after = read(tab)
+  if kind is :split_on_map | :split_in_editor | :move | :reverse | :reverse_by_key | :search {
+    expect after.plan.sequence.pounds() == before.sequence.pounds()
+  }
+
+  // A search that finds nothing better is no step.
+  expect after.plan != before or kind == :search
+  if after.plan != before {
+    @at += 1
+    @readings.truncate(@at)
+    @readings.push(after)
+  }
+
+  @compare(tab)
+}
+
+fn Trail.walk_to(edit self, tab: BrowserTab, goal: Int) {
+  while @at != goal {
+    tab.click(if goal < @at { "Undo" } else { "Redo" })
+    @at += if goal < @at { -1 } else { 1 }
+    @compare(tab)
+  }
+}
+
+test "a mixed run of every kind of edit is undone and redone, a step at a time" {
+  set_time_limit(300s)
+  var dice = random.new(each(1, 2))
+  var kinds = Edit.all.filter(kind => kind is not :clear | :load_example)
+  dice.shuffle(edit kinds)
+
+  // The example is only offered once the plan is clear.
+  cleared_at = dice.below(kinds.size)
+  kinds.insert(cleared_at, :clear)
+  kinds.insert(cleared_at + 1, :load_example)
+
+  tab = open_plan(example_plan())
+  var trail = Trail { readings: [read(tab)] }
+  for kind in kinds {
+    trail.record(tab, kind, edit dice)
+
+    // Now and then an edit is taken back, so that the next one has to drop what could be redone.
+    if kind != :clear and dice.below(4) == 0 {
+      trail.record(tab, :delete, edit dice)
+      trail.walk_to(tab, trail.at - 1)
+    }
+  }
+
+  trail.walk_to(tab, 0)
+  trail.walk_to(tab, trail.readings.size - 1)
+}
+
+test "an edit that changes nothing is no step, and leaves what could be redone" {
+  set_time_limit(120s)
+  tab = open_plan(plan_of([pass_on(:alder, :left, 0, 1)]))
+  tab.click("Reverse pass 1")
+  reversed = saved_plan(tab)
+  tab.click("Undo")
+  tab.click("Find a better order")
+  wait(2s)
+  expect tab.has_text(css(".toast"), "No better order turned up.") and tab.is_disabled("Undo")
+  tab.click("Redo")
+  expect saved_plan(tab) == reversed
+}
