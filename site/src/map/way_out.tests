@@ -24,8 +24,10 @@ test "a house shows its way out, loses it to the minute, and gets it back" {
 
   set_clock(tab, 7, 9)
   expect card(tab)[1] == "No way out until 8:29 AM" and tab.count(css(".route")) == 0
+  expect tab.count(css(".address-status.broken")) == 1
   set_clock(tab, 8, 29)
   expect card(tab)[1] == "Can get out from now on" and tab.count(css(".route")) == 1
+  expect tab.count(css(".address-status.broken")) == 0
   tab.press("escape")
   expect card(tab).is_empty()
 }

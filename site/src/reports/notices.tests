@@ -29,6 +29,7 @@ test "an address that's cut off twice is told both times, and the notices follow
   tab.click("Door notices")
   twice = "6 Wren Court 7:09 AM – 8:29 AM 9:28 AM – 10:49 AM"
   expect tab.texts(css(".door-notice dl div"))[3] == twice
+  expect tab.texts(css(".street-hours li"))[1..] == ["7:09 AM – 8:29 AM", "9:28 AM – 10:49 AM"]
   tab.click("Delete pass 1")
   expect tab.texts(css(".street-hours li")) == ["9:00 AM – 10:22 AM"]
   tab.click("Undo")

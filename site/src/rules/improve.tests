@@ -39,3 +39,10 @@ test "the search doesn't cut off the fire station to free the school" {
   for _ in 0..100 { improver.try_another() }
   expect all_day_for_fire.breaches(Day(improver.best)) == []
 }
+
+test "protection counts before everyone's time, and that before an early finish" {
+  middling = Score { breach_minutes: 5, cut_off_minutes: 500, all_open: 900 }
+  expect Score { breach_minutes: 4, cut_off_minutes: 999, all_open: 999 } < middling
+  expect Score { ..middling, cut_off_minutes: 499, all_open: 999 } < middling
+  expect Score { ..middling, all_open: 899 } < middling
+}

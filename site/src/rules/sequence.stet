@@ -72,20 +72,36 @@ pub fn Sequence.move(edit self, from: Size, to: Size) {
   @passes.insert(to, pass)
 }
 
+spec fn Sequence.differs_only_at(self, at: Int, other: Sequence) -> Bool {
+  @passes.size == other.passes.size
+    and every i, pass in @passes { i == at or pass == other.passes[i] }
+}
+
 pub fn Sequence.reverse(edit self, at: Size) {
   claim @weight() == old @weight()
-  claim @is_reordering_of(old self) and @passes[at].from == old @passes[at].to
+  claim @is_reordering_of(old self)
+  claim @passes[at].from == old @passes[at].to and @differs_only_at(at, old self)
 
   @passes[at] = @passes[at].reversed()
 }
 
-pub fn Sequence.set_width(edit self, at: Size, width: Width) { @passes[at].width = width }
+pub fn Sequence.set_width(edit self, at: Size, width: Width) {
+  claim @passes[at] == Pass { ..old @passes[at], width } and @differs_only_at(at, old self)
+
+  @passes[at].width = width
+}
 
 pub fn Sequence.set_thickness(edit self, at: Size, thickness: Quarters) {
+  claim @passes[at] == Pass { ..old @passes[at], thickness } and @differs_only_at(at, old self)
+
   @passes[at].thickness = thickness
 }
 
-pub fn Sequence.set_wait(edit self, at: Size, wait: Wait) { @passes[at].wait = wait }
+pub fn Sequence.set_wait(edit self, at: Size, wait: Wait) {
+  claim @passes[at] == Pass { ..old @passes[at], wait } and @differs_only_at(at, old self)
+
+  @passes[at].wait = wait
+}
 
 // The pass that begins with `start` and runs through the panel at station `goal`. It stops short at
 // the end of the lane or at another pass, and there's none if `start` is taken.

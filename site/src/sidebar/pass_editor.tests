@@ -17,6 +17,17 @@ test "a pass's width, thickness and wait change its own times and the later ones
   expect pass_times(tab) == two_pass_times
 }
 
+// The second pass becomes 72 tons, which takes 24 minutes to lay and 120 to cool.
+test "the fields change the selected pass, and leave an earlier one alone" {
+  tab = open_two_passes()
+  tab.click(css(".pass-number", text: "2"))
+  tab.type("Width, in feet", "16")
+  tab.type("Thickness", "3 in")
+  tab.type("Wait first, in minutes", "10")
+  tab.press("enter")
+  expect pass_times(tab) == [two_pass_times[0], "7:40 AM – 8:04 AM · open 10:04 AM"]
+}
+
 test "splitting leaves the tonnage and the day's times as they were" {
   tab = open_two_passes()
   before = totals(tab)

@@ -1,6 +1,7 @@
 import test_tabs { BrowserTab, css }
 import ../driver { bar_times, flagged, open_plan, set_clock }
 import ../rules/helpers { at, pass_on, plan_of }
+import ../rules/pass { Pass }
 import ../rules/plan { Plan }
 
 with test_tabs
@@ -45,4 +46,19 @@ test "the school only counts as cut off during dismissal, and only while it's pr
 
   tab.click("Protect the school")
   expect verdicts(tab) == ["Open all day"]
+}
+
+// The thick apron is hot until 9:43. The back drive is hot from 7:09 until 7:50, and is then walled
+// in by its three neighbors, from when the last of them closes until the first opens.
+test "a protected place that's cut off twice is warned of both times, and only it is marked" {
+  thin = [
+    pass_on(:depot, :left, 14, 15),
+    Pass { ..pass_on(:depot, :left, 15, 16), wait: 50 },
+    pass_on(:depot, :right, 14, 15),
+    pass_on(:depot, :left, 13, 14),
+  ].map(pass => Pass { ..pass, thickness: 4 })
+
+  tab = open_plan(plan_of([Pass { ..pass_on(:mill, :left, 19, 20), thickness: 16 }] + thin))
+  expect tab.texts(css(".protections .broken p"))
+    == ["Cut off 7:09 AM – 7:50 AM, 8:11 AM – 8:40 AM"]
 }
