@@ -42,6 +42,15 @@ test "the keys do what Help says, and leave a field its typing" {
   expect tab.attribute("Lay", "aria-pressed") == "true" and tab.is_visible("Pause")
 }
 
+test "the keys reverse and delete the selected pass, and not the first" {
+  tab = open_two_passes()
+  tab.click(css(".pass-number", text: "2"))
+  tab.press("r")
+  expect tab.has_text(css(".facts"), "0+00 to 2+50")
+  tab.press("delete")
+  expect pass_lanes(tab) == ["Alder Avenue, outer lane"]
+}
+
 test "every screen fits a phone, and picking a pass doesn't scroll the map away" {
   set_time_limit(120s)
   tab = open_tab("/")

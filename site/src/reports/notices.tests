@@ -52,7 +52,9 @@ test "a broken protection is pointed out before printing, and only the notices a
   tab = open_tab("/")
   tab.click("Door notices")
   expect tab.is_visible("This plan still cuts off a protected place.")
+  on_screen = tab.texts(css(".door-notice"))
   tab.set_printing(true)
+  expect tab.texts(css(".door-notice")) == on_screen
   expect not tab.is_visible(css(".top, .sidebar, .print-bar"))
   last = tab.bounding_box(css(".door-notice:last-child"))
   expect last.y + last.height <= tab.bounding_box(css(".planner")).height + 1.0

@@ -22,6 +22,13 @@ test "dragging a pass up retimes the day, and Undo brings back the times and the
   expect pass_times(tab) == reordered
 }
 
+test "a pass that's dragged past two others leaves those in their order" {
+  tab = open_tab("/")
+  before = pass_lanes(tab)
+  tab.drag(css("#pass-2 b"), css("#pass-0 b"))
+  expect pass_lanes(tab) == [before[2], before[0], before[1]] + before[3..]
+}
+
 test "reversing a pass moves its number and its arrowhead, and reaches other homes first" {
   tab = open_two_passes()
   set_clock(tab, 7, 7)

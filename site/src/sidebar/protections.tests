@@ -44,8 +44,12 @@ test "the school only counts as cut off during dismissal, and only while it's pr
   expect bar_times(tab, "Paver", ".laying") == "1:00 PM – 1:11 PM"
   expect bar_times(tab, "Paver", ".cooling") == "1:00 PM – 2:31 PM"
 
+  tab.click("Protect the fire station all day")
+  expect tab.count(css(".bar.protected")) == 1
+  tab.click("Undo")
+
   tab.click("Protect the school")
-  expect verdicts(tab) == ["Open all day"]
+  expect verdicts(tab) == ["Open all day"] and tab.count(css(".bar.protected")) == 1
 }
 
 // The thick apron is hot until 9:43. The back drive is hot from 7:09 until 7:50, and is then walled
