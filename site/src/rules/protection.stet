@@ -44,15 +44,18 @@ pub fn Protection.breaches(self, day: Day) -> List<Span> {
 }
 
 pub fn Protection.is_kept(self, day: Day) -> Bool {
-  claim if result {
-    every minute: Size {
-      if @span.has(minute) {
-        has_way_out(network, day.closures, addresses[@address].driveways, minute)
-      }
-    }
+  claim result == every minute in max(@span.from, 0)..@span.to {
+    has_way_out(network, day.closures, addresses[@address].driveways, minute)
   }
 
-  @breaches(day).is_empty()
+  found = @breaches(day)
+
+  // A breach's first minute is one with no way out.
+  prove if found.first() is some(first) {
+    @span.has(first.from) and day.outages[@address].has(first.from)
+  }
+
+  found.is_empty()
 }
 
 spec fn traps_fire_station(plan: Plan, day: Day, minute: Size) -> Bool {
