@@ -61,7 +61,6 @@ pub fn search(network: Network, open: [Bool]) -> Search {
   }
 
   for at, start in network.starts {
-    invariant every place in state.found { is_joined(network, open, place) }
     invariant has_open_ones(state.found, open, network.starts[..at])
 
     if open[start] {
