@@ -20,8 +20,8 @@ experimental, and it has only been tried in Chromium.
 - **Protect** the fire station all day and the school at dismissal. The example day breaks both.
 - **Addresses** lists everyone, worst off first. **Door notices** prints a page for each street where
   anyone is cut off.
-- Every change to the plan can be undone, until the page is reloaded or another tab changes the plan.
-  Help lists the keys.
+- The last 1,000 changes to the plan can be undone, until the page is reloaded or another tab changes
+  the plan. Help lists the keys.
 
 ## The rules it keeps
 
@@ -40,36 +40,60 @@ The brief leaves these open, so they're this page's own choices.
 - Protection warns, and never refuses an edit, since the way to a good plan often goes through a bad
   one. The warning is repeated beside the Print button.
 - The search never cuts off a protected place that the plan kept open, even where that would free the
-  other one for longer.
+  other one for longer. If both are cut off already, it counts their minutes alike.
 
 ## What's proved
 
-These hold for every plan. The claims are in site/src/rules, and are about calls that return.
+These hold for every plan. The claims are in site/src/rules. They're about calls that return, so none
+rules out a panic or a hang, and they stop at the values that the views are given.
 
 - **An address is reachable exactly when an unbroken open route joins it to the map's edge,** at any
   minute (routes, access, day).
-- **The notices agree with the map.** A street's notice has all of its addresses and no others. Each
-  one's hours are exactly the minutes when it has no such route, and the street's hours are exactly
-  the minutes when any of them has none (notice).
-- **Splitting, reordering or reversing passes never changes the total tonnage,** and nor does a step
-  of the search for a better order (sequence, improve).
-- No two passes overlap, and a panel closes only if a pass paves it (sequence, day).
-- A protection's breaches are exactly the protected minutes with no way out (protection).
-- Each pass after the first starts when the one before has ended and its move and its wait are over.
-  None ends before the plant could have delivered all the mix so far (schedule).
+- A panel is hot exactly while it's closed. Hot panels stop a route, and no others do (day).
+- A way out is traced exactly when there is one. It leads from one of the address's driveways to the
+  edge, with no break and over nothing hot (day). That it's the shortest is only tested.
+- **The notices agree with the map.** A street gets one notice if anyone on it is cut off, and
+  otherwise none. It has all of that street's addresses and no others. Each one's hours are exactly
+  the minutes when it has no such route, and the street's hours are exactly the minutes when any of
+  them has none (notice).
+- **Splitting, reordering or reversing passes never changes the total tonnage,** and a pass weighs
+  144 pounds for each cubic foot (sequence, pass).
+- No two passes overlap. Reversing or deleting one, or setting its width, thickness or wait, leaves
+  the others as they were (sequence).
+- The first pass starts at the plan's start, after its wait. Each later one starts when the one before
+  has ended and its move and its wait are over. None ends before the plant could have delivered all
+  the mix so far (schedule).
+- A panel closes exactly if a pass paves it. That's at the plan's start, plus the moves and waits so
+  far, plus the time to deliver the mix before it. It opens once it's laid and has cooled, by the
+  plan's rule and its pass's thickness (schedule, day). A move takes no time if the paver carries
+  straight on, and otherwise at least 4 minutes. Its exact length is only tested.
+- The breaches, which give the warnings, are exactly the minutes when the fire station has no way
+  out, or the school has none at dismissal, and that place is protected (protection).
+- The search for a better order keeps every setting and every pass, and so the tonnage, and changes
+  only their order and direction. The score that it gives is its plan's own, and is no worse than the
+  one that it began with. It never breaks a protection that was kept (improve). How a score is added
+  up, and which of its parts counts first, are only tested.
 
 ## What's only tested
 
 - **Undo restores the plan and all its later timings.** Timings are never stored, but are worked out
-  from the plan, and page tests read them back after edits are undone.
-- The facts that those proofs start from: which panels adjoin and which touch the edge, which a test
-  compares with the drawing; which panel a driveway opens onto; and a pass's weight, the paver's
-  moves and the minutes when each panel closes and opens, which tests compare with sums done by hand.
-- That splitting a pass changes no panel's times, on generated plans.
-- Which streets get a notice, which protections are switched on, and the route that's traced.
+  from the plan. A test makes every kind of edit through the page's controls, in two shuffled orders,
+  then undoes and redoes them all. At each step it compares the saved plan, the times, the flags and
+  the fields with what was there before (state/desk.tests).
+- The facts that the proofs start from, which tests compare with the drawing: which panels adjoin,
+  that each link runs both ways, which panels touch the edge, and which a driveway opens onto.
+- On generated plans: that every panel's times, with the moves, match a paver that's driven a panel at
+  a time; that splitting a pass changes none of them; and that a traced way out is as short as any.
+- That the hours as they're printed are when the map flags those addresses. A test reads both from the
+  page, around a sample of the printed times, for the example and six generated plans.
 - That the search mends the example day.
-- All that the page draws, writes and saves, and its gestures and fields. Print styles are tested,
-  but not the breaks between sheets of paper.
+- All else that the page draws, writes and saves, its other totals, and its gestures and fields. Print
+  styles are tested. Nothing checks the breaks between sheets of paper, or the colors on the map.
+
+## What's checked as it runs
+
+A saved plan is checked as it's read. If it has a number out of range, or paves a panel twice, the
+page shows the example instead. A field refuses a number that's out of range.
 
 ## The code
 
