@@ -1,5 +1,6 @@
 import test_tabs { BrowserTab, css }
 import ../driver { bar_times, flagged, open_plan, set_clock }
+import ../rules/example { example_plan }
 import ../rules/helpers { at, pass_on, plan_of }
 import ../rules/pass { Pass }
 import ../rules/plan { Plan }
@@ -65,4 +66,14 @@ test "a protected place that's cut off twice is warned of both times, and only i
   tab = open_plan(plan_of([Pass { ..pass_on(:mill, :left, 19, 20), thickness: 16 }] + thin))
   expect tab.texts(css(".protections .broken p"))
     == ["Cut off 7:09 AM – 7:50 AM, 8:11 AM – 8:40 AM"]
+}
+
+test "a night's work that runs into the next day's dismissal is warned of" {
+  tab = open_plan(Plan { ..example_plan(), start: at(20, 0), delivery: 50, dismissal: at(13, 0) })
+  expect bar_times(tab, "School", ".outage") == "12:58 PM next day – 1:48 PM next day"
+  expect verdicts(tab)[1] == "Cut off 1:00 PM next day – 1:45 PM next day"
+  expect bar_times(tab, "School", ".protected") == "1:00 PM next day – 1:45 PM next day"
+  expect bar_times(tab, "Fire station", ".protected") == "7:00 PM – 7:00 PM next day"
+  tab.click("Door notices")
+  expect tab.is_visible("This plan still cuts off a protected place.")
 }
