@@ -63,9 +63,10 @@ spec fn traps_fire_station(plan: Plan, day: Day, minute: Size) -> Bool {
     and not has_way_out(network, day.closures, fire_station.driveways, minute)
 }
 
+// School lets out at the same time on every day that the work runs into.
 spec fn traps_school(plan: Plan, day: Day, minute: Size) -> Bool {
   plan.protects_school
-    and plan.dismissal <= minute < plan.dismissal + plan.dismissal_minutes
+    and (minute - plan.dismissal).floor_mod(24 * 60) < plan.dismissal_minutes
     and not has_way_out(network, day.closures, school.driveways, minute)
 }
 
