@@ -4,14 +4,15 @@ import ./addresses { addresses, fire_station, index_of, school }
 import ./day { Day }
 import ./network { network }
 import ./plan { Plan }
-import ./span { Span }
+import ./span { Hours, Span, minutes_per_day }
 
-// `address` is a position in `addresses`.
+// `address` is a position in `addresses`. Work can run past midnight, so `span` comes round again
+// each day.
 pub data Protection { address: Size, span: Span } where address < addresses.size
 
 pub const all_day_for_fire = Protection {
   address: index_of(fire_station),
-  span: Span { from: 0, to: forever },
+  span: Span { from: 0, to: minutes_per_day },
 }
 
 pub fn dismissal(plan: Plan) -> Protection {
@@ -32,27 +33,65 @@ pub fn protections(plan: Plan) -> List<Protection> {
   chosen
 }
 
+fn Protection.covers(self, minute: Int) -> Bool {
+  (minute - @span.from).floor_mod(minutes_per_day) < @span.minutes()
+}
+
+// The protected minutes of this window.
+pub fn Protection.within(self, window: Span) -> Hours {
+  claim every minute: Int {
+    result.has(minute) == (window.has(minute) and @covers(minute))
+  }
+
+  var hours = Hours()
+  for now in window.from..window.to {
+    invariant every minute: Int {
+      hours.has(minute) == (window.from <= minute < now and @covers(minute))
+    }
+
+    if @covers(now) { hours.add(Span { from: now, to: now + 1 }) }
+  }
+
+  hours
+}
+
 // The protected minutes in which the address is cut off.
 pub fn Protection.breaches(self, day: Day) -> List<Span> {
-  claim every minute: Size {
+  claim every minute in 0..forever {
     result.any(span => span.has(minute))
-      == (@span.has(minute)
+      == (@covers(minute)
         and not has_way_out(network, day.closures, addresses[@address].driveways, minute))
   }
 
-  day.outages[@address].within(@span)
+  claim every span in result { 0 <= span.from < span.to }
+
+  outages = day.outages[@address].spans
+  var found = List<Span>()
+  for at, outage in outages {
+    invariant every minute: Int {
+      found.any(span => span.has(minute))
+        == (@covers(minute) and outages[..at].any(span => span.has(minute)))
+    }
+
+    found.extend(@within(outage).spans)
+  }
+
+  prove every span in found { day.outages[@address].has(span.from) }
+  found
 }
 
 pub fn Protection.is_kept(self, day: Day) -> Bool {
-  claim result == every minute in max(@span.from, 0)..@span.to {
-    has_way_out(network, day.closures, addresses[@address].driveways, minute)
+  claim result == every minute in 0..forever {
+    if @covers(minute) {
+      has_way_out(network, day.closures, addresses[@address].driveways, minute)
+    }
   }
 
   found = @breaches(day)
 
   // A breach's first minute is one with no way out.
   prove if found.first() is some(first) {
-    @span.has(first.from) and day.outages[@address].has(first.from)
+    @covers(first.from) and day.outages[@address].has(first.from)
   }
 
   found.is_empty()

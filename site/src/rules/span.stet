@@ -8,11 +8,6 @@ pub data Span { from: Int, to: Int }
 pub fn Span.has(self, minute: Int) -> Bool { @from <= minute < @to }
 pub fn Span.minutes(self) -> Int { @to - @from }
 
-// If they have no minute in common, it has no length, or less.
-pub fn Span.overlap(self, other: Span) -> Span {
-  Span { from: max(@from, other.from), to: min(@to, other.to) }
-}
-
 // Some of the day's minutes. The spans are in order with gaps between them, so no minute is counted
 // twice, and a notice never reads "9:00 to 9:30 and 9:30 to 10:00".
 pub type Hours { pub readonly spans: List<Span> }
@@ -26,14 +21,6 @@ pub fn Hours.new() -> Hours { Hours { spans: [] } }
 pub fn Hours.has(self, minute: Int) -> Bool { @spans.any(span => span.has(minute)) }
 pub fn Hours.is_empty(self) -> Bool { @spans.is_empty() }
 pub fn Hours.minutes(self) -> Int { @spans.sum(span => span.minutes()) }
-
-pub fn Hours.within(self, window: Span) -> List<Span> {
-  claim every minute: Int {
-    result.any(span => span.has(minute)) == (@has(minute) and window.has(minute))
-  }
-
-  @spans.map(span => span.overlap(window)).filter(span => span.from < span.to)
-}
 
 // Spans have to be added in the order that they begin.
 pub fn Hours.add(edit self, span: Span) {

@@ -96,7 +96,9 @@ view PassBars() {
 
 pub view OutageBars(address: Size) {
   if protections(desk.plan).first_where(it => it.address == address) is some(protected) {
-    <Bar class="bar protected" span={protected.span.overlap(clock.range)}/>
+    for span in protected.within(clock.range).spans key span {
+      <Bar class="bar protected" span={span}/>
+    }
   }
   for outage in desk.day.outages[address].spans key outage {
     <Bar class="bar outage" span={outage}/>
