@@ -24,8 +24,9 @@ test "a score counts the protected minutes and everyone's minutes, and when the 
     == Score { ..expected, breach_minutes: 0 }
 }
 
-// Another order frees the school's 41 minutes, by cutting the fire station off for 5.
-test "the search doesn't cut off the fire station to free the school" {
+// The school's lane is paved between the fire station's two driveways, and gives the first one time
+// to cool. Mill Road could take its place, but is quicker.
+fn school_between_driveways() -> Plan {
   passes = [
     pass_on(:mill, :left, 19, 20),
     Pass { ..pass_on(:schoolhouse, :left, 0, 46), thickness: 10 },
@@ -33,11 +34,25 @@ test "the search doesn't cut off the fire station to free the school" {
     pass_on(:mill, :right, 0, 46),
   ]
 
-  plan = Plan { ..plan_of(passes), start: at(12, 45) }
+  Plan { ..plan_of(passes), start: at(12, 45) }
+}
+
+// Another order frees the school's 41 minutes, by cutting the fire station off for 5.
+test "the search doesn't cut off the fire station to free the school" {
+  plan = school_between_driveways()
   var improver = Improver(plan, 1)
   expect all_day_for_fire.breaches(Day(plan)) == [] and improver.best_score.breach_minutes == 41
   for _ in 0..100 { improver.try_another() }
   expect all_day_for_fire.breaches(Day(improver.best)) == []
+}
+
+// Another order saves the school 22 minutes, and costs the fire station 7.
+test "nor does it keep a fire station that's already cut off waiting longer" {
+  plan = Plan { ..school_between_driveways(), cooling: 42 }
+  expect all_day_for_fire.breaches(Day(plan)).sum(span => span.minutes()) == 1
+  var improver = Improver(plan, 1)
+  for _ in 0..100 { improver.try_another() }
+  expect all_day_for_fire.breaches(Day(improver.best)).sum(span => span.minutes()) <= 1
 }
 
 test "protection counts before everyone's time, and that before an early finish" {
