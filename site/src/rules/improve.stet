@@ -1,6 +1,7 @@
 // Looks for a kinder order by trying small changes at random, and keeping each one that helps. It
 // only moves and reverses passes. It needn't find the best order there is.
 import random
+import ./addresses { fire_station, index_of }
 import ./day { Day }
 import ./plan { Plan }
 import ./protection { Protection, breaches, protections }
@@ -41,6 +42,12 @@ pub type Improver {
     @kept.has(protected) == protected.is_kept(Day(@original))
   }
   claim every protected in @kept { protected.is_kept(Day(@best)) }
+
+  // Whoever else would gain, a protected fire station is never cut off for longer than it was.
+  claim if @original.protects_fire_station {
+    Day(@best).outages[index_of(fire_station)].minutes()
+      <= Day(@original).outages[index_of(fire_station)].minutes()
+  }
 
 pub fn Improver.new(plan: Plan, seed: u64) -> Improver {
   claim result.original == plan and result.best == plan
