@@ -21,9 +21,12 @@ pub fn score(plan: Plan, day: Day) -> Score {
   }
 }
 
+fn fire_station_minutes(day: Day) -> Int { day.outages[index_of(fire_station)].minutes() }
+
 pub type Improver {
   original: Plan,
   kept: List<Protection>,
+  fire_station_limit: Int,
   pub readonly best: Plan,
   pub readonly best_score: Score,
   dice: random.Rng,
@@ -44,9 +47,9 @@ pub type Improver {
   claim every protected in @kept { protected.is_kept(Day(@best)) }
 
   // Whoever else would gain, a protected fire station is never cut off for longer than it was.
+  claim @fire_station_limit == fire_station_minutes(Day(@original))
   claim if @original.protects_fire_station {
-    Day(@best).outages[index_of(fire_station)].minutes()
-      <= Day(@original).outages[index_of(fire_station)].minutes()
+    fire_station_minutes(Day(@best)) <= @fire_station_limit
   }
 
 pub fn Improver.new(plan: Plan, seed: u64) -> Improver {
@@ -56,6 +59,7 @@ pub fn Improver.new(plan: Plan, seed: u64) -> Improver {
   Improver {
     original: plan,
     kept: protections(plan).filter(protected => protected.is_kept(day)),
+    fire_station_limit: fire_station_minutes(day),
     best: plan,
     best_score: score(plan, day),
     dice: random.new(seed),
@@ -75,6 +79,7 @@ pub fn Improver.try_another(edit self) {
 
   day = Day(candidate)
   if not @kept.all(protected => protected.is_kept(day)) { return }
+  if candidate.protects_fire_station and fire_station_minutes(day) > @fire_station_limit { return }
   candidate_score = score(candidate, day)
   if candidate_score < @best_score { (@best, @best_score) = (candidate, candidate_score) }
 }
