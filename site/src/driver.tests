@@ -6,9 +6,14 @@ import ./rules/plan { Plan }
 import ./rules/span { Span }
 import ./wording
 
+// Saves it as another tab would. A tab that the browser has frozen doesn't hear of that.
+pub fn save_plan(tab: BrowserTab, plan: Plan, is_heard: Bool = true) {
+  tab.store(:local, "plan", json.encode(plan), is_heard: is_heard)
+}
+
 pub fn open_plan(plan: Plan) -> BrowserTab {
   tab = open_blank_tab()
-  tab.store(:local, "plan", json.encode(plan))
+  save_plan(tab, plan)
   tab.visit("/")
   tab
 }

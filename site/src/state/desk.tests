@@ -1,7 +1,9 @@
 import json
 import random
 import test_tabs { BrowserTab, css, role, wait }
-import ../driver { click_map, flagged, open_plan, pass_lanes, pass_times, point_at, totals }
+import ../driver {
+  click_map, flagged, open_plan, pass_lanes, pass_times, point_at, save_plan, totals,
+}
 import ../map/geometry { lane_center, panel_center }
 import ../rules/helpers { pass_on, plan_of }
 import ../wording
@@ -217,4 +219,16 @@ test "an edit that changes nothing is no step, and leaves what could be redone" 
   expect tab.has_text(css(".toast"), "No better order turned up.") and tab.is_disabled("Undo")
   tab.click("Redo")
   expect saved_plan(tab) == reversed
+}
+
+fn other_tabs_plan() -> Plan { plan_of([pass_on(:birch, :left, 0, 5)]) }
+
+test "a tab that was frozen shows the newest plan when it's used again" {
+  tab = open_plan(example_plan())
+  tab.hide()
+  save_plan(tab, other_tabs_plan(), is_heard: false)
+  tab.show()
+  tab.click("Protect the school")
+  expect saved_plan(tab) == Plan { ..other_tabs_plan(), protects_school: false }
+  expect pass_lanes(tab) == ["Birch Street, east lane"]
 }
