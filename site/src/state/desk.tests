@@ -232,3 +232,33 @@ test "a tab that was frozen shows the newest plan when it's used again" {
   expect saved_plan(tab) == Plan { ..other_tabs_plan(), protects_school: false }
   expect pass_lanes(tab) == ["Birch Street, east lane"]
 }
+
+// Takes the step just after a save that the tab hasn't heard of.
+fn expect_no_overwrite(tab: BrowserTab, step: fn()) {
+  save_plan(tab, other_tabs_plan(), is_heard: false)
+  step()
+  expect saved_plan(tab) == other_tabs_plan()
+  expect pass_lanes(tab) == ["Birch Street, east lane"]
+  expect tab.is_disabled("Undo") and tab.is_disabled("Redo")
+}
+
+test "no kind of edit overwrites a plan that the tab hasn't shown" {
+  set_time_limit(300s)
+  tab = open_plan(Plan {})
+  two_passes = plan_of([pass_on(:mill, :left, 18, 20), pass_on(:depot, :left, 14, 15)])
+  for kind in Edit.all {
+    shown = if kind == :load_example { Plan {} } else { two_passes }
+    save_plan(tab, shown)
+    tab.reload()
+    expect_no_overwrite(tab, () => make(tab, kind, shown, 0))
+  }
+}
+
+test "neither Undo nor Redo overwrites one, and the page says why nothing happened" {
+  set_time_limit(120s)
+  tab = open_plan(example_plan())
+  for button in ["Reverse pass 1", "Reverse pass 2", "Undo"] { tab.click(button) }
+  button = each("Undo", "Redo")
+  expect_no_overwrite(tab, () => tab.click(button))
+  expect tab.has_text(css(".toast"), "Another tab has changed the plan")
+}
