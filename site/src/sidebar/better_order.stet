@@ -43,7 +43,7 @@ action find_order() {
     improver.try_another()
   }
 
-  desk.change(plan => plan = copy improver.best)
+  if not desk.change(plan => plan = copy improver.best) { return }
   toasts.show(report(before, improver.best_score), duration: 10s)
 }
 

@@ -1,6 +1,7 @@
 // The plan that's being worked on, its history, and all that follows from it.
 import storage
 import extra/undo { History }
+import widgets/toasts
 import ../rules/day { Day }
 import ../rules/example { example_plan }
 import ../rules/plan { Plan }
@@ -15,19 +16,41 @@ pub live day = Day(@plan)
 pub live can_undo = @history.can_undo()
 pub live can_redo = @history.can_redo()
 
-// Every edit comes through here, as one step for Undo.
-pub fn change(make_change: fn(edit Plan)) {
+// A tab that the browser has frozen doesn't hear of other tabs' saves.
+task catch_up {
+  loop {
+    await Window.wait_for(["visibilitychange"])
+    @saved.read_again()
+  }
+}
+
+// If the plan on the screen is out of date, this shows the newest one and returns false. An edit
+// that was meant for the old plan is then dropped, since it could land on the wrong pass.
+fn confirm_current() -> Bool {
+  shown = copy @plan
+  @saved.read_again()
+  if @plan == shown { return true }
+  toasts.show("Another tab has changed the plan. Look it over, and then try again.")
+  false
+}
+
+// Every edit comes through here, as one step for Undo. Returns false if it was dropped.
+pub fn change(make_change: fn(edit Plan)) -> ignorable Bool {
+  if not confirm_current() { return false }
   var next = copy @plan
   @history.change(edit next, make_change)
   @saved.set(next)
+  true
 }
 
 pub fn undo() {
+  if not confirm_current() { return }
   var next = copy @plan
   if @history.undo(edit next) { @saved.set(next) }
 }
 
 pub fn redo() {
+  if not confirm_current() { return }
   var next = copy @plan
   if @history.redo(edit next) { @saved.set(next) }
 }

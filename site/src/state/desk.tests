@@ -262,3 +262,15 @@ test "neither Undo nor Redo overwrites one, and the page says why nothing happen
   expect_no_overwrite(tab, () => tab.click(button))
   expect tab.has_text(css(".toast"), "Another tab has changed the plan")
 }
+
+test "looking for another tab's changes doesn't drop edits that couldn't be saved" {
+  tab = open_plan(example_plan())
+  tab.set_storage_full(true)
+  tab.click("Delete pass 1")
+  tab.hide()
+  tab.show()
+  tab.click("Delete pass 1")
+  expect pass_lanes(tab).size == 8
+  tab.click("Undo")
+  expect pass_lanes(tab).size == 9
+}
