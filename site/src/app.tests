@@ -91,6 +91,18 @@ test "a saved plan that can't be read gives way to the example" {
   expect pass_lanes(tab).size == 10
 }
 
+// A test can't kill the browser, so this takes away all that a kill can.
+test "the plan and the notices' details outlast the loss of the browser's plain storage" {
+  tab = open_tab("/")
+  tab.click("Delete pass 1")
+  tab.click("Door notices")
+  tab.type("Phone for questions", "555-0142")
+  for key in tab.stored_keys(:local) { tab.store(:local, key, none, is_heard: false) }
+  tab.reload()
+  tab.click("Door notices")
+  expect pass_lanes(tab).size == 9 and tab.value("Phone for questions") == "555-0142"
+}
+
 test "nothing that's done at random breaks the page" {
   set_time_limit(180s)
   open_tab("/").run_random_steps(60)
