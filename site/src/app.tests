@@ -1,6 +1,7 @@
+import json
 import test_tabs { css, open_blank_tab, open_tab, wait }
 import ./driver { click_map, open_plan, open_two_passes, pass_lanes, totals }
-import ./rules/helpers { plan_of }
+import ./rules/helpers { pass_on, plan_of }
 import ./rules/network { panels }
 import ./rules/pass { Pass }
 import ./rules/plan { Plan }
@@ -85,9 +86,9 @@ test "the largest and slowest plan that can be drawn still opens" {
 }
 
 test "a saved plan that can't be read gives way to the example" {
-  tab = open_blank_tab()
-  tab.store(:local, "plan", `{"delivery":0}`)
-  tab.visit("/")
+  tab = open_tab("/")
+  tab.store(each(:unsent, :local), "plan", `{"delivery":0}`)
+  tab.reload()
   expect pass_lanes(tab).size == 10
 }
 
@@ -101,6 +102,22 @@ test "the plan and the notices' details outlast the loss of the browser's plain 
   tab.reload()
   tab.click("Door notices")
   expect pass_lanes(tab).size == 9 and tab.value("Phone for questions") == "555-0142"
+}
+
+test "what an earlier version saved still opens, and can be edited" {
+  tab = open_blank_tab()
+  passes = [pass_on(:birch, :left, 0, 5), pass_on(:wren, :left, 0, 5)]
+  tab.store(:local, "plan", json.encode(plan_of(passes)))
+  tab.store(:local, "notice-details", `{"phone":"555-0142"}`)
+  tab.visit("/")
+  tab.click("Delete pass 2")
+  tab.click("Door notices")
+  tab.type("Paving date", "2027-06-15")
+  tab.press("enter")
+  tab.reload()
+  tab.click("Door notices")
+  expect pass_lanes(tab) == ["Birch Street, east lane"]
+  expect tab.texts(css(".door-notice b")) == ["Tuesday, June 15, 2027", "555-0142"]
 }
 
 test "nothing that's done at random breaks the page" {

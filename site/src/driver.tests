@@ -1,6 +1,6 @@
 // Steps and readings that the page tests share.
 import json
-import test_tabs { BrowserTab, css, open_blank_tab }
+import test_tabs { BrowserTab, css, open_tab }
 import ./rules/helpers { at, pass_on, plan_of }
 import ./rules/plan { Plan }
 import ./rules/span { Span }
@@ -8,13 +8,13 @@ import ./wording
 
 // Saves it as another tab would. A tab that the browser has frozen doesn't hear of that.
 pub fn save_plan(tab: BrowserTab, plan: Plan, is_heard: Bool = true) {
-  tab.store(:local, "plan", json.encode(plan), is_heard: is_heard)
+  tab.store(:unsent, "plan", json.encode(plan), is_heard: is_heard)
 }
 
 pub fn open_plan(plan: Plan) -> BrowserTab {
-  tab = open_blank_tab()
-  save_plan(tab, plan)
-  tab.visit("/")
+  tab = open_tab("/")
+  save_plan(tab, plan, is_heard: false)
+  tab.reload()
   tab
 }
 

@@ -13,7 +13,9 @@ import ../wording
 data Details { date: Date? = none, phone: Text = "" }
 Details is Json
 
-live details = storage.slot("notice-details", Details {})
+// Like the plan, they're kept where they outlast a crash, and begin as earlier versions left them.
+live older = storage.slot("notice-details", Details {})
+live details = storage.slot("notice-details", @older.value, area: :unsent)
 
 pub view Notices() {
   live notices = needed_notices(desk.day)

@@ -8,8 +8,12 @@ import ../rules/plan { Plan }
 
 var history = History<Plan>.new()
 
-// Undo would erase another tab's work, so its change ends this tab's history.
-live saved = storage.slot("plan", example_plan(), on.outside_change: @history.clear())
+// Earlier versions of the page saved the plan here.
+live older = storage.slot("plan", example_plan())
+
+// This area outlasts a browser's crash. Undo would erase another tab's work, so its change ends
+// this tab's history.
+live saved = storage.slot("plan", @older.value, area: :unsent, on.outside_change: @history.clear())
 
 pub live plan = @saved.value
 pub live day = Day(@plan)
