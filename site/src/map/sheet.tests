@@ -88,6 +88,16 @@ test "a pinch that begins on a pass doesn't split it" {
   expect pass_lanes(tab).size == 2
 }
 
+test "a pinch whose second finger lands on a free lane doesn't pave it" {
+  tab = open_two_passes()
+  tab.finger_down(css(".sheet"), 1300, 100)
+  tab.finger_down(css(".sheet"), 900, 487, finger: 2)
+  tab.finger_move(css(".sheet"), 700, 600, finger: 2)
+  tab.finger_up(finger: 2)
+  tab.finger_up()
+  expect pass_lanes(tab).size == 2
+}
+
 test "leaving the sheet drops a stroke" {
   tab = open_two_passes()
   begin_stroke(tab, 860, 760)
