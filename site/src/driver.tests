@@ -48,6 +48,11 @@ pub fn click_map(tab: BrowserTab, x: F64, y: F64) {
   tab.pointer_up()
 }
 
+pub fn tap_map(tab: BrowserTab, x: F64, y: F64) {
+  tab.finger_down(css(".sheet"), x, y)
+  tab.finger_up()
+}
+
 // Measures a bar on the timeline, and gives the times that it covers.
 pub fn bar_times(tab: BrowserTab, track: Str, bar: Str) -> Text {
   box = tab.bounding_box(css(".track[aria-label='{track}'] {bar}"))

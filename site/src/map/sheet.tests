@@ -1,5 +1,5 @@
 import test_tabs { BrowserTab, css, role, wait }
-import ../driver { click_map, open_two_passes, pass_lanes, point_at, totals }
+import ../driver { click_map, open_two_passes, pass_lanes, point_at, tap_map, totals }
 
 with test_tabs
 
@@ -96,6 +96,33 @@ test "a pinch whose second finger lands on a free lane doesn't pave it" {
   tab.finger_up(finger: 2)
   tab.finger_up()
   expect pass_lanes(tab).size == 2
+}
+
+// Open ground, a house, the second pass and a free lane.
+const kinds_of_place: List<(F64, F64)> = [(1300, 100), (587, 103), (550, 187), (900, 487)]
+
+test "several fingers never change the plan, whatever they land on" {
+  set_time_limit(300s)
+  tab = open_two_passes()
+  tab.click(each("Lay", "Split"))
+  for first in kinds_of_place {
+    for other in kinds_of_place {
+      for fingers in 2..=3 {
+        for finger in 1..=fingers {
+          (x, y) = if finger == 1 { first } else { other }
+          tab.finger_down(css(".sheet"), x + 5.0 * F64(finger), y, finger: finger)
+        }
+
+        for finger in reverse 1..=fingers { tab.finger_up(finger: finger) }
+        expect tab.is_disabled("Undo")
+        wait(1s)
+      }
+    }
+  }
+
+  // One finger still does.
+  for (x, y) in kinds_of_place { tap_map(tab, x, y) }
+  expect pass_lanes(tab).size == 3
 }
 
 test "leaving the sheet drops a stroke" {
