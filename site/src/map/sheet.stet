@@ -1,4 +1,5 @@
 // The plan sheet, with its layers from the bottom up.
+import browser
 import extra/zoomable { Zoomable }
 import ../state/drawing
 import ../state/selection
@@ -48,8 +49,15 @@ fn point_of(event: PointerEvent) -> Point {
   Point { x: event.x * sheet_width / event.width, y: event.y * sheet_height / event.height }
 }
 
+fn is_extra_finger(event: PointerEvent) -> Bool {
+  event.touch and browser.event_of(event.handle)?.as<browser.PointerEvent>()?.is_primary == false
+}
+
 fn press(event: PointerEvent) {
   if event.button != 0 { return }
+
+  // A second finger means that the person is pinching, wherever the first one is.
+  if is_extra_finger(event) { return drawing.cancel() }
   if address_at(point_of(event)) is some(address) { selection.select_address(address) }
   drawing.press(point_of(event))
 

@@ -47,8 +47,6 @@ pub fn choose(next: Tool) {
 }
 
 pub fn press(point: Point) {
-  // A second finger means that the person is pinching, and not drawing.
-  if @is_stroking { return cancel() }
   @pointer = point
   panel = copy (@hovered else return)
   if @draft is none and @cut is none {
