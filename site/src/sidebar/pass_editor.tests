@@ -1,5 +1,5 @@
 import test_tabs { css }
-import ../driver { open_two_passes, pass_times, totals, two_pass_times }
+import ../driver { open_two_passes, pass_times, tap_map, totals, two_pass_times }
 
 with test_tabs
 
@@ -45,6 +45,14 @@ test "a width that's left unfinished goes to its own pass, and not to the next o
   tab.type("Width, in feet", "8")
   tab.click(css(".pass-number", text: "2"))
   expect tab.value("Width, in feet") == "12" and totals(tab)[0] == "84.0 tons"
+}
+
+test "a wait that's just been typed is kept when a finger lays the next pass" {
+  tab = open_two_passes()
+  tab.click(css(".pass-number", text: "1"))
+  tab.type("Wait first, in minutes", "30")
+  tap_map(tab, 860, 187)
+  expect pass_times(tab).size == 3 and pass_times(tab)[0] == "7:30 AM – 7:54 AM · open 9:14 AM"
 }
 
 test "the editor follows its pass up the order, and closes when it's deleted" {
