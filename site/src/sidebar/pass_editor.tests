@@ -1,5 +1,5 @@
 import test_tabs { css }
-import ../driver { open_two_passes, pass_times, tap_map, totals, two_pass_times }
+import ../driver { click_map, open_two_passes, pass_times, tap_map, totals, two_pass_times }
 
 with test_tabs
 
@@ -53,6 +53,25 @@ test "a wait that's just been typed is kept when a finger lays the next pass" {
   tab.type("Wait first, in minutes", "30")
   tap_map(tab, 860, 187)
   expect pass_times(tab).size == 3 and pass_times(tab)[0] == "7:30 AM – 7:54 AM · open 9:14 AM"
+}
+
+type Gesture = select | lay | split
+
+test "whatever is done next on the map, an unfinished entry goes to its own pass" {
+  set_time_limit(180s)
+  tab = open_two_passes()
+  (gesture, label) = (each(Gesture.all), each("Width, in feet", "Wait first, in minutes"))
+  if gesture == :split { tab.click("Split") }
+  tab.click(css(".pass-number", text: "1"))
+  tab.type(label, "9")
+
+  x = if gesture == :lay { 860.0 } else { 550.0 }
+  if each(false, true) { tap_map(tab, x, 187) } else { click_map(tab, x, 187) }
+  expect tab.texts(css(".pass.selected .pass-number")) == [if gesture == :lay { "3" } else { "2" }]
+  expect pass_times(tab).size == if gesture == :select { 2 } else { 3 }
+  expect tab.value(label) != "9"
+  tab.click(css(".pass-number", text: "1"))
+  expect tab.value(label) == "9"
 }
 
 test "the editor follows its pass up the order, and closes when it's deleted" {
