@@ -58,6 +58,10 @@ fn press(event: PointerEvent) {
 
   // A second finger means that the person is pinching, wherever the first one is.
   if is_extra_finger(event) { return drawing.cancel() }
+
+  // A finger, unlike a mouse, would leave the focus in a field, with its entry unfinished.
+  if document.active_element?.as<HTMLInputElement>() is some(field) { field.blur() }
+
   if address_at(point_of(event)) is some(address) { selection.select_address(address) }
   drawing.press(point_of(event))
 

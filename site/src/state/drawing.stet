@@ -50,10 +50,18 @@ pub fn press(point: Point) {
   @pointer = point
   panel = copy (@hovered else return)
   if @draft is none and @cut is none {
-    selection.select_pass(panel)
+    select_after_entry(panel)
   } else {
     @stroke = Stroke { start: panel, pressed_at: point }
   }
+}
+
+// The press may have finished an entry in the editor, which would be lost if that closed at once.
+action select_after_entry(panel: Panel) {
+  restart if running
+
+  await next_draw()
+  selection.select_pass(panel)
 }
 
 pub fn move_to(point: Point) {
