@@ -1,5 +1,8 @@
 import test_tabs { BrowserTab, css, role, wait }
-import ../driver { click_map, open_two_passes, pass_lanes, point_at, tap_map, totals }
+import ../driver {
+  click_map, open_plan, open_two_passes, pass_lanes, point_at, set_clock, tap_map, totals,
+}
+import ../rules/helpers { pass_on, plan_of }
 
 with test_tabs
 
@@ -34,6 +37,15 @@ test "a click paves all that's free, and a second click only selects it" {
   expect selected_facts(tab).starts_with("2+50 to 9+00") and pass_lanes(tab).size == 3
   click_map(tab, 500, 162)
   expect tab.texts(css(".arrow.selected text")) == ["1"]
+}
+
+test "a click on a driveway's flag picks its address, and paves nothing" {
+  tab = open_plan(plan_of([pass_on(:depot, :right, 0, 18)]))
+  set_clock(tab, 7, 30)
+  expect tab.count(css(`.flag[transform="translate(187.5 136.0)"]`)) == 1
+  click_map(tab, 187.5, 136)
+  expect pass_lanes(tab) == ["Depot Street, west lane"]
+  expect tab.is_visible("12 Wren Court") and tab.is_visible("No way out until 8:29 AM")
 }
 
 test "Escape, an interrupted touch and a second finger each drop the stroke" {
