@@ -5,6 +5,7 @@ import ../state/selection
 import ./geometry { Point, Pose, curb }
 
 pub const setback = 28.0
+const flag_radius = 11.0
 
 // The width along the street, and the depth.
 table footprint(building: Building) -> (F64, F64) {
@@ -18,13 +19,24 @@ fn center_of(address: Address) -> Pose {
     .ahead(setback + footprint(address.building).1 / 2.0)
 }
 
-// A building is a little larger to the pointer than it's drawn.
 pub fn address_at(point: Point) -> Size? {
-  addresses.find_where(address => {
-    (width, depth) = footprint(address.building)
-    offset = center_of(address).offset_of(point)
-    offset.x.abs() <= depth / 2.0 + 8.0 and offset.y.abs() <= width / 2.0 + 8.0
-  })
+  addresses.find_where(
+    address => is_on_building(address, point)
+      or address.driveways.any(place => is_on_driveway(place, point))
+  )
+}
+
+// A building is a little larger to the pointer than it's drawn.
+fn is_on_building(address: Address, point: Point) -> Bool {
+  (width, depth) = footprint(address.building)
+  offset = center_of(address).offset_of(point)
+  offset.x.abs() <= depth / 2.0 + 8.0 and offset.y.abs() <= width / 2.0 + 8.0
+}
+
+// To the pointer, a driveway is as wide as its flag.
+fn is_on_driveway(driveway: Int, point: Point) -> Bool {
+  offset = mouth_of(driveway).offset_of(point)
+  0.0 <= offset.x <= setback and offset.y.abs() <= flag_radius
 }
 
 pub view Buildings() {
@@ -59,7 +71,7 @@ pub fn mouth_of(driveway: Int) -> Pose {
 
 // A no-entry sign, so that the flag doesn't rest on color alone.
 pub view Flag(at: Point) {
-  <g class="flag" transform={at.transform()}><circle r="11"/><path d="M-6 0h12"/></g>
+  <g class="flag" transform={at.transform()}><circle r={flag_radius}/><path d="M-6 0h12"/></g>
 }
 
 view Walls(address: Address) {

@@ -1,15 +1,16 @@
 // Finds what the pointer is over.
 import ../rules/network { panels }
 import ../rules/streets { Lane, Panel, Station }
+import ./buildings { address_at }
 import ./geometry { Point, lane_center, panel_center }
 
-// This many feet from a panel's middle takes in a turnaround's bulge, and stops short of the
-// houses.
+// This many feet from a panel's middle takes in a turnaround's bulge.
 const reach = 30.0
 
 fn distance(panel: Panel, point: Point) -> F64 { panel_center(panel).point().distance_to(point) }
 
 pub fn panel_at(point: Point) -> Panel? {
+  if address_at(point) is not none { return none }
   panels.filter(panel => distance(panel, point) <= reach).min_by(panel => distance(panel, point))
 }
 
