@@ -31,6 +31,13 @@ test "a drag lays a pass in its own direction, even if it strays from the lane" 
   expect selected_facts(tab).starts_with("3+50 to 2+50")
 }
 
+test "a drag that stays inside one panel has a direction too" {
+  tab = open_two_passes()
+  begin_stroke(tab, 872, 853)
+  tab.pointer_up()
+  expect selected_facts(tab).starts_with("5+00 to 4+75")
+}
+
 test "a click paves all that's free, and a second click only selects it" {
   tab = open_two_passes()
   for _ in 0..2 { click_map(tab, 860, inner_lane) }
