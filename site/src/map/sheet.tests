@@ -3,6 +3,9 @@ import ../driver {
   click_map, open_plan, open_two_passes, pass_lanes, point_at, set_clock, tap_map, totals,
 }
 import ../rules/helpers { pass_on, plan_of }
+import ../rules/streets { Lane }
+import ../wording
+import ./geometry { lane_center }
 
 with test_tabs
 
@@ -36,6 +39,34 @@ test "a drag that stays inside one panel has a direction too" {
   begin_stroke(tab, 872, 853)
   tab.pointer_up()
   expect selected_facts(tab).starts_with("5+00 to 4+75")
+}
+
+test "a drag of any length, either way, paves the panels that it touches in its own direction" {
+  set_time_limit(180s)
+  tab = open_plan(plan_of([]))
+  by_finger = each(false, true)
+
+  // Schoolhouse Loop runs south at the first of these, round a bend, east, and then north.
+  lane = Lane { street: :schoolhouse, side: :right }
+  for (low, high) in [(2, 3), (9, 10), (20, 21), (43, 44), (15, 17), (25, 36)] {
+    for (from, to) in [(low, high), (high, low)] {
+      inward = if from < to { 0.1 } else { -0.1 }
+      (start, end) = (lane_center(lane, F64(from) + inward), lane_center(lane, F64(to) - inward))
+      if by_finger {
+        tab.finger_down(css(".sheet"), start.x, start.y)
+        tab.finger_move(css(".sheet"), end.x, end.y)
+        tab.finger_up()
+      } else {
+        point_at(tab, start.x, start.y)
+        tab.pointer_down()
+        point_at(tab, end.x, end.y)
+        tab.pointer_up()
+      }
+
+      expect selected_facts(tab).starts_with("{wording.station(from)} to {wording.station(to)} ")
+      tab.click("Undo")
+    }
+  }
 }
 
 test "a click paves all that's free, and a second click only selects it" {
