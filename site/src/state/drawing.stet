@@ -1,5 +1,5 @@
 // What the pointer does on the map. A stroke changes nothing until it's finished.
-import ../map/geometry { Point }
+import ../map/geometry { Point, panel_center }
 import ../map/picking { nearest_panel, nearest_station, panel_at }
 import ../rules/pass { Pass }
 import ../rules/streets { Lane, Panel, Station }
@@ -30,7 +30,18 @@ fn find_draft() -> Pass? {
   if @tool != :lay { return none }
   held = @stroke else return desk.plan.sequence.gap_around(try @hovered)
   if not held.is_dragged { return desk.plan.sequence.gap_around(held.start) }
-  desk.plan.sequence.free_stretch(held.start, nearest_panel(held.start.lane, try @pointer).station)
+  point = try @pointer
+  goal = nearest_panel(held.start.lane, point)
+  pass = try desk.plan.sequence.free_stretch(held.start, goal.station)
+  if goal != held.start { return pass }
+
+  // Inside one panel, the stations can't tell which way the drag went.
+  middle = panel_center(goal)
+  if middle.offset_of(point).x < middle.offset_of(held.pressed_at).x {
+    pass.reversed()
+  } else {
+    pass
+  }
 }
 
 fn find_cut() -> Cut? {
