@@ -85,11 +85,15 @@ test "the largest and slowest plan that can be drawn still opens" {
   expect tab.is_visible("Print 8 notices")
 }
 
-test "a saved plan that can't be read gives way to the example" {
+test "a saved plan that can't be read gives way to the example, and the page says so" {
   tab = open_tab("/")
   tab.store(each(:unsent, :local), "plan", `{"delivery":0}`)
   tab.reload()
   expect pass_lanes(tab).size == 10
+  warning = "Your saved plan couldn't be read, so this isn't it."
+  expect tab.is_visible(warning)
+  tab.click("Clear")
+  expect not tab.is_visible(warning)
 }
 
 // A test can't kill the browser, so this takes away all that a kill can.
