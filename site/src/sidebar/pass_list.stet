@@ -34,6 +34,11 @@ pub view PassList() {
         "Clear"
       </button>
     </header>
+    if desk.is_unreadable {
+      <p class="verdict broken" role="alert">
+        "Your saved plan couldn't be read, so this isn't it."
+      </p>
+    }
     if @rows.is_empty() {
       <div class="empty">
         <p>"No passes yet. Drag along a lane on the map to lay the first one."</p>

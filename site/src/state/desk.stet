@@ -17,6 +17,7 @@ live saved = storage.slot("plan", @older.value, area: :unsent, on.outside_change
 
 pub live plan = @saved.value
 pub live day = Day(@plan)
+pub live is_unreadable = @saved.is_unreadable or (@saved.found is none and @older.is_unreadable)
 pub live can_undo = @history.can_undo()
 pub live can_redo = @history.can_redo()
 
