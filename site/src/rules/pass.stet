@@ -84,6 +84,11 @@ pub fn Pass.split_at(self, station: Station) -> (Pass, Pass) {
     @covers(panel) == (result.0.covers(panel) or result.1.covers(panel))
   }
 
+  // The paver carries straight on with the same mat, and only waits before the first part.
+  claim (result.0.from, result.0.to, result.1.from, result.1.to) == (@from, station, station, @to)
+  claim result.0.wait == @wait and result.1.wait == 0
+  claim every part in [result.0, result.1] { part.width == @width and part.thickness == @thickness }
+
   (Pass { ..self, to: station }, Pass { ..self, from: station, wait: 0 })
 }
 

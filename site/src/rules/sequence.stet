@@ -57,6 +57,15 @@ pub fn Sequence.split(edit self, at: Size, station: Station) {
   claim @weight() == old @weight()
   claim if (old @passes[at]).can_split_at(station) { @passes.size == old @passes.size + 1 }
 
+  // The parts take the pass's place in the order, and nothing else changes.
+  claim if (old @passes[at]).can_split_at(station) {
+    (@passes[at], @passes[at + 1]) == (old @passes[at]).split_at(station)
+      and @passes[..at] == (old @passes)[..at]
+      and @passes[at + 2..] == (old @passes)[at + 1..]
+  } else {
+    @passes == old @passes
+  }
+
   if not @passes[at].can_split_at(station) { return }
   (first, second) = @passes[at].split_at(station)
   @passes[at] = first
