@@ -9,10 +9,20 @@ experimental, and it has only been tried in Chromium.
     stet test           # runs the tests
     stet prove          # proves the claims
 
+## Questions for the owner
+
+- **Should a mat that's wider than its lane close the other lane too?** Today it doesn't. A 16-foot
+  mat on 22-foot Heron Way leaves 6 feet, and the homes across the street still show as reachable. A
+  narrow mat's leftover strip can't be paved either. The page could instead hold a mat to its lane.
+- **Should hot asphalt stop the paver and its trucks?** Today it doesn't, so a plan can send them to
+  a street that's walled off. They could instead go round or wait, which would make later times later.
+- **Should the fire station always come first in the search?** Today its time cut off never grows.
+  Short of that, its minutes and the school's count alike, so the school's can grow.
+
 ## Using it
 
 - **Drag the clock** along the timeline, or play the day. Lanes turn from milled to hot to open, and
-  driveways with no way out are flagged. Click a house to trace its way out.
+  driveways with no way out are flagged. Click a house or its driveway to trace its way out.
 - **Lay a pass** by dragging along a free lane, in the direction that the paver will go. A click
   paves all that's free. Click a pass to set its width, its thickness or a wait, or cut it with Split.
 - **Try another order** by dragging passes in the list, or reversing them. "Find a better order"
@@ -22,6 +32,8 @@ experimental, and it has only been tried in Chromium.
   anyone is cut off.
 - The last 1,000 changes to the plan can be undone, until the page is reloaded or another tab changes
   the plan. Help lists the keys.
+- On a touch screen one finger draws, and two never do. A pinch doesn't zoom if its first finger lands
+  where it would draw or split.
 
 ## The rules it keeps
 
@@ -37,10 +49,12 @@ The brief leaves these open, so they're this page's own choices.
   paving one of its lanes can wall off a side street.
 - The fire station and the school each have two driveways, and either will do. Nobody else can cut
   through their lots.
+- If the work runs past midnight, both places are protected on each day. Every day is a school day.
 - Protection warns, and never refuses an edit, since the way to a good plan often goes through a bad
   one. The warning is repeated beside the Print button.
 - The search never cuts off a protected place that the plan kept open, even where that would free the
-  other one for longer. If both are cut off already, it counts their minutes alike.
+  other one for longer. Nor does it keep a protected fire station cut off for longer.
+- A tab that has missed another tab's change drops the edit that finds this out, and says so.
 
 ## What's proved
 
@@ -59,7 +73,8 @@ rules out a panic or a hang, and they stop at the values that the views are give
 - **Splitting, reordering or reversing passes never changes the total tonnage,** and a pass weighs
   144 pounds for each cubic foot (sequence, pass).
 - No two passes overlap. Reversing or deleting one, or setting its width, thickness or wait, leaves
-  the others as they were (sequence).
+  the others as they were. So does splitting one, whose parts keep its place, direction and mat, and
+  wait only once (sequence, pass).
 - The first pass starts at the plan's start, after its wait. Each later one starts when the one before
   has ended and its move and its wait are over. None ends before the plant could have delivered all
   the mix so far (schedule).
@@ -68,11 +83,12 @@ rules out a panic or a hang, and they stop at the values that the views are give
   plan's rule and its pass's thickness (schedule, day). A move takes no time if the paver carries
   straight on, and otherwise at least 4 minutes. Its exact length is only tested.
 - The breaches, which give the warnings, are exactly the minutes when the fire station has no way
-  out, or the school has none at dismissal, and that place is protected (protection).
+  out, or the school has none at any day's dismissal, and that place is protected (protection).
 - The search for a better order keeps every setting and every pass, and so the tonnage, and changes
   only their order and direction. The score that it gives is its plan's own, and is no worse than the
-  one that it began with. It never breaks a protection that was kept (improve). How a score is added
-  up, and which of its parts counts first, are only tested.
+  one that it began with. It never breaks a protection that was kept, or adds to a protected fire
+  station's total time cut off (improve). How minutes and scores are added up, and which part of a
+  score counts first, are only tested.
 
 ## What's only tested
 
@@ -87,13 +103,18 @@ rules out a panic or a hang, and they stop at the values that the views are give
 - That the hours as they're printed are when the map flags those addresses. A test reads both from the
   page, around a sample of the printed times, for the example and six generated plans.
 - That the search mends the example day.
+- That no edit, Undo or Redo overwrites another tab's plan unseen. Two tabs that save within a few
+  milliseconds of each other still can.
 - All else that the page draws, writes and saves, its other totals, and its gestures and fields. Print
-  styles are tested. Nothing checks the breaks between sheets of paper, or the colors on the map.
+  styles are tested. No test sees the breaks between sheets of paper, the colors on the map, or a real
+  crash of the browser. Those were tried by hand in Chromium: an edit outlasts a crash, and a notice
+  fits one Letter or A4 sheet, though one ran over when every panel was its own pass.
 
 ## What's checked as it runs
 
 A saved plan is checked as it's read. If it has a number out of range, or paves a panel twice, the
-page shows the example instead. A field refuses a number that's out of range.
+page says so, and shows the example instead, or the plan that an earlier version of the page saved.
+A field refuses a number that's out of range.
 
 ## The code
 
