@@ -175,6 +175,14 @@ test "several fingers never change the plan, whatever they land on" {
   expect pass_lanes(tab).size == 3
 }
 
+test "a hand that touches the screen during a mouse's or a pen's stroke paves nothing" {
+  tab = open_two_passes()
+  begin_stroke(tab, 860, 760)
+  tap_map(tab, 900, 487)
+  tab.pointer_up()
+  expect pass_lanes(tab).size == 2
+}
+
 test "leaving the sheet drops a stroke" {
   tab = open_two_passes()
   begin_stroke(tab, 860, 760)
