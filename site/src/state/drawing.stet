@@ -58,6 +58,8 @@ pub fn choose(next: Tool) {
 }
 
 pub fn press(point: Point) {
+  // This is another pointer, such as a hand that rests beside a pen.
+  if @is_stroking { return cancel() }
   @pointer = point
   panel = copy (@hovered else return)
   if @draft is none and @cut is none {
