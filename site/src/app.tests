@@ -124,6 +124,24 @@ test "what an earlier version saved still opens, and can be edited" {
   expect tab.texts(css(".door-notice b")) == ["Tuesday, June 15, 2027", "555-0142"]
 }
 
+// This is what the page saved when any mat could be 16 feet wide.
+const wide_plan = `{"sequence":{"passes":[`
+  + `{"lane":{"street":"heron","side":"left"},"from":18,"to":0,"width":16,"thickness":8,"wait":0},`
+  + `{"lane":{"street":"heron","side":"right"},"from":18,"to":0,"width":16,"thickness":8,"wait":0}`
+  + `]},"start":420,"delivery":180,"cooling":40,"protects_fire_station":true,`
+  + `"protects_school":true,"dismissal":870,"dismissal_minutes":45}`
+
+test "a saved plan's mats are narrowed to leave room for traffic, and the page says so" {
+  tab = open_tab("/")
+  tab.store(each(:unsent, :local), "plan", wide_plan, is_heard: false)
+  tab.reload()
+  expect pass_lanes(tab) == ["Heron Way, north lane", "Heron Way, south lane"]
+  expect totals(tab)[0] == "129.6 tons" and tab.is_disabled("Undo")
+  expect tab.texts(css(".passes [role=alert]")) == [
+    "Narrowed 2 passes to leave 10 feet for traffic. Notices already printed may be out of date.",
+  ]
+}
+
 test "nothing that's done at random breaks the page" {
   set_time_limit(180s)
   open_tab("/").run_random_steps(60)

@@ -33,6 +33,20 @@ pub fn set_clock(tab: BrowserTab, hour: Int, minute: Int) {
   tab.type("Time of day", "{at(hour, minute)}")
 }
 
+pub fn select_pass(tab: BrowserTab, at: Int) {
+  if tab.count(css("#pass-{at}.selected")) == 0 { tab.click(css("#pass-{at} .pass-number")) }
+}
+
+pub fn enter(tab: BrowserTab, label: Str, number: Int) {
+  tab.type(label, "{number}")
+  tab.press("enter")
+}
+
+pub fn enter_width(tab: BrowserTab, at: Int, feet: Int) {
+  select_pass(tab, at)
+  enter(tab, "Width, in feet", feet)
+}
+
 pub fn pass_lanes(tab: BrowserTab) -> List<Text> { tab.texts(css(".pass b")) }
 pub fn pass_times(tab: BrowserTab) -> List<Text> { tab.texts(css(".pass small")) }
 pub fn flagged(tab: BrowserTab) -> List<Text> { tab.texts(css(".address.cut-off text")) }

@@ -1,5 +1,8 @@
 import test_tabs { css }
-import ../driver { click_map, open_two_passes, pass_times, tap_map, totals, two_pass_times }
+import ../driver {
+  click_map, enter_width, open_plan, open_two_passes, pass_times, tap_map, totals, two_pass_times,
+}
+import ../rules/helpers { pass_on, plan_of }
 
 with test_tabs
 
@@ -81,4 +84,19 @@ test "the editor follows its pass up the order, and closes when it's deleted" {
   expect tab.texts(css(".pass-editor h2")) == ["Pass 1: Alder Avenue, inner lane"]
   tab.click("Delete pass 1")
   expect tab.count(css(".pass-editor")) == 0
+}
+
+test "a mat that would leave no room to drive past is refused, and the widest that does is laid" {
+  tab = open_plan(plan_of([pass_on(:heron, :left, 18, 0)]))
+  for feet in [16, 13] {
+    enter_width(tab, 0, feet)
+    expect totals(tab)[0] == "59.4 tons" and tab.is_disabled("Undo")
+    expect tab.value("Width, in feet") == "11"
+  }
+
+  enter_width(tab, 0, 12)
+  expect totals(tab)[0] == "64.8 tons" and pass_times(tab) == ["7:00 AM – 7:22 AM · open 8:42 AM"]
+  tab.click("Door notices")
+  expect tab.texts(css(".door-notice dl div:has(.muted)"))
+    == [8, 14, 20, 26, 34].map(number => "{number} Heron Way Open all day")
 }

@@ -2,7 +2,8 @@ import json
 import random
 import test_tabs { BrowserTab, css, role, wait }
 import ../driver {
-  click_map, flagged, open_plan, pass_lanes, pass_times, point_at, save_plan, totals,
+  click_map, enter, flagged, open_plan, pass_lanes, pass_times, point_at, save_plan, select_pass,
+  totals,
 }
 import ../map/geometry { lane_center, panel_center }
 import ../rules/helpers { pass_on, plan_of }
@@ -62,15 +63,6 @@ fn read(tab: BrowserTab) -> Reading {
   ]
 
   Reading { plan: saved_plan(tab), shown }
-}
-
-fn select_pass(tab: BrowserTab, at: Int) {
-  if tab.count(css("#pass-{at}.selected")) == 0 { tab.click(css("#pass-{at} .pass-number")) }
-}
-
-fn enter(tab: BrowserTab, label: Str, number: Int) {
-  tab.type(label, "{number}")
-  tab.press("enter")
 }
 
 // Makes the edit with a value that differs from the plan's. One that needs a pass takes that at
