@@ -6,6 +6,7 @@ import ./plan { Plan }
 import ./routes { Search, is_joined, is_linked }
 import ./schedule { Run, Surface, closure, is_closure_of, is_timed_by, surface, time_passes }
 import ./span { Hours, Span }
+import ./streets { Panel }
 
 // `closures` has an item for each of `panels`, and `outages` has one for each of `addresses`.
 pub type Day {
@@ -13,6 +14,8 @@ pub type Day {
   pub readonly closures: List<Span?>,
   pub readonly outages: List<Hours>,
 }
+  claim @closures.size == panels.size
+  claim every place in 0..panels.size { @closures[place] == closure(@runs, panels[place]) }
   claim @outages.size == addresses.size
   claim every i in 0..addresses.size {
     is_exact(@outages[i], network, @closures, addresses[i].driveways, forever)
@@ -55,6 +58,12 @@ pub type Snapshot {
 
 spec fn not_hot(surfaces: [Surface]) -> [Bool] { surfaces.map(drawn => drawn != :hot) }
 
+// The width of the hot mat that's been laid along this panel, or 0 if there's none at this minute.
+spec fn Day.hot_feet(self, panel: Panel, minute: Size) -> Int {
+  run = @runs.first_where(it => it.pass.covers(panel)) else return 0
+  if closure(@runs, panel) is some(hot) and hot.has(minute) { run.pass.width } else { 0 }
+}
+
 pub fn Day.at(self, minute: Size) -> Snapshot {
   claim result.is_reachable.size == addresses.size
 
@@ -83,6 +92,13 @@ pub fn Day.at(self, minute: Size) -> Snapshot {
       any place in addresses[i].driveways {
         result.surfaces.get(place) is some(:untouched | :milled | :open)
       }
+    }
+  }
+
+  // Wherever a lane shows as open, at least 10 feet of the street are clear of hot asphalt.
+  claim every place, panel in panels {
+    if result.surfaces[place] != :hot {
+      panel.lane.street.width() - @hot_feet(panel, minute) - @hot_feet(panel.across(), minute) >= 10
     }
   }
 

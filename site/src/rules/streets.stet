@@ -24,6 +24,9 @@ pub table Street | title: Str         | length: Station | lane_feet: Int | left:
 
 pub Street is Json
 
+// In feet, from curb to curb.
+pub fn Street.width(self) -> Int { 2 * @lane_feet }
+
 pub data Lane { street: Street, side: Side }
 pub Lane is Json
 
@@ -41,6 +44,13 @@ pub data Panel { lane: Lane, station: Int }
 
 pub fn Panel.new(street: Street, side: Side, station: Int) -> Panel {
   Panel { lane: Lane { street, side }, station }
+}
+
+// The panel that lies beside this one, in the street's other lane.
+pub fn Panel.across(self) -> Panel {
+  claim result.lane.street == @lane.street and result.station == @station and result != self
+
+  Panel(@lane.street, if @lane.side == :left { :right } else { :left }, @station)
 }
 
 // A street that ends at another opens onto two of its panels, and `joins` has the lower one. The
