@@ -5,6 +5,7 @@ import ./rules/helpers { pass_on, plan_of }
 import ./rules/network { panels }
 import ./rules/pass { Pass }
 import ./rules/plan { Plan }
+import ./rules/saved_plan { SavedPlan }
 
 with test_tabs
 
@@ -111,7 +112,7 @@ test "the plan and the notices' details outlast the loss of the browser's plain 
 test "what an earlier version saved still opens, and can be edited" {
   tab = open_blank_tab()
   passes = [pass_on(:birch, :left, 0, 5), pass_on(:wren, :left, 0, 5)]
-  tab.store(:local, "plan", json.encode(plan_of(passes)))
+  tab.store(:local, "plan", json.encode(SavedPlan(plan_of(passes))))
   tab.store(:local, "notice-details", `{"phone":"555-0142"}`)
   tab.visit("/")
   tab.click("Delete pass 2")

@@ -3,12 +3,13 @@ import json
 import test_tabs { BrowserTab, css, open_tab }
 import ./rules/helpers { at, pass_on, plan_of }
 import ./rules/plan { Plan }
+import ./rules/saved_plan { SavedPlan }
 import ./rules/span { Span }
 import ./wording
 
 // Saves it as another tab would. A tab that the browser has frozen doesn't hear of that.
 pub fn save_plan(tab: BrowserTab, plan: Plan, is_heard: Bool = true) {
-  tab.store(:unsent, "plan", json.encode(plan), is_heard: is_heard)
+  tab.store(:unsent, "plan", json.encode(SavedPlan(plan)), is_heard: is_heard)
 }
 
 pub fn open_plan(plan: Plan) -> BrowserTab {

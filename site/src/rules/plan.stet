@@ -1,6 +1,5 @@
 // Everything that the superintendent decides. All timings are worked out from a Plan and never
 // stored, so bringing back an earlier Plan brings back its timings too.
-import json { Json }
 import ./sequence { Sequence }
 import ./span { minutes_per_day }
 
@@ -19,5 +18,3 @@ pub data Plan {
   dismissal: TimeOfDay = 14 * 60 + 30,
   dismissal_minutes: DismissalMinutes = 45,
 }
-
-pub Plan is Json

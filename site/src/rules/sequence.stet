@@ -1,18 +1,24 @@
 // The day's passes, in the order that they're laid.
-import json { Json }
 import ./pass { Pass, Quarters, Wait, Width }
 import ./streets { Lane, Panel, Station, lanes }
 
 pub type Sequence { pub readonly passes: List<Pass> }
-  // No panel is paved twice.
-  // allow(slow-guard): The map only has room for a few hundred passes.
-  claim every i in 0..@passes.size {
-    every j in 0..@passes.size { i == j or not @passes[i].overlaps(@passes[j]) }
-  }
+  claim are_apart(@passes)
 
-pub Sequence is Json
+// Whether no panel is paved twice.
+pub fn are_apart(passes: [Pass]) -> Bool {
+  every i in 0..passes.size {
+    every j in 0..passes.size { i == j or not passes[i].overlaps(passes[j]) }
+  }
+}
 
 pub fn Sequence.new() -> Sequence { Sequence { passes: [] } }
+
+pub fn Sequence.from_passes(passes: [Pass]) -> Sequence {
+  proved require are_apart(passes)
+
+  Sequence { passes }
+}
 
 // The claims use this in place of `pounds`, since its sum can't overflow.
 pub spec fn Sequence.weight(self) -> Int { @passes.sum(pass => pass.pounds()) }

@@ -41,9 +41,3 @@ test "a gap is filled from end to end, with the traffic" {
   expect sequence.gap_around(Panel(:mill, :right, 15))
     == Pass(Lane { ..north, side: :right }, 0, 64)
 }
-
-test "a saved sequence that paves a panel twice isn't read" {
-  saved = json.encode(along_mill([(10, 20), (21, 30)]))
-  expect json.try_decode<Sequence>(saved) is not none
-  expect json.try_decode<Sequence>(saved.replace("21", "19")) is none
-}

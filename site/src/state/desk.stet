@@ -5,17 +5,18 @@ import widgets/toasts
 import ../rules/day { Day }
 import ../rules/example { example_plan }
 import ../rules/plan { Plan }
+import ../rules/saved_plan { SavedPlan }
 
 var history = History<Plan>.new()
 
 // Earlier versions of the page saved the plan here.
-live older = storage.slot("plan", example_plan())
+live older = storage.slot("plan", SavedPlan(example_plan()))
 
 // This area outlasts a browser's crash. Undo would erase another tab's work, so its change ends
 // this tab's history.
 live saved = storage.slot("plan", @older.value, area: :unsent, on.outside_change: @history.clear())
 
-pub live plan = @saved.value
+pub live plan = @saved.value.open()
 pub live day = Day(@plan)
 pub live is_unreadable = @saved.is_unreadable or (@saved.found is none and @older.is_unreadable)
 pub live can_undo = @history.can_undo()
@@ -44,18 +45,18 @@ pub fn change(make_change: fn(edit Plan)) -> ignorable Bool {
   if not confirm_current() { return false }
   var next = copy @plan
   @history.change(edit next, make_change)
-  @saved.set(next)
+  @saved.set(SavedPlan(next))
   true
 }
 
 pub fn undo() {
   if not confirm_current() { return }
   var next = copy @plan
-  if @history.undo(edit next) { @saved.set(next) }
+  if @history.undo(edit next) { @saved.set(SavedPlan(next)) }
 }
 
 pub fn redo() {
   if not confirm_current() { return }
   var next = copy @plan
-  if @history.redo(edit next) { @saved.set(next) }
+  if @history.redo(edit next) { @saved.set(SavedPlan(next)) }
 }

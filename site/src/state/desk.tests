@@ -49,7 +49,8 @@ const settings: List<Text> = [
 data Reading { plan: Plan, shown: List<List<Text>> }
 
 fn saved_plan(tab: BrowserTab) -> Plan {
-  json.try_decode<Plan>(tab.stored(:unsent, "plan") else "") else panic("no plan is saved")
+  json.try_decode<SavedPlan>(tab.stored(:unsent, "plan") else "")?.open()
+    else panic("no plan is saved")
 }
 
 fn read(tab: BrowserTab) -> Reading {

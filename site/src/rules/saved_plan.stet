@@ -1,0 +1,52 @@
+// A plan as the browser keeps it. It has to admit all that any version of the page has saved, so
+// it's apart from Plan, whose rules can then be stricter.
+import json { Json }
+import ./pass { Pass }
+import ./plan { DismissalMinutes, MinutesPerInch, Plan, TimeOfDay, TonsPerHour }
+import ./sequence { Sequence, are_apart }
+
+type SavedSequence { passes: List<Pass> }
+  claim are_apart(@passes)
+
+pub SavedSequence is Json
+
+pub type SavedPlan {
+  sequence: SavedSequence = SavedSequence { passes: [] },
+  start: TimeOfDay = 7 * 60,
+  delivery: TonsPerHour = 180,
+  cooling: MinutesPerInch = 40,
+  protects_fire_station: Bool = true,
+  protects_school: Bool = true,
+  dismissal: TimeOfDay = 14 * 60 + 30,
+  dismissal_minutes: DismissalMinutes = 45,
+}
+
+pub SavedPlan is Json
+
+pub fn SavedPlan.new(plan: Plan) -> SavedPlan {
+  claim result.open() == plan
+
+  SavedPlan {
+    sequence: SavedSequence { passes: plan.sequence.passes },
+    start: plan.start,
+    delivery: plan.delivery,
+    cooling: plan.cooling,
+    protects_fire_station: plan.protects_fire_station,
+    protects_school: plan.protects_school,
+    dismissal: plan.dismissal,
+    dismissal_minutes: plan.dismissal_minutes,
+  }
+}
+
+pub fn SavedPlan.open(self) -> Plan {
+  Plan {
+    sequence: Sequence.from_passes(@sequence.passes),
+    start: @start,
+    delivery: @delivery,
+    cooling: @cooling,
+    protects_fire_station: @protects_fire_station,
+    protects_school: @protects_school,
+    dismissal: @dismissal,
+    dismissal_minutes: @dismissal_minutes,
+  }
+}
