@@ -9,16 +9,6 @@ experimental, and it has only been tried in Chromium.
     stet test           # runs the tests
     stet prove          # proves the claims
 
-## Questions for the owner
-
-- **Should a mat that's wider than its lane close the other lane too?** Today it doesn't. A 16-foot
-  mat on 22-foot Heron Way leaves 6 feet, and the homes across the street still show as reachable. A
-  narrow mat's leftover strip can't be paved either. The page could instead hold a mat to its lane.
-- **Should hot asphalt stop the paver and its trucks?** Today it doesn't, so a plan can send them to
-  a street that's walled off. They could instead go round or wait, which would make later times later.
-- **Should the fire station always come first in the search?** Today its time cut off never grows.
-  Short of that, its minutes and the school's count alike, so the school's can grow.
-
 ## Using it
 
 - **Drag the clock** along the timeline, or play the day. Lanes turn from milled to hot to open, and
@@ -37,9 +27,15 @@ experimental, and it has only been tried in Chromium.
 
 ## The rules it keeps
 
-The brief leaves these open, so they're this page's own choices.
+The brief leaves these open, so they're the owner's later rulings or this page's own choices.
 
 - A lane is a row of 25-foot panels, and none is paved twice. Mix weighs 144 pounds a cubic foot.
+- A mat is at least 8 feet wide. It may be wider than its lane, but must leave 10 feet of the street
+  for traffic, and closes only its own lane. So the widest is 16 feet on Mill Road, 14 on Depot Street,
+  Alder Avenue and Schoolhouse Loop, and 12 on the rest. Any other entry is refused with the reason,
+  and is no step for Undo.
+- A saved plan's wider mats are narrowed to those limits as it opens. Until the next edit saves it, the
+  page says how many, and that printed notices may be out of date.
 - The paver lays mix as fast as the plant delivers it. Between passes it travels the streets at 200
   feet a minute and takes 4 minutes to set up, unless it's carrying straight on. Hot asphalt doesn't
   hold up the paver or its trucks. Times are rounded up to the minute, and may run past midnight.
@@ -53,7 +49,8 @@ The brief leaves these open, so they're this page's own choices.
 - Protection warns, and never refuses an edit, since the way to a good plan often goes through a bad
   one. The warning is repeated beside the Print button.
 - The search never cuts off a protected place that the plan kept open, even where that would free the
-  other one for longer. Nor does it keep a protected fire station cut off for longer.
+  other one for longer. Nor does it keep a protected fire station cut off for longer. It may cost the
+  school minutes to save the fire station more.
 - A tab that has missed another tab's change drops the edit that finds this out, and says so.
 
 ## What's proved

@@ -69,19 +69,21 @@ test "every screen fits a phone, and picking a pass doesn't scroll the map away"
 
 test "the largest and slowest plan that can be drawn still opens" {
   set_time_limit(120s)
-  passes = panels.map(panel => Pass {
-    lane: panel.lane,
-    from: panel.station + 1,
-    to: panel.station,
-    width: 16,
-    thickness: 16,
-    wait: 240,
-  })
+  passes = panels.map(
+    panel => Pass {
+      lane: panel.lane,
+      from: panel.station + 1,
+      to: panel.station,
+      width: 16,
+      thickness: 16,
+      wait: 240,
+    }.narrowed()
+  )
 
   tab = open_plan(Plan { ..plan_of(passes), delivery: 50, cooling: 120 })
 
-  // There are 434 panels of 9.6 tons.
-  expect totals(tab)[0] == "4,166.4 tons"
+  // There are 128 panels of 9.6 tons, 200 of 8.4 and 106 of 7.2.
+  expect totals(tab)[0] == "3,672.0 tons"
   tab.click("Door notices")
   expect tab.is_visible("Print 8 notices")
 }
@@ -141,6 +143,19 @@ test "a saved plan's mats are narrowed to leave room for traffic, and the page s
   expect tab.texts(css(".passes [role=alert]")) == [
     "Narrowed 2 passes to leave 10 feet for traffic. Notices already printed may be out of date.",
   ]
+
+  // The next edit saves the narrowed plan, and Undo goes no further back than that.
+  tab.click("Delete pass 1")
+  tab.click("Undo")
+  tab.reload()
+  expect totals(tab)[0] == "129.6 tons" and tab.count(css(".passes [role=alert]")) == 0
+}
+
+test "a wide mat is narrowed when a tab that still runs an earlier version saves it" {
+  tab = open_two_passes()
+  tab.store(:unsent, "plan", wide_plan.replace(`"heron","side":"left"`, `"mill","side":"left"`))
+  expect totals(tab)[0] == "151.2 tons"
+  expect tab.has_text(css(".passes [role=alert]"), "Narrowed 1 pass to")
 }
 
 test "nothing that's done at random breaks the page" {

@@ -2,7 +2,7 @@
 import widgets/dialog { Dialog }
 import widgets/shortcuts { Command }
 import ./rules/schedule { setup_minutes, travel_feet_per_minute }
-import ./rules/streets { panel_feet }
+import ./rules/streets { panel_feet, traffic_feet }
 import ./state/clock
 import ./state/desk
 import ./state/drawing
@@ -61,7 +61,8 @@ view Rules() {
     <p>
       <b>"Getting out. "</b>
       "An address is reachable while open pavement joins one of its driveways to the edge of the "
-      "map. One open lane is enough. Red dots mark pavement that's walled in."
+      "map. One open lane is enough, since a mat must leave {traffic_feet} feet of its street for "
+      "traffic. Red dots mark pavement that's walled in."
     </p>
     <p>
       <b>"Protection. "</b>

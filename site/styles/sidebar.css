@@ -13,7 +13,7 @@
 .pass-number { grid-row: span 2; width: 24px; border: 1.5px solid; border-radius: 50%; background: white; font: bold 14px/21px var(--lettering); text-align: center }
 .pass.selected .pass-number { border-color: var(--blue); background: var(--blue); color: white }
 .passes .pass-list > li:has(.selected), .pass-editor { background: #e9f1fb }
-.facts, .impact { font-size: 12px }
+.facts, .impact, #widths { font-size: 12px }
 
 .fields { display: grid; grid-template-columns: repeat(3, minmax(0, 1fr)); align-items: end; gap: 8px }
 .fields label { gap: 2px; margin: 0; font-size: 12px }

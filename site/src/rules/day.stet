@@ -14,6 +14,7 @@ pub type Day {
   pub readonly closures: List<Span?>,
   pub readonly outages: List<Hours>,
 }
+  claim every run in @runs { run.pass.leaves_room() }
   claim @closures.size == panels.size
   claim every place in 0..panels.size { @closures[place] == closure(@runs, panels[place]) }
   claim @outages.size == addresses.size
@@ -25,7 +26,6 @@ pub fn Day.new(plan: Plan) -> Day {
   claim result.runs.map(run => run.pass) == plan.sequence.passes
 
   // A panel is closed for a time exactly when some pass paves it.
-  claim result.closures.size == panels.size
   claim every place in 0..panels.size {
     (result.closures[place] is none)
       == every run in result.runs { not run.pass.covers(panels[place]) }

@@ -30,12 +30,14 @@ pub fn drawn_plan(strokes: [Stroke]) -> Plan {
   for stroke in strokes {
     start = Panel { lane: stroke.lane, station: stroke.start % stroke.lane.street.length }
     pass = plan.sequence.free_stretch(start, stroke.goal) else continue
-    expect plan.sequence.add(Pass {
-      ..pass,
-      width: stroke.width,
-      thickness: stroke.thickness,
-      wait: stroke.wait,
-    })
+    expect plan.sequence.add(
+      Pass {
+        ..pass,
+        width: stroke.width,
+        thickness: stroke.thickness,
+        wait: stroke.wait,
+      }.narrowed()
+    )
   }
 
   plan

@@ -10,6 +10,8 @@ pub type Width = Int where 8 <= it <= 16, "The screed runs from 8 to 16 feet wid
 pub type Quarters = Int where 4 <= it <= 16
 pub type Wait = Int where 0 <= it <= 240, "Wait from 0 to 240 minutes."
 
+pub const narrowest_mat: Width = 8
+
 // The paver travels from `from` to `to`, so their order is its direction. The width is in feet, and
 // the thickness in quarter inches. The crew stands by for `wait` minutes before it begins.
 pub data Pass {
@@ -25,6 +27,8 @@ pub Pass is Json
 
 // A pass that's as wide as its lane, and two inches thick.
 pub fn Pass.new(lane: Lane, from: Station, to: Station) -> Pass {
+  claim result.leaves_room()
+
   Pass { lane, from, to, width: lane.street.lane_feet }
 }
 
@@ -61,6 +65,16 @@ pub fn Pass.covers(self, panel: Panel) -> Bool {
 
 pub fn Pass.overlaps(self, other: Pass) -> Bool {
   @lane == other.lane and @low() < other.high() and other.low() < @high()
+}
+
+// Whether cars can use the other lane while this one is hot.
+pub fn Pass.leaves_room(self) -> Bool { @width <= @lane.street.widest_mat() }
+
+pub fn Pass.narrowed(self) -> Pass {
+  claim result == Pass { ..self, width: result.width }
+  claim if @leaves_room() { result == self } else { @lane.street.width() - result.width == 10 }
+
+  Pass { ..self, width: min(@width, @lane.street.widest_mat()) }
 }
 
 pub fn Pass.panel_pounds(self) -> Int { panel_feet * @width * @thickness * pounds_per_quarter_inch }

@@ -38,9 +38,12 @@ pub fn SavedPlan.new(plan: Plan) -> SavedPlan {
   }
 }
 
+// A mat that's too wide for its street is narrowed, and all else is kept.
 pub fn SavedPlan.open(self) -> Plan {
+  claim result.sequence.passes == @sequence.passes.map(pass => pass.narrowed())
+
   Plan {
-    sequence: Sequence.from_passes(@sequence.passes),
+    sequence: Sequence.narrowing(@sequence.passes),
     start: @start,
     delivery: @delivery,
     cooling: @cooling,
@@ -49,4 +52,11 @@ pub fn SavedPlan.open(self) -> Plan {
     dismissal: @dismissal,
     dismissal_minutes: @dismissal_minutes,
   }
+}
+
+// How many passes `open` narrows.
+pub fn SavedPlan.narrowed_count(self) -> Int {
+  claim result == @sequence.passes.count(pass => pass.narrowed() != pass)
+
+  @sequence.passes.count(pass => not pass.leaves_room())
 }

@@ -9,7 +9,7 @@ fn times(plan: Plan) -> List<(Int, Int, Int)> {
 
 test "a pass is timed from its width, its thickness and the delivery rate" {
   expect times(plan_of([ten_panels])) == [(at(7, 0), at(7, 12), at(8, 32))]
-  expect times(plan_of([Pass { ..ten_panels, width: 16 }])) == [(at(7, 0), at(7, 16), at(8, 36))]
+  expect times(plan_of([Pass { ..ten_panels, width: 14 }])) == [(at(7, 0), at(7, 14), at(8, 34))]
   expect times(plan_of([Pass { ..ten_panels, thickness: 12 }]))
     == [(at(7, 0), at(7, 18), at(9, 18))]
   expect times(Plan { ..plan_of([ten_panels]), delivery: 72, cooling: 10 })

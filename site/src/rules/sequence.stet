@@ -4,6 +4,7 @@ import ./streets { Lane, Panel, Station, lanes }
 
 pub type Sequence { pub readonly passes: List<Pass> }
   claim are_apart(@passes)
+  claim every pass in @passes { pass.leaves_room() }
 
 // Whether no panel is paved twice.
 pub fn are_apart(passes: [Pass]) -> Bool {
@@ -14,10 +15,11 @@ pub fn are_apart(passes: [Pass]) -> Bool {
 
 pub fn Sequence.new() -> Sequence { Sequence { passes: [] } }
 
-pub fn Sequence.from_passes(passes: [Pass]) -> Sequence {
+// These passes, with any that are too wide narrowed to their streets' limits.
+pub fn Sequence.narrowing(passes: [Pass]) -> Sequence {
   proved require are_apart(passes)
 
-  Sequence { passes }
+  Sequence { passes: passes.map(pass => pass.narrowed()) }
 }
 
 // The claims use this in place of `pounds`, since its sum can't overflow.
@@ -43,6 +45,7 @@ pub fn Sequence.position_of(self, panel: Panel) -> Size? {
 
 // Returns false, and changes nothing, if some of the pass is already in the plan.
 pub fn Sequence.add(edit self, pass: Pass) -> Bool {
+  require pass.leaves_room()
   claim result == every other in old @passes { not other.overlaps(pass) }
   claim @passes == if result { old @passes + [pass] } else { old @passes }
 
@@ -101,6 +104,7 @@ pub fn Sequence.reverse(edit self, at: Size) {
 }
 
 pub fn Sequence.set_width(edit self, at: Size, width: Width) {
+  require width <= @passes[at].lane.street.widest_mat()
   claim @passes[at] == Pass { ..old @passes[at], width } and @differs_only_at(at, old self)
 
   @passes[at].width = width

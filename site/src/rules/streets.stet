@@ -4,6 +4,9 @@ import json { Json }
 
 pub const panel_feet = 25
 
+// A mat has to leave this much of its street for cars to get past.
+pub const traffic_feet = 10
+
 // A distance along a street from its beginning, in panels. Mill Road, the longest, has 64.
 pub type Station = Int where 0 <= it <= 64
 
@@ -26,6 +29,10 @@ pub Street is Json
 
 // In feet, from curb to curb.
 pub fn Street.width(self) -> Int { 2 * @lane_feet }
+
+pub fn Street.widest_mat(self) -> Int { @width() - traffic_feet }
+
+expect Street.all.map(street => street.widest_mat()) == [16, 14, 14, 14, 12, 12, 12, 12]
 
 pub data Lane { street: Street, side: Side }
 pub Lane is Json

@@ -1,7 +1,8 @@
 import icons { Icon }
-import ../rules/pass { Pass }
+import widgets/toasts
+import ../rules/pass { Pass, narrowest_mat }
 import ../rules/schedule { Run }
-import ../rules/streets { Station }
+import ../rules/streets { Station, Street, traffic_feet }
 import ../state/desk
 import ../state/selection
 import ../wording
@@ -36,16 +37,33 @@ view Facts(run: Run) {
   </p>
 }
 
+fn set_width(at: Size, street: Street, feet: Int) {
+  if feet < narrowest_mat {
+    toasts.show("The screed can't lay a mat narrower than {narrowest_mat} feet.")
+  } else if feet > street.widest_mat() {
+    toasts.show(
+      "{street.title} is {street.width()} feet wide, and a mat must leave {traffic_feet} feet for "
+        + "traffic. The widest is {street.widest_mat()} feet."
+    )
+  } else {
+    desk.change(plan => plan.sequence.set_width(at, feet))
+  }
+}
+
 view MatFields(at: Size, pass: Pass) {
+  street = pass.lane.street
+
   <div class="fields">
     <Measure label="Width" unit="ft">
+      // It takes any Int, so that a refusal gives this street's limit and not the screed's.
       <input
         type="number"
-        min="8"
-        max="16"
+        min={narrowest_mat}
+        max={street.widest_mat()}
         aria-label="Width, in feet"
-        value={pass.width}
-        on.change={desk.change(plan => plan.sequence.set_width(at, value))}
+        aria-describedby="widths"
+        value={Int(pass.width)}
+        on.change={set_width(at, street, value)}
       />
     </Measure>
     <label>
@@ -70,6 +88,9 @@ view MatFields(at: Size, pass: Pass) {
       />
     </Measure>
   </div>
+  <p id="widths">
+    "The street is {street.width()} feet wide. A mat may be {narrowest_mat} to {street.widest_mat()} feet."
+  </p>
 }
 
 view Splitter(at: Size, pass: Pass) {

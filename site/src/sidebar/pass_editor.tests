@@ -9,26 +9,26 @@ with test_tabs
 test "a pass's width, thickness and wait change its own times and the later ones" {
   tab = open_two_passes()
   tab.click(css(".pass-number", text: "1"))
-  tab.type("Width, in feet", "16")
+  tab.type("Width, in feet", "14")
   tab.type("Thickness", "3 in")
   tab.type("Wait first, in minutes", "10")
   tab.press("enter")
-  expect tab.texts(css(".facts")) == ["0+00 to 5+00 · 500 ft · 144.0 tons"]
-  expect pass_times(tab) == ["7:10 AM – 7:58 AM · open 9:58 AM", "8:04 AM – 8:16 AM · open 9:36 AM"]
-  expect totals(tab) == ["180.0 tons", "2 h 3 min", "8:16 AM", "9:58 AM"]
+  expect tab.texts(css(".facts")) == ["0+00 to 5+00 · 500 ft · 126.0 tons"]
+  expect pass_times(tab) == ["7:10 AM – 7:52 AM · open 9:52 AM", "7:58 AM – 8:10 AM · open 9:30 AM"]
+  expect totals(tab) == ["162.0 tons", "2 h 2 min", "8:10 AM", "9:52 AM"]
   for _ in 0..3 { tab.click("Undo") }
   expect pass_times(tab) == two_pass_times
 }
 
-// The second pass becomes 72 tons, which takes 24 minutes to lay and 120 to cool.
+// The second pass becomes 63 tons, which takes 21 minutes to lay and 120 to cool.
 test "the fields change the selected pass, and leave an earlier one alone" {
   tab = open_two_passes()
   tab.click(css(".pass-number", text: "2"))
-  tab.type("Width, in feet", "16")
+  tab.type("Width, in feet", "14")
   tab.type("Thickness", "3 in")
   tab.type("Wait first, in minutes", "10")
   tab.press("enter")
-  expect pass_times(tab) == [two_pass_times[0], "7:40 AM – 8:04 AM · open 10:04 AM"]
+  expect pass_times(tab) == [two_pass_times[0], "7:40 AM – 8:01 AM · open 10:01 AM"]
 }
 
 test "splitting leaves the tonnage and the day's times as they were" {
@@ -99,4 +99,25 @@ test "a mat that would leave no room to drive past is refused, and the widest th
   tab.click("Door notices")
   expect tab.texts(css(".door-notice dl div:has(.muted)"))
     == [8, 14, 20, 26, 34].map(number => "{number} Heron Way Open all day")
+}
+
+test "each street takes the widths that its editor gives, and says why it refuses others" {
+  set_time_limit(120s)
+  (street, across, widest) =
+    each((Street.mill, 26, 16), (Street.depot, 24, 14), (Street.wren, 22, 12))
+  tab = open_plan(plan_of([pass_on(street, :left, 0, 10)]))
+  too_wide = "{street.title} is {across} feet wide, and a mat must leave 10 feet for traffic. "
+    + "The widest is {widest} feet."
+  too_narrow: Text = "The screed can't lay a mat narrower than 8 feet."
+  for (allowed, refused, reason) in [(widest, widest + 1, too_wide), (8, 7, too_narrow)] {
+    enter_width(tab, 0, allowed)
+    saved = tab.stored(:unsent, "plan")
+    enter_width(tab, 0, refused)
+    expect tab.has_text(css(".toast"), reason) and tab.value("Width, in feet") == "{allowed}"
+    expect tab.stored(:unsent, "plan") == saved
+  }
+
+  expect tab.is_visible("The street is {across} feet wide. A mat may be 8 to {widest} feet.")
+  for _ in 0..2 { tab.click("Undo") }
+  expect tab.is_disabled("Undo")
 }
