@@ -50,6 +50,12 @@ pub fn enter_width(tab: BrowserTab, at: Int, feet: Int) {
 
 pub fn pass_lanes(tab: BrowserTab) -> List<Text> { tab.texts(css(".pass b")) }
 pub fn pass_times(tab: BrowserTab) -> List<Text> { tab.texts(css(".pass small")) }
+
+// Each row's width warning, or "" if it has none.
+pub fn width_warnings(tab: BrowserTab) -> List<Text> {
+  List.filled_by(pass_lanes(tab).size, at => tab.texts(css("#pass-{at} .width-warning")).join(""))
+}
+
 pub fn flagged(tab: BrowserTab) -> List<Text> { tab.texts(css(".address.cut-off text")) }
 
 // The asphalt, the longest cut off, and when it's all laid and all open.

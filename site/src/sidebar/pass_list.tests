@@ -1,5 +1,9 @@
-import test_tabs { css, open_tab }
-import ../driver { flagged, open_two_passes, pass_lanes, pass_times, set_clock, two_pass_times }
+import test_tabs { css, open_tab, role }
+import ../driver {
+  enter_width, flagged, open_plan, open_two_passes, pass_lanes, pass_times, select_pass, set_clock,
+  totals, two_pass_times, width_warnings,
+}
+import ../rules/helpers { pass_on, plan_of }
 
 with test_tabs
 
@@ -67,4 +71,53 @@ test "the plan can still be edited when the browser can't save it" {
   expect pass_lanes(tab) == ["Alder Avenue, inner lane"]
   tab.press("ctrl+z")
   expect pass_times(tab) == two_pass_times
+}
+
+test "a narrow mat warns of a bare strip, alone or beside another" {
+  tab = open_plan(plan_of([pass_on(:depot, :left, 18, 0)]))
+  enter_width(tab, 0, 8)
+  expect width_warnings(tab) == ["4-foot bare strip"]
+  tab.click("Add")
+  tab.click(role(:menuitem, "Depot Street, west lane"))
+  enter_width(tab, 1, 14)
+  expect width_warnings(tab) == ["2-foot bare strip", "2-foot bare strip"]
+}
+
+test "mats that overlap both warn until they fit, and the notices don't mention it" {
+  tab = open_plan(plan_of([pass_on(:heron, :left, 18, 0), pass_on(:heron, :right, 18, 0)]))
+  overlaps: List<Text> = ["1-foot overlap", "1-foot overlap"]
+  enter_width(tab, 0, 12)
+  expect width_warnings(tab) == overlaps and totals(tab)[0] == "124.2 tons"
+  enter_width(tab, 1, 10)
+  expect tab.count(css(".width-warning")) == 0 and totals(tab)[0] == "118.8 tons"
+  expect pass_times(tab)[1] == "7:29 AM – 7:47 AM · open 9:07 AM"
+  tab.click("Undo")
+  expect width_warnings(tab) == overlaps and totals(tab)[0] == "124.2 tons"
+  tab.click("Door notices")
+  expect not tab.has_text(css(".door-notice"), "overlap")
+
+  // A wide mat with nothing across from it needs no warning.
+  tab.click("Delete pass 2")
+  expect width_warnings(tab) == [""]
+}
+
+test "a pass can warn of both faults, in its row and its editor, in any order or direction" {
+  tab = open_plan(plan_of([pass_on(:heron, :left, 18, 0), pass_on(:heron, :right, 18, 0)]))
+  select_pass(tab, 1)
+  tab.type("Split at station", "2+25")
+  tab.click("Split pass")
+  enter_width(tab, 2, 8)
+  enter_width(tab, 0, 12)
+  warnings: List<Text> = [
+    "1-foot overlap · 2-foot bare strip",
+    "1-foot overlap",
+    "2-foot bare strip",
+  ]
+  expect width_warnings(tab) == warnings and totals(tab)[0] == "116.1 tons"
+  expect tab.texts(css(".pass-editor .width-warning")) == [warnings[0]]
+
+  for number in 1..=2 { tab.click("Reverse pass {number}") }
+  tab.drag(css("#pass-2 b"), css("#pass-0 b"))
+  expect width_warnings(tab) == [warnings[2], warnings[0], warnings[1]]
+  expect totals(tab)[0] == "116.1 tons"
 }
