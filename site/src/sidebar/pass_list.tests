@@ -3,7 +3,8 @@ import ../driver {
   enter_width, flagged, open_plan, open_two_passes, pass_lanes, pass_times, select_pass, set_clock,
   totals, two_pass_times, width_warnings,
 }
-import ../rules/helpers { pass_on, plan_of }
+import ../rules/helpers { busy_plan, pass_on, plan_of }
+import ../rules/pass { Pass }
 
 with test_tabs
 
@@ -120,4 +121,32 @@ test "a pass can warn of both faults, in its row and its editor, in any order or
   tab.drag(css("#pass-2 b"), css("#pass-0 b"))
   expect width_warnings(tab) == [warnings[2], warnings[0], warnings[1]]
   expect totals(tab)[0] == "116.1 tons"
+}
+
+// Walks across the street from the pass's own curb, a foot at a time, and counts the mats
+// underfoot.
+fn warning_by_hand(pass: Pass, passes: [Pass]) -> Text {
+  street = pass.lane.street
+  var doubled = 0, bare = 0
+  for station in pass.low()..pass.high() {
+    mats = passes.filter(it => it.lane.street == street and it.low() <= station < it.high())
+
+    // A lane that nobody paves today is left out.
+    layers = List.filled_by(mats.size * street.lane_feet, foot => mats.count(mat => {
+      mat.width > if mat.lane == pass.lane { foot } else { 2 * street.lane_feet - 1 - foot }
+    }))
+
+    doubled = max(doubled, layers.count(it => it == 2))
+    bare = max(bare, layers.count(it => it == 0))
+  }
+
+  faults: List<Text> = ["{doubled}-foot overlap", "{bare}-foot bare strip"]
+  faults.filter(fault => not fault.starts_with("0")).join(" · ")
+}
+
+test "each row warns of just what a walk across the street finds" {
+  set_time_limit(120s)
+  plan = busy_plan(each(1, 2, 3, 4, 5, 6))
+  passes = plan.sequence.passes
+  expect width_warnings(open_plan(plan)) == passes.map(pass => warning_by_hand(pass, passes))
 }
