@@ -36,6 +36,10 @@ The brief leaves these open, so they're the owner's later rulings or this page's
   and is no step for Undo.
 - A saved plan's wider mats are narrowed to those limits as it opens. Until the next edit saves it, the
   page says how many, and that printed notices may be out of date.
+- Mats that don't fit together only warn. Each panel of a pass is judged. If any pass paves the one
+  across the street, two widths that add up to more than the street overlap, and less leaves a bare
+  strip. If none does, a mat that's narrower than its lane leaves a bare strip. The pass's row and its
+  editor give the widest of each. Warnings change no tons, times or closures, and stay off the notices.
 - The paver lays mix as fast as the plant delivers it. Between passes it travels the streets at 200
   feet a minute and takes 4 minutes to set up, unless it's carrying straight on. Hot asphalt doesn't
   hold up the paver or its trucks. Times are rounded up to the minute, and may run past midnight.

@@ -23,5 +23,6 @@
   --warm: #ffc35c;
   --asphalt: #3a4149;
   --alarm: #b5123e;
+  --caution: #944b00;
   --go: #12773f;
 }

@@ -1,6 +1,6 @@
 import json
 import test_tabs { css, open_blank_tab, open_tab, wait }
-import ./driver { click_map, open_plan, open_two_passes, pass_lanes, totals }
+import ./driver { click_map, open_plan, open_two_passes, pass_lanes, totals, width_warnings }
 import ./rules/helpers { pass_on, plan_of }
 import ./rules/network { panels }
 import ./rules/pass { Pass }
@@ -23,6 +23,12 @@ test "the example's 276 panels all begin milled, and all end open" {
   wait(5s)
   expect tab.count(css(".pavement .surface-open")) == 276
   expect tab.is_visible("Play the day") and tab.is_visible("Everyone can get out")
+}
+
+test "the example's mats all fit, and none is narrowed" {
+  tab = open_tab("/")
+  expect totals(tab) == ["1,004.4 tons", "2 h 15 min", "4:18 PM", "5:38 PM"]
+  expect tab.count(css(".width-warning, .passes [role=alert]")) == 0
 }
 
 test "the keys do what Help says, and leave a field its typing" {
@@ -140,6 +146,7 @@ test "a saved plan's mats are narrowed to leave room for traffic, and the page s
   tab.reload()
   expect pass_lanes(tab) == ["Heron Way, north lane", "Heron Way, south lane"]
   expect totals(tab)[0] == "129.6 tons" and tab.is_disabled("Undo")
+  expect width_warnings(tab) == ["2-foot overlap", "2-foot overlap"]
   expect tab.texts(css(".passes [role=alert]")) == [
     "Narrowed 2 passes to leave 10 feet for traffic. Notices already printed may be out of date.",
   ]

@@ -8,12 +8,18 @@
 .passes .pass-list { flex: 1; gap: 0; margin: 0 -14px; overflow-y: auto }
 .passes .pass-list > li { gap: 0; padding: 0 6px 0 2px; border: 0; border-top: 1px solid var(--rule); border-radius: 0; background: var(--paper) }
 .pass { display: flex; flex: 1; align-items: center }
-.pass .pass-summary { display: grid; flex: 1; grid-template-columns: auto 1fr; align-items: center; gap: 0 8px; padding: 4px 2px; line-height: 1.25; text-align: left }
+.pass .pass-summary { display: grid; flex: 1; grid-template-columns: auto 1fr; align-content: center; align-items: center; gap: 0 8px; padding: 1px 2px; line-height: 15px; text-align: left }
 .pass-summary small { color: var(--pencil); font-size: 12px }
-.pass-number { grid-row: span 2; width: 24px; border: 1.5px solid; border-radius: 50%; background: white; font: bold 14px/21px var(--lettering); text-align: center }
+.pass-number { grid-row: span 3; width: 24px; border: 1.5px solid; border-radius: 50%; background: white; font: bold 14px/21px var(--lettering); text-align: center }
 .pass.selected .pass-number { border-color: var(--blue); background: var(--blue); color: white }
 .passes .pass-list > li:has(.selected), .pass-editor { background: #e9f1fb }
-.facts, .impact, #widths { font-size: 12px }
+.facts, .impact, #widths { font-size: 12px; line-height: 16px }
+.width-warning { display: flex; align-items: center; gap: 4px; color: var(--caution); font-size: 12px; font-weight: bold }
+.width-warning svg { width: 12px; height: 12px }
+
+/* These keep a line free for a warning, so that one that comes with a click moves nothing under it. */
+.pass .pass-summary { min-height: 47px }
+#widths { min-height: 32px }
 
 .fields { display: grid; grid-template-columns: repeat(3, minmax(0, 1fr)); align-items: end; gap: 8px }
 .fields label { gap: 2px; margin: 0; font-size: 12px }

@@ -7,6 +7,7 @@ import ../state/desk
 import ../state/selection
 import ../wording
 import ./fields { Measure }
+import ./width_warning { WidthWarning }
 
 pub view PassEditor() {
   at = selection.pass else return
@@ -90,6 +91,7 @@ view MatFields(at: Size, pass: Pass) {
   </div>
   <p id="widths">
     "The street is {street.width()} feet wide. A mat may be {narrowest_mat} to {street.widest_mat()} feet."
+    <WidthWarning pass={pass}/>
   </p>
 }
 

@@ -9,6 +9,7 @@ import ../state/desk
 import ../state/drawing
 import ../state/selection
 import ../wording
+import ./width_warning { WidthWarning }
 
 data Row { at: Size, run: Run }
 
@@ -93,6 +94,7 @@ view PassRow(at: Size, run: Run) {
       <small>
         "{wording.time(run.start())} – {wording.time(run.end())} · open {wording.time(run.opens())}"
       </small>
+      <WidthWarning pass={run.pass}/>
     </button>
     <button
       class="ghost icon small"
