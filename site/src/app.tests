@@ -158,6 +158,17 @@ test "a saved plan's mats are narrowed to leave room for traffic, and the page s
   expect totals(tab)[0] == "129.6 tons" and tab.count(css(".passes [role=alert]")) == 0
 }
 
+test "a click on the next row isn't lost when it finishes an entry that ends the warnings" {
+  tab = open_tab("/")
+  tab.store(:unsent, "plan", wide_plan)
+  tab.click(css("#pass-0 .pass-number"))
+  tab.type("Width, in feet", "10")
+  before = tab.bounding_boxes(css(".pass"))
+  tab.click(css("#pass-1 .pass-number"))
+  expect tab.value("Width, in feet") == "12" and width_warnings(tab) == ["", ""]
+  expect tab.bounding_boxes(css(".pass")) == before
+}
+
 test "a wide mat is narrowed when a tab that still runs an earlier version saves it" {
   tab = open_two_passes()
   tab.store(:unsent, "plan", wide_plan.replace(`"heron","side":"left"`, `"mill","side":"left"`))
