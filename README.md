@@ -34,8 +34,8 @@ The brief leaves these open, so they're the owner's later rulings or this page's
   for traffic, and closes only its own lane. So the widest is 16 feet on Mill Road, 14 on Depot Street,
   Alder Avenue and Schoolhouse Loop, and 12 on the rest. Any other entry is refused with the reason,
   and is no step for Undo.
-- A saved plan's wider mats are narrowed to those limits as it opens. Until the next edit saves it, the
-  page says how many, and that printed notices may be out of date.
+- A saved plan's wider mats are narrowed to those limits as it opens. The page says how many, and that
+  printed notices may be out of date. It says so at each visit, until an edit saves the narrowed plan.
 - Mats that don't fit together only warn. Each panel of a pass is judged. If any pass paves the one
   across the street, two widths that add up to more than the street overlap, and less leaves a bare
   strip. If none does, a mat that's narrower than its lane leaves a bare strip. The pass's row and its

@@ -28,7 +28,7 @@ test "the example's 276 panels all begin milled, and all end open" {
 test "the example's mats all fit, and none is narrowed" {
   tab = open_tab("/")
   expect totals(tab) == ["1,004.4 tons", "2 h 15 min", "4:18 PM", "5:38 PM"]
-  expect tab.count(css(".width-warning, .passes [role=alert]")) == 0
+  expect tab.count(css(".width-warning, .toast")) == 0
 }
 
 test "the keys do what Help says, and leave a field its typing" {
@@ -147,15 +147,17 @@ test "a saved plan's mats are narrowed to leave room for traffic, and the page s
   expect pass_lanes(tab) == ["Heron Way, north lane", "Heron Way, south lane"]
   expect totals(tab)[0] == "129.6 tons" and tab.is_disabled("Undo")
   expect width_warnings(tab) == ["2-foot overlap", "2-foot overlap"]
-  expect tab.texts(css(".passes [role=alert]")) == [
-    "Narrowed 2 passes to leave 10 feet for traffic. Notices already printed may be out of date.",
+  wait(10m)
+  expect tab.count(css(".passes [role=alert]")) == 0
+  expect tab.texts(css(".toast")) == [
+    "Narrowed 2 passes to leave 10 feet for traffic. Notices already printed may be out of date. ×",
   ]
 
   // The next edit saves the narrowed plan, and Undo goes no further back than that.
   tab.click("Delete pass 1")
   tab.click("Undo")
   tab.reload()
-  expect totals(tab)[0] == "129.6 tons" and tab.count(css(".passes [role=alert]")) == 0
+  expect totals(tab)[0] == "129.6 tons" and tab.count(css(".toast")) == 0
 }
 
 test "a click on the next row isn't lost when it finishes an entry that ends the warnings" {
@@ -173,7 +175,11 @@ test "a wide mat is narrowed when a tab that still runs an earlier version saves
   tab = open_two_passes()
   tab.store(:unsent, "plan", wide_plan.replace(`"heron","side":"left"`, `"mill","side":"left"`))
   expect totals(tab)[0] == "151.2 tons"
-  expect tab.has_text(css(".passes [role=alert]"), "Narrowed 1 pass to")
+  expect tab.has_text(css(".toast"), "Narrowed 1 pass to")
+
+  // The message stays until it's closed, and mustn't end up on a door notice.
+  tab.set_printing(true)
+  expect not tab.is_visible(css(".toast"))
 }
 
 test "nothing that's done at random breaks the page" {

@@ -21,6 +21,7 @@
 
 @media print {
   .top, .sidebar, .toolbar, .print-bar, .readout button, .drawing .zoomable-buttons { display: none }
+  .planner .toasts { display: none }
   .planner, .planner > main, .workspace, .notices { display: block; height: auto; background: none }
   .planner { print-color-adjust: exact }
   .drawing { aspect-ratio: 1600 / 950 }

@@ -4,7 +4,6 @@ import widgets/menus { Menu, MenuItem }
 import ../rules/example { example_plan }
 import ../rules/schedule { Run }
 import ../rules/sequence { Sequence }
-import ../rules/streets { traffic_feet }
 import ../state/desk
 import ../state/drawing
 import ../state/selection
@@ -39,12 +38,6 @@ pub view PassList() {
     if desk.is_unreadable {
       <p class="verdict broken" role="alert">
         "Your saved plan couldn't be read, so this isn't it."
-      </p>
-    }
-    if desk.narrowed_count > 0 {
-      <p class="verdict broken" role="alert">
-        "Narrowed {desk.narrowed_count.with_noun("pass", "passes")} to leave {traffic_feet} feet "
-        "for traffic. Notices already printed may be out of date."
       </p>
     }
     if @rows.is_empty() {

@@ -6,6 +6,7 @@ import ../rules/day { Day }
 import ../rules/example { example_plan }
 import ../rules/plan { Plan }
 import ../rules/saved_plan { SavedPlan }
+import ../rules/streets { traffic_feet }
 
 var history = History<Plan>.new()
 
@@ -19,9 +20,22 @@ live saved = storage.slot("plan", @older.value, area: :unsent, on.outside_change
 pub live plan = @saved.value.open()
 pub live day = Day(@plan)
 pub live is_unreadable = @saved.is_unreadable or (@saved.found is none and @older.is_unreadable)
-pub live narrowed_count = @saved.value.narrowed_count()
 pub live can_undo = @history.can_undo()
 pub live can_redo = @history.can_redo()
+
+live narrowed_count = @saved.value.narrowed_count()
+
+task report_narrowing {
+  restart on @narrowed_count
+
+  if @narrowed_count == 0 { return }
+  toasts.show(
+    "Narrowed {@narrowed_count.with_noun("pass", "passes")} to leave {traffic_feet} feet for "
+      + "traffic. Notices already printed may be out of date.",
+    kind: :warning,
+    duration: 0s,
+  )
+}
 
 // A tab that the browser has frozen doesn't hear of other tabs' saves.
 task catch_up {
