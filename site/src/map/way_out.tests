@@ -1,4 +1,4 @@
-import test_tabs { BrowserTab, css }
+import test_tabs { BrowserTab, css, open_tab }
 import ../driver { bar_times, click_map, flagged, open_plan, set_clock }
 import ../rules/helpers { pass_on, plan_of }
 
@@ -59,4 +59,16 @@ test "the hot panels are drawn behind the paver, and the newest is the hottest" 
   outline = tab.attribute(hot, "points") else ""
   expect outline.starts_with("325.0,0.0") and outline.ends_with("325.0,25.0 350.0,25.0 350.0,0.0")
   expect tab.attribute(hot, "style") == "--heat: 1;"
+}
+
+// An SVG paints its later elements over its earlier ones.
+fn over_the_route(selector: Str) -> Text { css(".way-out ~ {selector}") }
+
+test "the way out of 33 Heron Way runs under pass 7's number and pass 9's arrowhead" {
+  tab = open_tab("/")
+  set_clock(tab, 15, 0)
+  tab.click(css(".address text", text: "33"))
+  expect card(tab)[0] == "33 Heron Way"
+  expect tab.texts(over_the_route(".arrow .order")).has("7")
+  expect tab.count(over_the_route(`.arrow path[transform^="translate(925.0 612.5)"]`)) == 1
 }
