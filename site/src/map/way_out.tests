@@ -1,6 +1,6 @@
 import test_tabs { BrowserTab, css, open_tab }
-import ../driver { bar_times, click_map, flagged, open_plan, set_clock }
-import ../rules/helpers { pass_on, plan_of }
+import ../driver { bar_times, click_map, flagged, open_plan, select_pass, set_clock }
+import ../rules/helpers { busy_plan, pass_on, plan_of }
 
 with test_tabs
 
@@ -71,4 +71,16 @@ test "the way out of 33 Heron Way runs under pass 7's number and pass 9's arrowh
   expect card(tab)[0] == "33 Heron Way"
   expect tab.texts(over_the_route(".arrow .order")).has("7")
   expect tab.count(over_the_route(`.arrow path[transform^="translate(925.0 612.5)"]`)) == 1
+}
+
+test "a way out covers no number or arrowhead, and no pass's line covers it" {
+  set_time_limit(120s)
+  plan = busy_plan(each(1, 2))
+  tab = open_plan(plan)
+  tab.type("Time of day", "{plan.start - 1}")
+  select_pass(tab, 0)
+  click_map(tab, 262, 103)
+  count = plan.sequence.passes.size
+  expect [".order", "path", "polyline"].map(part => tab.count(over_the_route(".arrow {part}")))
+    == [count, count, 0]
 }
