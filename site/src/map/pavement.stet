@@ -55,19 +55,34 @@ fn along(pass: Pass, count: F64) -> Pose {
   lane_center(pass.lane, F64(pass.from) - count).turned(180.0)
 }
 
-pub view PassArrows() {
+// The children are drawn over the arrows' shafts, and under their numbers and heads.
+pub view PassArrows(children: view()) {
   for at, run in desk.day.runs key run.pass.id() {
-    <Arrow pass={run.pass} number={at + 1} is_selected={selection.pass == at}/>
+    <Shaft pass={run.pass} is_selected={selection.pass == at}/>
+  }
+  children()
+  for at, run in desk.day.runs key run.pass.id() {
+    <Ends pass={run.pass} number={at + 1} is_selected={selection.pass == at}/>
   }
 }
 
 pub view Arrow(pass: Pass, number: Int, is_selected: Bool) {
+  <Shaft pass={pass} is_selected={is_selected}/>
+  <Ends pass={pass} number={number} is_selected={is_selected}/>
+}
+
+view Shaft(pass: Pass, is_selected: Bool) {
   live shaft =
     svg_points(List.filled_by(pass.panel_count(), count => along(pass, F64(count) + 0.5).point()))
 
   <g class="arrow" class.selected={is_selected}>
     <polyline class="halo" points={@shaft}/>
     <polyline points={@shaft}/>
+  </g>
+}
+
+view Ends(pass: Pass, number: Int, is_selected: Bool) {
+  <g class="arrow" class.selected={is_selected}>
     <path d="M-23 -9 L-1 0 L-23 9 Z" transform={along(pass, F64(pass.panel_count())).transform()}/>
     <g class="order" transform={along(pass, 0.5).point().transform()}>
       <circle r="15"/>

@@ -31,8 +31,7 @@ pub view Sheet() {
         <StreetLines/>
         <Buildings/>
         <StrandedMarks/>
-        <PassArrows/>
-        <WayOut/>
+        <PassArrows><WayOut/></PassArrows>
         <Paver/>
         <Preview/>
         <NorthArrow/>
