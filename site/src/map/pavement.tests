@@ -77,3 +77,21 @@ test "a way out over several streets is drawn through every one of its panels" {
   drawn = tab.attribute(css(".route"), "points") else ""
   expect drawn.cut(' ').1 == svg_points(way.map(panel => panel_center(panel).point()))
 }
+
+test "the legend explains every surface and mark on the streets, and the dots on Wren Court" {
+  tab = open_tab("/")
+  set_clock(tab, 11, 30)
+  keys = [
+    (".surface-untouched", "No work"),
+    (".surface-milled", "Milled"),
+    (".surface-hot", "Hot, closed"),
+    (".surface-open", "Cool, open"),
+    (".flag", "No way out"),
+    (".stranded", "Walled in"),
+  ]
+
+  for (symbol, meaning) in keys {
+    expect tab.count(css(".sheet {symbol}")) > 1
+    expect tab.texts(css(".legend {symbol} + text")) == [meaning]
+  }
+}
