@@ -4,7 +4,7 @@ import ../rules/pass { Pass }
 import ../state/clock
 import ../state/desk
 import ../state/selection
-import ./geometry { Pose, lane_center, outline, panel_center, svg_points }
+import ./geometry { Point, Pose, lane_center, outline, panel_center, svg_points }
 
 pub view Pavement() {
   <defs>
@@ -44,9 +44,13 @@ fn heat(place: Int) -> F64 {
 pub view StrandedMarks() {
   for place, panel in panels key place {
     if clock.snapshot.is_stranded(place) {
-      <circle class="stranded" r="6.5" transform={panel_center(panel).transform()}/>
+      <StrandedDot at={panel_center(panel).point()}/>
     }
   }
+}
+
+pub view StrandedDot(at: Point) {
+  <circle class="stranded" r="6.5" transform={at.transform()}/>
 }
 
 // The point this many panels into a pass, facing the way that the paver goes.

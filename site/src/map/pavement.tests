@@ -47,7 +47,12 @@ test "each surface, dot, driveway and flag is drawn at its own panel" {
     expect_drawn_at(tab, ".pavement .surface-{name}", places, 10.0)
   }
 
-  expect_drawn_at(tab, ".stranded", places_where(place => snapshot.is_stranded(place)), 1.0)
+  expect_drawn_at(
+    tab,
+    ".sheet > .stranded",
+    places_where(place => snapshot.is_stranded(place)),
+    1.0,
+  )
 
   // These stand back from the curb, which is at most 30 feet from the middle of the lane.
   driveways = addresses.flat_map(address => address.driveways)
@@ -87,7 +92,7 @@ test "the legend explains every surface and mark on the streets, and the dots on
     (".surface-hot", "Hot, closed"),
     (".surface-open", "Cool, open"),
     (".flag", "No way out"),
-    (".stranded", "Walled in"),
+    (".stranded", "Pavement that's walled in"),
   ]
 
   for (symbol, meaning) in keys {

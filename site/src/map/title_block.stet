@@ -4,6 +4,7 @@ import ../state/desk
 import ../wording
 import ./buildings { Flag }
 import ./geometry { Point }
+import ./pavement { StrandedDot }
 
 pub view TitleBlock() {
   <g class="title-block" transform="translate(1020 790)">
@@ -55,6 +56,8 @@ pub view Legend() {
         <text x="40">{meaning(surface)}</text>
       </g>
     }
+    <StrandedDot at={Point { x: 442.0, y: -28.0 }}/>
+    <text x="466" y="-28">"Pavement that's walled in"</text>
     <Flag at={Point { x: 584.0, y: 0.0 }}/>
     <text x="602">"No way out"</text>
   </g>

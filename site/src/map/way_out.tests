@@ -39,12 +39,12 @@ test "the surfaces, the paver, the flags and the chart all follow the clock" {
     == [10, 8, 0]
   expect tab.attribute(css(".paver"), "transform") == "translate(337.5 200.0) rotate(90)"
   expect flagged(tab) == ["4", "6", "12", "17", "18"] and tab.is_visible("5 addresses cut off")
-  expect tab.count(css(".stranded")) == 20
+  expect tab.count(css(".sheet > .stranded")) == 20
 
   set_clock(tab, 8, 29)
   expect ["milled", "hot", "open"].map(name => tab.count(css(".pavement .surface-{name}")))
     == [0, 11, 7]
-  expect flagged(tab) == ["26"] and tab.count(css(".paver, .stranded")) == 0
+  expect flagged(tab) == ["26"] and tab.count(css(".paver, .sheet > .stranded")) == 0
 
   // These are 4 Depot Street, then Wren Court, then 26 Depot Street.
   expect tab.attribute(css(".chart path"), "d")
