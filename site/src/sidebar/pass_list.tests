@@ -1,4 +1,4 @@
-import test_tabs { css, open_tab, role }
+import test_tabs { BoundingBox, BrowserTab, css, open_tab, role }
 import ../driver {
   enter_width, flagged, open_plan, open_two_passes, pass_lanes, pass_times, select_pass, set_clock,
   totals, two_pass_times, width_warnings,
@@ -149,4 +149,25 @@ test "each row warns of just what a walk across the street finds" {
   plan = busy_plan(each(1, 2, 3, 4, 5, 6))
   passes = plan.sequence.passes
   expect width_warnings(open_plan(plan)) == passes.map(pass => warning_by_hand(pass, passes))
+}
+
+// This allows for a scroll that's rounded to a pixel.
+fn is_between(box: BoundingBox, top: F64, bottom: F64) -> Bool {
+  box.y >= top - 0.5 and box.y + box.height <= bottom + 0.5
+}
+
+fn expect_room_to_reorder(tab: BrowserTab, selected: Int) {
+  tab.resize(1280, 640)
+  select_pass(tab, selected)
+  (sidebar, list) = (tab.bounding_box(css(".sidebar")), tab.bounding_box(css(".pass-list")))
+  (top, bottom) = (max(list.y, sidebar.y), min(list.y + list.height, 640.0))
+  expect tab.bounding_boxes(css(".pass")).count(row => is_between(row, top, bottom)) >= 5
+  expect is_between(tab.bounding_box(css(".pass.selected")), top, bottom)
+  for field in ["Width, in feet", "Thickness", "Wait first, in minutes"] {
+    expect is_between(tab.bounding_box(field), sidebar.y, 640.0)
+  }
+}
+
+test "a short window shows five of the example's rows, and the selected pass's fields" {
+  expect_room_to_reorder(open_tab("/"), 8)
 }
