@@ -171,3 +171,9 @@ fn expect_room_to_reorder(tab: BrowserTab, selected: Int) {
 test "a short window shows five of the example's rows, and the selected pass's fields" {
   expect_room_to_reorder(open_tab("/"), 8)
 }
+
+test "a short window shows five rows whatever their warnings, times and breaches" {
+  set_time_limit(120s)
+  (seed, selected) = each((1, 0), (2, 9), (3, 12), (4, 6))
+  expect_room_to_reorder(open_plan(busy_plan(u64(seed))), selected)
+}
