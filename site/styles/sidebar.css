@@ -36,3 +36,17 @@
 .verdict button { flex: none; margin-left: auto; color: inherit; font-size: inherit; font-weight: normal; text-decoration: underline }
 .searching { display: flex; align-items: center; gap: 10px }
 .searching progress { flex: 1 }
+
+/* Beside the map, the list always has room for five rows. After midnight, their times take two lines. */
+@media screen and (min-width: 981px) {
+  .sidebar > .passes:has(.pass-list) { min-height: auto }
+  .passes .pass-list { flex: 1 0 auto; height: calc(5 * 48px + 2px) }
+  .overnight .pass-list:has(.width-warning) { height: calc(5 * 63px + 2px) }
+}
+
+/* A short window fits the selected pass's fields below those, and keeps the toasts off them. */
+@media screen and (min-width: 981px) and (max-height: 820px) {
+  .sidebar > section { gap: 3px; padding-top: 5px }
+  .sidebar > section:not(.passes) { padding-bottom: 6px }
+  .toasts { --toasts-inset: auto 386px 1rem auto }
+}

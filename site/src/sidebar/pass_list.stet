@@ -4,6 +4,7 @@ import widgets/menus { Menu, MenuItem }
 import ../rules/example { example_plan }
 import ../rules/schedule { Run }
 import ../rules/sequence { Sequence }
+import ../rules/span { minutes_per_day }
 import ../state/desk
 import ../state/drawing
 import ../state/selection
@@ -14,16 +15,21 @@ data Row { at: Size, run: Run }
 
 pub view PassList() {
   live rows = List.filled_by(desk.day.runs.size, at => Row { at, run: desk.day.runs[at] })
+  live is_overnight = desk.day.runs.any(run => run.opens() >= minutes_per_day)
 
   task reveal_selection {
     restart on selection.pass
 
     // Where the list is below the map, scrolling to it would take the map out of sight.
     if Window.matches_media("(max-width: 980px)") { return }
-    if selection.pass is some(at) { Window.scroll_into_view("pass-{at}") }
+    at = selection.pass else return
+    Window.scroll_into_view("pass-{at}")
+
+    // This is the line below the editor's fields.
+    Window.scroll_into_view("widths")
   }
 
-  <section class="passes" tabindex="-1">
+  <section class="passes" class.overnight={@is_overnight} tabindex="-1">
     <header>
       <h2>"Passes, in order"</h2>
       <AddMenu/>
