@@ -41,6 +41,10 @@ pub fn SavedPlan.new(plan: Plan) -> SavedPlan {
 // A mat that's too wide for its street is narrowed, and all else is kept.
 pub fn SavedPlan.open(self) -> Plan {
   claim result.sequence.passes == @sequence.passes.map(pass => pass.narrowed())
+  claim (result.start, result.delivery, result.cooling) == (@start, @delivery, @cooling)
+  claim (result.dismissal, result.dismissal_minutes) == (@dismissal, @dismissal_minutes)
+  claim result.protects_fire_station == @protects_fire_station
+  claim result.protects_school == @protects_school
 
   Plan {
     sequence: Sequence.narrowing(@sequence.passes),
