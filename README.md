@@ -15,6 +15,7 @@ experimental, and it has only been tried in Chromium.
   driveways with no way out are flagged. Click a house or its driveway to trace its way out.
 - **Lay a pass** by dragging along a free lane, in the direction that the paver will go. A click
   paves all that's free. Click a pass to set its width, its thickness or a wait, or cut it with Split.
+  Its row warns if it overlaps the mat across the street, or leaves a bare strip.
 - **Try another order** by dragging passes in the list, or reversing them. "Find a better order"
   tries 300 variations and keeps the best, which needn't be the best there is.
 - **Protect** the fire station all day and the school at dismissal. The example day breaks both.
@@ -65,6 +66,13 @@ rules out a panic or a hang, and they stop at the values that the views are give
 - **An address is reachable exactly when an unbroken open route joins it to the map's edge,** at any
   minute (routes, access, day).
 - A panel is hot exactly while it's closed. Hot panels stop a route, and no others do (day).
+- **A lane that shows as open has at least 10 feet of its street clear of hot asphalt,** however the
+  plan was made or loaded (day, sequence).
+- Opening a saved plan narrows just the mats that leave less, each to its street's limit, and counts
+  them. It keeps all else, so a plan whose widths are all allowed opens unchanged (saved_plan, pass).
+  Reading the text that earlier versions saved is only tested.
+- **A pass has a width warning exactly when it overlaps another or leaves a bare strip,** and the
+  figures are its widest of each (fit).
 - A way out is traced exactly when there is one. It leads from one of the address's driveways to the
   edge, with no break and over nothing hot (day). That it's the shortest is only tested.
 - **The notices agree with the map.** A street gets one notice if anyone on it is cut off, and
@@ -73,9 +81,9 @@ rules out a panic or a hang, and they stop at the values that the views are give
   them has none (notice).
 - **Splitting, reordering or reversing passes never changes the total tonnage,** and a pass weighs
   144 pounds for each cubic foot (sequence, pass).
-- No two passes overlap. Reversing or deleting one, or setting its width, thickness or wait, leaves
-  the others as they were. So does splitting one, whose parts keep its place, direction and mat, and
-  wait only once (sequence, pass).
+- No two passes share a panel. Reversing or deleting one, or setting its width, thickness or wait,
+  leaves the others as they were. So does splitting one, whose parts keep its place, direction and mat,
+  and wait only once (sequence, pass).
 - The first pass starts at the plan's start, after its wait. Each later one starts when the one before
   has ended and its move and its wait are over. None ends before the plant could have delivered all
   the mix so far (schedule).
@@ -103,6 +111,10 @@ rules out a panic or a hang, and they stop at the values that the views are give
   a time; that splitting a pass changes none of them; and that a traced way out is as short as any.
 - That the hours as they're printed are when the map flags those addresses. A test reads both from the
   page, around a sample of the printed times, for the example and six generated plans.
+- That the editor takes the allowed widths and refuses others, and that each row's width warning, as
+  it's written, matches a count of the mats on each foot of the street.
+- That a window of 1280 by 640 shows five rows and the selected pass's fields, that a way out is drawn
+  under the passes' numbers and arrowheads, and that the legend explains the surfaces, flags and dots.
 - That the search mends the example day.
 - That no edit, Undo or Redo overwrites another tab's plan unseen. Two tabs that save within a few
   milliseconds of each other still can.
@@ -115,7 +127,8 @@ rules out a panic or a hang, and they stop at the values that the views are give
 
 A saved plan is checked as it's read. If it has a number out of range, or paves a panel twice, the
 page says so, and shows the example instead, or the plan that an earlier version of the page saved.
-A field refuses a number that's out of range.
+A mat of up to 16 feet that's too wide for its street is narrowed instead. A field refuses a number
+that's out of range.
 
 ## The code
 
