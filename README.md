@@ -41,9 +41,21 @@ The brief leaves these open, so they're the owner's later rulings or this page's
   across the street, two widths that add up to more than the street overlap, and less leaves a bare
   strip. If none does, a mat that's narrower than its lane leaves a bare strip. The pass's row and its
   editor give the widest of each. Warnings change no tons, times or closures, and stay off the notices.
-- The paver lays mix as fast as the plant delivers it. Between passes it travels the streets at 200
-  feet a minute and takes 4 minutes to set up, unless it's carrying straight on. Hot asphalt doesn't
-  hold up the paver or its trucks. Times are rounded up to the minute, and may run past midnight.
+- The paver lays mix as fast as the plant delivers it. Times are rounded up to the minute, and may run
+  past midnight.
+- The crew uses the residents' routes, and the paver never leaves the map. To the crew, a panel is hot
+  if it's already laid, and isn't yet open at the minute that the clock shows. Time that it's forced to
+  stand is a **hold**. Each pass goes in this order:
+  1. Its "Wait first", which isn't a hold, but can shorten or replace one.
+  2. The paver moves from the panel that it last laid to the pass's first. It may step off that hot
+     panel, but onto nothing hot. It holds until the first minute when there's a route, and takes the
+     shortest that's open then. It travels at 200 feet a minute and takes 4 minutes to set up. The day's
+     first pass has no move, nor has one that carries straight on.
+  3. Before each panel, the paver holds until the first minute when trucks have an open route to that
+     panel from an edge of the map. The pass starts when the paver enters its first panel.
+- A hold lasts whole minutes, and the plant stores up no mix during it. What's laid goes on cooling,
+  and the panel ahead stays milled. The crew blocks nobody, and a hold never refuses an edit.
+- Splitting a pass changes no panel's times and no hold's hours. A hold at the cut goes to the later part.
 - A panel closes as the paver enters it, across the lane's whole width. Once laid, it cools for an
   adjustable number of minutes for each inch. Milled pavement can be driven on.
 - One open lane is enough for traffic both ways. An intersection belongs to the through street, so
@@ -53,6 +65,8 @@ The brief leaves these open, so they're the owner's later rulings or this page's
 - If the work runs past midnight, both places are protected on each day. Every day is a school day.
 - Protection warns, and never refuses an edit, since the way to a good plan often goes through a bad
   one. The warning is repeated beside the Print button.
+- The search ranks orders by protected minutes cut off, then minutes held, then everyone's time cut
+  off, then when all is open.
 - The search never cuts off a protected place that the plan kept open, even where that would free the
   other one for longer. Nor does it keep a protected fire station cut off for longer. It may cost the
   school minutes to save the fire station more.
