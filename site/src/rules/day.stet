@@ -4,7 +4,8 @@ import ./addresses { Address, addresses }
 import ./network { network, panels }
 import ./plan { Plan }
 import ./routes { Search, is_joined, is_linked }
-import ./schedule { Run, Surface, closure, is_closure_of, is_timed_by, surface, time_passes }
+import ./run { Run, closure, is_closure_of }
+import ./schedule { Surface, surface, time_passes }
 import ./span { Hours, Span }
 import ./streets { Panel }
 
@@ -34,7 +35,7 @@ pub fn Day.new(plan: Plan) -> Day {
   // It closes as the paver enters it, and opens when it has cooled by the plan's rule.
   claim result.runs == time_passes(plan)
   claim every place in 0..panels.size {
-    is_closure_of(result.closures[place], panels[place], plan, result.runs)
+    is_closure_of(result.closures[place], panels[place], result.runs)
   }
 
   runs = time_passes(plan)

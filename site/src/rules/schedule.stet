@@ -4,112 +4,63 @@ import ./network { network, panels, place_of }
 import ./pass { Pass }
 import ./plan { Plan, TonsPerHour }
 import ./routes { Network }
+import ./run { Move, Run, Slab }
 import ./span { Span }
-import ./streets { Panel, panel_feet }
+import ./streets { panel_feet }
 
 pub const pounds_per_ton = 2000
 pub const setup_minutes = 4
 pub const travel_feet_per_minute = 200
-
-// A pass with its place in the day.
-pub data Run {
-  pass: Pass,
-  move_minutes: Size,
-  cooling_minutes: Size,
-  // What the clock would read at this pass if laying took no time, so the day's start plus every
-  // move and wait so far.
-  base: Int,
-  pounds_before: Size,
-  delivery: TonsPerHour,
-}
 
 spec fn minutes_to_deliver(pounds: Int, tons_per_hour: TonsPerHour) -> Int {
   opaque
   (pounds * 60).ceil_div(tons_per_hour * 2000)
 }
 
-// The time when `count` of this pass's panels are down. It's rounded up once, from the whole day's
-// weight, so that splitting a pass doesn't shift anything by a minute.
-pub fn Run.time_after(self, count: Int) -> Int {
-  claim result
-    == @base + minutes_to_deliver(@pounds_before + count * @pass.panel_pounds(), @delivery)
+fn delivery_minutes(pounds: Int, tons_per_hour: TonsPerHour) -> Int {
+  claim result == minutes_to_deliver(pounds, tons_per_hour)
 
-  pounds = @pounds_before + count * @pass.panel_pounds()
-  @base + (pounds * 60).ceil_div(@delivery * pounds_per_ton)
+  (pounds * 60).ceil_div(tons_per_hour * pounds_per_ton)
 }
 
-pub fn Run.start(self) -> Int { @time_after(0) }
-pub fn Run.end(self) -> Int { @time_after(@pass.panel_count()) }
-pub fn Run.opens(self) -> Int { @end() + @cooling_minutes }
-
-pub fn Run.panels_entered(self, minute: Int) -> Int {
-  var count = 0
-  while count < @pass.panel_count() and @time_after(count) <= minute { count += 1 }
-  count
+// Whether the pass's next panel, after `count` others, takes as long as the plant needs to deliver
+// its mix, and then cools by the plan's rule. That's in minutes for each inch, or four quarters.
+spec fn is_paced(plan: Plan, pass: Pass, pounds_before: Int, count: Int, slab: Slab) -> Bool {
+  slab.laid - slab.entered
+      == minutes_to_deliver(pounds_before + (count + 1) * pass.panel_pounds(), plan.delivery)
+        - minutes_to_deliver(pounds_before + count * pass.panel_pounds(), plan.delivery)
+    and slab.opens == slab.laid + (plan.cooling * pass.thickness).ceil_div(4)
 }
 
-// A panel is closed from when the paver enters it until all of it has cooled.
-pub fn Run.hot_span(self, count: Int) -> Span {
-  // Nobody is let onto mix that was laid less than the cooling time ago.
-  claim result.minutes() >= @cooling_minutes
-
-  Span { from: @time_after(count), to: @time_after(count + 1) + @cooling_minutes }
+spec fn carries_straight_on(done: Pass, next: Pass) -> Bool {
+  next.lane == done.lane and next.from == done.to
 }
 
-spec fn follows(done: Run, next: Run) -> Bool {
-  next.start() == done.end() + next.move_minutes + next.pass.wait
-}
-
-// When `count` panels of the pass at `at` are down. That's the day's start, plus every move and
-// wait so far, plus the time that the plant takes to deliver all the mix so far.
-spec fn laid_by(plan: Plan, runs: [Run], at: Int, count: Int) -> Int {
-  require 0 <= at < runs.size
-
-  idle = runs[..at + 1].sum(run => run.move_minutes + run.pass.wait)
-  pounds = runs[..at].sum(run => run.pass.pounds()) + count * runs[at].pass.panel_pounds()
-  plan.start + idle + minutes_to_deliver(pounds, plan.delivery)
-}
-
-// The plan gives minutes for each inch, and a thickness is in quarters.
-spec fn minutes_to_cool(plan: Plan, pass: Pass) -> Int {
-  (plan.cooling * pass.thickness).ceil_div(4)
-}
-
-// Whether the runs go by the plan's start, delivery rate and cooling rule.
-pub spec fn is_timed_by(plan: Plan, runs: [Run]) -> Bool {
-  every at, run in runs {
-    run.base == plan.start + runs[..at + 1].sum(it => it.move_minutes + it.pass.wait)
-      and run.pounds_before == runs[..at].sum(it => it.pass.pounds())
-      and run.delivery == plan.delivery
-      and run.cooling_minutes == minutes_to_cool(plan, run.pass)
-  }
-}
-
-// Whether `closed` lasts from when the paver enters this panel until all of it has cooled, and is
-// none if no pass paves it.
-pub spec fn is_closure_of(closed: Span?, panel: Panel, plan: Plan, runs: [Run]) -> Bool {
-  span = closed else return every run in runs { not run.pass.covers(panel) }
-  any at, run in runs {
-    run.pass.covers(panel)
-      and span.from == laid_by(plan, runs, at, run.pass.count_before(panel))
-      and span.to
-        == laid_by(plan, runs, at, run.pass.count_before(panel) + 1)
-          + minutes_to_cool(plan, run.pass)
-  }
+// Whether the run is timed by the plan's rules, given all the runs before it.
+spec fn follows(plan: Plan, earlier: [Run], run: Run) -> Bool {
+  arrives = run.move?.span.to else run.wait.to
+  run.pounds_before == earlier.sum(it => it.pass.pounds())
+    and run.wait.from == (earlier.last()?.end() else plan.start)
+    and run.wait.to == run.wait.from + run.pass.wait
+    and match (earlier.last(), run.move) {
+      (some(done), some(move)) => not carries_straight_on(done.pass, run.pass)
+        and move.span.from == run.wait.to
+        and move.span.to >= move.span.from + 4
+      (some(done), none) => carries_straight_on(done.pass, run.pass)
+      (none, move) => move is none
+    }
+    and every count, slab in run.slabs {
+      slab.entered == (if count == 0 { arrives } else { run.slabs[count - 1].laid })
+        and is_paced(plan, run.pass, run.pounds_before, count, slab)
+    }
 }
 
 pub fn time_passes(plan: Plan) -> List<Run> {
   claim result.map(run => run.pass) == plan.sequence.passes
-  claim is_timed_by(plan, result)
+  claim every at, run in result { follows(plan, result[..at], run) }
 
-  // The paver begins the day at its first pass, and moves from each one to the next.
+  // The paver begins the day at its first pass.
   claim if result.first() is some(first) { first.start() == plan.start + first.pass.wait }
-  claim every i in 1..result.size {
-    result[i].move_minutes == minutes_to_move(result[i - 1].pass, result[i].pass)
-  }
-
-  // The paver is never on two passes at once.
-  claim every i in 1..result.size { follows(result[i - 1], result[i]) }
 
   // It never lays mix that the plant hasn't had time to deliver.
   claim every i in 0..result.size {
@@ -120,60 +71,48 @@ pub fn time_passes(plan: Plan) -> List<Run> {
       )
   }
 
-  passes = plan.sequence.passes
-  var runs = List<Run>(), base: Int = plan.start, pounds_before = 0
-  for at, pass in passes {
-    invariant base >= plan.start and pounds_before == passes[..at].sum(laid => laid.pounds())
-    invariant if at > 0 { runs[at - 1].base == base and runs[0].move_minutes == 0 }
-    invariant base == plan.start + runs.sum(run => run.move_minutes + run.pass.wait)
-    invariant pounds_before == runs.sum(run => run.pass.pounds())
-    invariant is_timed_by(plan, runs)
-    invariant every i in 0..at {
-      runs[i].base >= plan.start
-        and runs[i].delivery == plan.delivery
-        and runs[i].pounds_before + runs[i].pass.pounds()
-          == passes[..i + 1].sum(laid => laid.pounds())
-    }
-
-    move_minutes = if at == 0 { 0 } else { minutes_to_move(passes[at - 1], pass) }
-    cooling_minutes = (plan.cooling * pass.thickness).ceil_div(4)
-    base += move_minutes + pass.wait
-    runs.push(Run {
-      pass,
-      move_minutes,
-      cooling_minutes,
-      base,
-      pounds_before,
-      delivery: plan.delivery,
-    })
-
-    pounds_before += pass.pounds()
-  }
-
+  var runs = List<Run>()
+  for pass in plan.sequence.passes { runs.push(time_pass(plan, runs, pass)) }
   runs
+}
+
+fn time_pass(plan: Plan, earlier: [Run], pass: Pass) -> Run {
+  claim result.pass == pass and follows(plan, earlier, result)
+
+  pounds_before = earlier.sum(run => run.pass.pounds())
+  free = earlier.last()?.end() else plan.start
+  wait = Span { from: free, to: free + pass.wait }
+  move = if earlier.last() is some(done) { find_move(done.pass, pass, wait.to) } else { none }
+  slabs = lay(plan, pass, pounds_before, move?.span.to else wait.to)
+  Run { pass, pounds_before, wait, move, slabs }
 }
 
 // Unless it's carrying straight on, the paver goes by the shortest way along the streets, and is
 // set up again.
-fn minutes_to_move(done: Pass, next: Pass) -> Size {
-  claim if next.from == done.to and next.lane == done.lane { result == 0 } else { result >= 4 }
-
-  if done.lane == next.lane and done.to == next.from { return 0 }
+fn find_move(done: Pass, next: Pass, ready: Int) -> Move? {
+  if done.lane == next.lane and done.to == next.from { return none }
   here = place_of(done.panel_after(done.panel_count() - 1))
   search = routes.search(Network { ..network, starts: [here] }, List.filled(panels.size, true))
-  steps = search.way_back(place_of(next.panel_after(0))).size - 1
-  setup_minutes + (steps * panel_feet).ceil_div(travel_feet_per_minute)
+  route = search.way_back(place_of(next.panel_after(0)))
+  minutes = setup_minutes + ((route.size - 1) * panel_feet).ceil_div(travel_feet_per_minute)
+  Move { route, span: Span { from: ready, to: ready + minutes } }
 }
 
-// When this panel is closed, or none if it isn't paved today.
-pub fn closure(runs: [Run], panel: Panel) -> Span? {
-  claim (result is none) == every run in runs { not run.pass.covers(panel) }
-  claim every plan: Plan {
-    if is_timed_by(plan, runs) { is_closure_of(result, panel, plan, runs) }
+fn lay(plan: Plan, pass: Pass, pounds_before: Size, arrives: Int) -> List<Slab> {
+  cooling_minutes = (plan.cooling * pass.thickness).ceil_div(4)
+  var slabs = List<Slab>()
+  for count in 0..pass.panel_count() {
+    entered = slabs.last()?.laid else arrives
+
+    // It's the whole day's weight that's rounded up to a minute, so a split shifts nothing.
+    pounds = pounds_before + count * pass.panel_pounds()
+    laid = entered
+      + delivery_minutes(pounds + pass.panel_pounds(), plan.delivery)
+      - delivery_minutes(pounds, plan.delivery)
+    slabs.push(Slab { entered, laid, opens: laid + cooling_minutes })
   }
 
-  run = try runs.first_where(run => run.pass.covers(panel))
-  run.hot_span(run.pass.count_before(panel))
+  slabs
 }
 
 // A milled surface is rough, but cars can use it.

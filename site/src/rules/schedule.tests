@@ -1,4 +1,6 @@
 import ./helpers { Sketch, Stroke, at, drawn_plan, pass_on, plan_of }
+import ./run { closure }
+import ./streets { Panel }
 
 // This is 36 tons, which takes 12 minutes at 180 tons an hour, and then 80 to cool.
 const ten_panels = pass_on(:alder, :left, 0, 10)

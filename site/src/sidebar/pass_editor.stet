@@ -1,7 +1,7 @@
 import icons { Icon }
 import widgets/toasts
 import ../rules/pass { Pass, narrowest_mat }
-import ../rules/schedule { Run }
+import ../rules/run { Run }
 import ../rules/streets { Station, Street, traffic_feet }
 import ../state/desk
 import ../state/selection
@@ -34,7 +34,7 @@ pub view PassEditor() {
 view Facts(run: Run) {
   <p class="facts">
     "{wording.extent(run.pass)}"
-    if run.move_minutes > 0 { " · after a {run.move_minutes} min move" }
+    if run.move is some(move) { " · after a {move.span.minutes()} min move" }
   </p>
 }
 

@@ -2,7 +2,7 @@ import icons { Icon }
 import extra/sortable { Sortable }
 import widgets/menus { Menu, MenuItem }
 import ../rules/example { example_plan }
-import ../rules/schedule { Run }
+import ../rules/run { Run }
 import ../rules/sequence { Sequence }
 import ../rules/span { minutes_per_day }
 import ../state/desk
