@@ -27,7 +27,7 @@ test "the example's 276 panels all begin milled, and all end open" {
 
 test "the example's mats all fit, and none is narrowed" {
   tab = open_tab("/")
-  expect totals(tab) == ["1,004.4 tons", "2 h 15 min", "4:18 PM", "5:38 PM"]
+  expect totals(tab) == ["1,004.4 tons", "2 h 15 min", "4:43 PM", "6:03 PM"]
   expect tab.count(css(".width-warning, .toast")) == 0
 }
 

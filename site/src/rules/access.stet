@@ -1,5 +1,6 @@
-// Works out when a set of driveways has no way out. `closures[place]` is when that place is hot.
-import ./routes { Network, is_joined }
+// Works out when a set of driveways has no way out, and when the crew has a way in.
+// `closures[place]` is when that place is hot.
+import ./routes { Network, is_joined, is_linked }
 import ./schedule { surface }
 import ./span { Hours, Span }
 
@@ -71,6 +72,49 @@ pub spec fn is_exact(
   every minute: Int {
     hours.has(minute)
       == (0 <= minute < end and not has_way_out(network, closures, driveways, minute))
+  }
+}
+
+// Whether `minute` is the first, from `ready` on, when an open route joins the place to a start.
+pub spec fn is_first_chance(
+  network: Network,
+  closures: [Span?],
+  place: Int,
+  ready: Int,
+  minute: Int,
+) -> Bool {
+  ready <= minute
+    and is_joined(network, open_places(closures, minute), place)
+    and every sooner in ready..minute {
+      not is_joined(network, open_places(closures, sooner), place)
+    }
+}
+
+// Whether the way leads from the place back to a start, with no break and over nothing hot.
+pub spec fn is_open_way(
+  network: Network,
+  closures: [Span?],
+  place: Int,
+  minute: Int,
+  way: [Int],
+) -> Bool {
+  way.first() == place
+    and network.starts.has(way[way.size - 1])
+    and (every i in 1..way.size { is_linked(network, way[i], way[i - 1]) })
+    and every step in way { open_places(closures, minute).get(step) == true }
+}
+
+// The first minute from `ready` on when the place can be reached, and its shortest way back then.
+pub fn first_way(network: Network, closures: [Span?], place: Int, ready: Int) -> (Int, List<Int>) {
+  claim is_first_chance(network, closures, place, ready, result.0)
+  claim is_open_way(network, closures, place, result.0, result.1)
+
+  var minute = ready
+  loop {
+    search = routes.search(network, open_at(closures, minute))
+    if search.is_reached[place] { return (minute, search.way_back(place)) }
+    minute = next_change(closures, minute)
+    if minute == forever { panic("no street leads to that place") }
   }
 }
 

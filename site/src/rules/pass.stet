@@ -45,6 +45,8 @@ pub fn Pass.panel_after(self, count: Int) -> Panel {
   Panel { lane: @lane, station: if @from < @to { @from + count } else { @from - count - 1 } }
 }
 
+pub fn Pass.last_panel(self) -> Panel { @panel_after(@panel_count() - 1) }
+
 // How many panels the paver lays before this one.
 pub fn Pass.count_before(self, panel: Panel) -> Int {
   claim if @covers(panel) {

@@ -3,14 +3,15 @@ import ./pass { Pass }
 import ./span { Span }
 import ./streets { Panel, panel_feet }
 
-// When the paver enters a panel, when it has laid it, and when all of it has cooled.
-pub data Slab { entered: Int, laid: Int, opens: Int }
+// When the paver is ready for a panel, when trucks can get there and it enters, when it has laid
+// it, and when all of it has cooled.
+pub data Slab { ready: Int, entered: Int, laid: Int, opens: Int }
 
 pub fn Slab.hot_span(self) -> Span { Span { from: @entered, to: @opens } }
 
-// The paver's trip to a pass, with its setup. `route` has the places from the pass's first panel
-// back to the one that the paver last laid.
-pub data Move { route: List<Int>, span: Span }
+// The paver's trip from the end of the pass `after`, with its setup. `route` has the places from
+// the next pass's first panel back to the one that it last laid.
+pub data Move { after: Pass, route: List<Int>, span: Span }
 
 pub fn Move.feet(self) -> Int { (@route.size - 1) * panel_feet }
 

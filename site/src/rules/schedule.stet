@@ -1,10 +1,11 @@
 // Times the passes. The paver moves as fast as the plant feeds it, so a wider or thicker mat is
-// slower to lay.
+// slower to lay. It holds while hot asphalt leaves no way for it, or for its trucks.
+import ./access { first_way, is_first_chance, is_open_way }
 import ./network { network, panels, place_of }
 import ./pass { Pass }
 import ./plan { Plan, TonsPerHour }
 import ./routes { Network }
-import ./run { Move, Run, Slab }
+import ./run { Move, Run, Slab, closure }
 import ./span { Span }
 import ./streets { panel_feet }
 
@@ -36,6 +37,56 @@ spec fn carries_straight_on(done: Pass, next: Pass) -> Bool {
   next.lane == done.lane and next.from == done.to
 }
 
+// When each place is hot, as far as these runs go.
+spec fn closures_of(runs: [Run]) -> [Span?] { panels.map(panel => closure(runs, panel)) }
+
+// The same, once these first slabs of another pass are down too.
+spec fn closures_with(closures: [Span?], pass: Pass, slabs: [Slab]) -> [Span?] {
+  require closures.size == panels.size
+
+  range_list(0, panels.size).map(place => {
+    count = pass.count_before(panels[place])
+    is_new = closures[place] is none and pass.covers(panels[place]) and count < slabs.size
+    if is_new { some(slabs[count].hot_span()) } else { closures[place] }
+  })
+}
+
+// Whether the paver leaves at its first chance, by a route that's open, and takes the time for it.
+// It may step off the panel that it last laid.
+spec fn is_move_to(next: Pass, closures: [Span?], ready: Int, move: Move) -> Bool {
+  (here, goal) = (place_of(move.after.last_panel()), place_of(next.panel_after(0)))
+  streets = Network { ..network, starts: [here] }
+  ahead =
+    range_list(0, closures.size).map(place => if place == here { none } else { closures[place] })
+  is_first_chance(streets, ahead, goal, ready, move.span.from)
+    and is_open_way(streets, ahead, goal, move.span.from, move.route)
+    and move.span.to == move.span.from + 4 + ((move.route.size - 1) * 25).ceil_div(200)
+}
+
+// Whether the paver enters each panel at the trucks' first chance, and lays it at the plant's pace.
+spec fn is_laid(
+  plan: Plan,
+  pass: Pass,
+  closures: [Span?],
+  pounds_before: Int,
+  arrives: Int,
+  slabs: [Slab],
+) -> Bool {
+  require closures.size == panels.size
+
+  every count, slab in slabs {
+    slab.ready == (if count == 0 { arrives } else { slabs[count - 1].laid })
+      and is_first_chance(
+        network,
+        closures_with(closures, pass, slabs[..count]),
+        place_of(pass.panel_after(count)),
+        slab.ready,
+        slab.entered,
+      )
+      and is_paced(plan, pass, pounds_before, count, slab)
+  }
+}
+
 // Whether the run is timed by the plan's rules, given all the runs before it.
 spec fn follows(plan: Plan, earlier: [Run], run: Run) -> Bool {
   arrives = run.move?.span.to else run.wait.to
@@ -44,15 +95,12 @@ spec fn follows(plan: Plan, earlier: [Run], run: Run) -> Bool {
     and run.wait.to == run.wait.from + run.pass.wait
     and match (earlier.last(), run.move) {
       (some(done), some(move)) => not carries_straight_on(done.pass, run.pass)
-        and move.span.from == run.wait.to
-        and move.span.to >= move.span.from + 4
+        and move.after == done.pass
+        and is_move_to(run.pass, closures_of(earlier), run.wait.to, move)
       (some(done), none) => carries_straight_on(done.pass, run.pass)
       (none, move) => move is none
     }
-    and every count, slab in run.slabs {
-      slab.entered == (if count == 0 { arrives } else { run.slabs[count - 1].laid })
-        and is_paced(plan, run.pass, run.pounds_before, count, slab)
-    }
+    and is_laid(plan, run.pass, closures_of(earlier), run.pounds_before, arrives, run.slabs)
 }
 
 pub fn time_passes(plan: Plan) -> List<Run> {
@@ -71,45 +119,76 @@ pub fn time_passes(plan: Plan) -> List<Run> {
       )
   }
 
-  var runs = List<Run>()
-  for pass in plan.sequence.passes { runs.push(time_pass(plan, runs, pass)) }
+  var runs = List<Run>(), closures = List<Span?>.filled(panels.size, none)
+  for pass in plan.sequence.passes { runs.push(time_pass(plan, runs, pass, edit closures)) }
   runs
 }
 
-fn time_pass(plan: Plan, earlier: [Run], pass: Pass) -> Run {
+// `closures` has only what's been laid so far, since nothing else can be in the crew's way.
+fn time_pass(plan: Plan, earlier: [Run], pass: Pass, edit closures: List<Span?>) -> Run {
+  proved require closures == closures_of(earlier)
   claim result.pass == pass and follows(plan, earlier, result)
+  claim closures == closures_with(old closures, pass, result.slabs)
 
   pounds_before = earlier.sum(run => run.pass.pounds())
   free = earlier.last()?.end() else plan.start
   wait = Span { from: free, to: free + pass.wait }
-  move = if earlier.last() is some(done) { find_move(done.pass, pass, wait.to) } else { none }
-  slabs = lay(plan, pass, pounds_before, move?.span.to else wait.to)
+  move = if earlier.last() is some(done) {
+    find_move(done.pass, pass, closures, wait.to)
+  } else {
+    none
+  }
+
+  slabs = lay(plan, pass, edit closures, pounds_before, move?.span.to else wait.to)
   Run { pass, pounds_before, wait, move, slabs }
 }
 
-// Unless it's carrying straight on, the paver goes by the shortest way along the streets, and is
-// set up again.
-fn find_move(done: Pass, next: Pass, ready: Int) -> Move? {
+// Unless it's carrying straight on, the paver goes by the shortest way that's open as it leaves,
+// and is set up again.
+fn find_move(done: Pass, next: Pass, closures: [Span?], ready: Int) -> Move? {
+  claim (result is none) == carries_straight_on(done, next)
+  claim if result is some(move) {
+    move.after == done and is_move_to(next, closures, ready, move)
+  }
+
   if done.lane == next.lane and done.to == next.from { return none }
-  here = place_of(done.panel_after(done.panel_count() - 1))
-  search = routes.search(Network { ..network, starts: [here] }, List.filled(panels.size, true))
-  route = search.way_back(place_of(next.panel_after(0)))
+  (here, goal) = (place_of(done.last_panel()), place_of(next.panel_after(0)))
+
+  // It may step off the hot panel that it stands on.
+  var ahead: List<Span?> = copy closures
+  ahead[here] = none
+  (leaves, route) = first_way(Network { ..network, starts: [here] }, ahead, goal, ready)
   minutes = setup_minutes + ((route.size - 1) * panel_feet).ceil_div(travel_feet_per_minute)
-  Move { route, span: Span { from: ready, to: ready + minutes } }
+  Move { after: done, route, span: Span { from: leaves, to: leaves + minutes } }
 }
 
-fn lay(plan: Plan, pass: Pass, pounds_before: Size, arrives: Int) -> List<Slab> {
+fn lay(
+  plan: Plan,
+  pass: Pass,
+  edit closures: List<Span?>,
+  pounds_before: Size,
+  arrives: Int,
+) -> List<Slab> {
+  proved require closures.size == panels.size
+  claim result.size == pass.panel_count()
+  claim is_laid(plan, pass, old closures, pounds_before, arrives, result)
+  claim closures == closures_with(old closures, pass, result)
+
   cooling_minutes = (plan.cooling * pass.thickness).ceil_div(4)
   var slabs = List<Slab>()
   for count in 0..pass.panel_count() {
-    entered = slabs.last()?.laid else arrives
+    place = place_of(pass.panel_after(count))
+    ready = slabs.last()?.laid else arrives
+    (entered, _) = first_way(network, closures, place, ready)
 
     // It's the whole day's weight that's rounded up to a minute, so a split shifts nothing.
     pounds = pounds_before + count * pass.panel_pounds()
     laid = entered
       + delivery_minutes(pounds + pass.panel_pounds(), plan.delivery)
       - delivery_minutes(pounds, plan.delivery)
-    slabs.push(Slab { entered, laid, opens: laid + cooling_minutes })
+    slab = Slab { ready, entered, laid, opens: laid + cooling_minutes }
+    closures[place] = slab.hot_span()
+    slabs.push(slab)
   }
 
   slabs

@@ -1,5 +1,4 @@
-import ./helpers { Sketch, Stroke, at, drawn_plan, pass_on, plan_of }
-import ./run { closure }
+import ./helpers { Sketch, Stroke, at, busy_plan, drawn_plan, pass_on, plan_of }
 import ./streets { Panel }
 
 // This is 36 tons, which takes 12 minutes at 180 tons an hour, and then 80 to cool.
@@ -54,47 +53,93 @@ test "a panel is milled, then hot, then open" {
   expect surface(none, 10) == :untouched
 }
 
-// Spreads out from one panel, a step at a time, until it meets the other.
-fn steps_between(from: Panel, to: Panel) -> Int {
-  var near = Set.of([place_of(from)]), steps = 0
-  while not near.has(place_of(to)) {
-    for next in near.keys().flat_map(place => network.links[place]) { near.add(next) }
+// Spreads out from some places, a step at a time and onto nothing hot, until it meets the goal.
+fn steps_to(goal: Panel, starts: [Int], is_hot: fn(Int) -> Bool) -> Int? {
+  var seen = Set.of(starts), ring: List<Int> = copy starts, steps = 0
+  while not ring.any(place => panels[place] == goal) {
+    if ring.is_empty() { return none }
+    near = Set.of(ring.flat_map(place => network.links[place])).keys()
+    ring = near.filter(place => not seen.has(place) and not is_hot(place))
+    for place in ring { seen.add(place) }
     steps += 1
   }
 
   steps
 }
 
-// Drives the paver a panel at a time, by the rules in README.md. A tick is so short that the plant
-// takes a whole number of them, three, to deliver a pound.
-fn closures_by_hand(plan: Plan) -> Map<Panel, Span> {
-  ticks_a_minute = plan.delivery * 100
-  var closed = Map<Panel, Span>(), ticks = plan.start * ticks_a_minute
+// A tick is so short that the plant takes a whole number of them, three, to deliver a pound.
+data Crew {
+  ticks_a_minute: Int,
+  ticks: Int,
+  closed: Map<Int, Span> = Map(),
+  move_feet: List<Int> = [],
+}
+
+fn Crew.minute(self) -> Int { @ticks.ceil_div(@ticks_a_minute) }
+fn Crew.spend(edit self, minutes: Int) { @ticks += minutes * @ticks_a_minute }
+
+fn Crew.is_hot(self, place: Int) -> Bool {
+  @closed.get(place) is some(span) and @minute() < span.to
+}
+
+fn Crew.move(edit self, from: Panel, to: Panel) {
+  loop {
+    if steps_to(to, [place_of(from)], place => @is_hot(place)) is some(steps) {
+      @move_feet.push(steps * 25)
+      return @spend(4 + (steps * 25).ceil_div(200))
+    }
+
+    @spend(1)
+  }
+}
+
+fn Crew.await_trucks(edit self, panel: Panel) {
+  loop {
+    edges = network.starts.filter(place => not @is_hot(place))
+    if steps_to(panel, edges, place => @is_hot(place)) is not none { return }
+    @spend(1)
+  }
+}
+
+// Drives the paver a panel at a time, and holds it a minute at a time, by the rules in README.md.
+fn drive_by_hand(plan: Plan) -> Crew {
+  var crew = Crew { ticks_a_minute: plan.delivery * 100, ticks: plan.start * plan.delivery * 100 }
   var last: Panel? = none, stopped_at = 0
   for pass in plan.sequence.passes {
     step = if pass.to > pass.from { 1 } else { -1 }
     var station: Int = pass.from
-    ticks += pass.wait * ticks_a_minute
+    crew.spend(pass.wait)
     while station != pass.to {
       panel = Panel { lane: pass.lane, station: min(station, station + step) }
       if last is some(left) and (left.lane != pass.lane or stopped_at != station) {
-        ticks += (4 + (steps_between(left, panel) * 25).ceil_div(200)) * ticks_a_minute
+        crew.move(left, panel)
       }
 
-      entered = ticks.ceil_div(ticks_a_minute)
-      ticks += 3 * (25 * pass.width * pass.thickness * 144 / 48)
-      cooled = ticks.ceil_div(ticks_a_minute) + (pass.thickness * plan.cooling).ceil_div(4)
-      closed[panel] = Span { from: entered, to: cooled }
+      crew.await_trucks(panel)
+      entered = crew.minute()
+      crew.ticks += 3 * (25 * pass.width * pass.thickness * 144 / 48)
+      cooled = crew.minute() + (pass.thickness * plan.cooling).ceil_div(4)
+      crew.closed[place_of(panel)] = Span { from: entered, to: cooled }
       station += step
       (last, stopped_at) = (panel, station)
     }
   }
 
-  closed
+  crew
+}
+
+fn compare_with_hand(plan: Plan) {
+  (runs, crew) = (time_passes(plan), drive_by_hand(plan))
+  for place, panel in panels { expect closure(runs, panel) == crew.closed.get(place) }
+  expect runs.filter_map(run => run.move?.feet()) == crew.move_feet
 }
 
 test "every panel's times match a paver that's driven by hand" (sketch: Sketch) {
-  plan = sketch.plan()
-  (runs, expected) = (time_passes(plan), closures_by_hand(plan))
-  for panel in panels { expect closure(runs, panel) == expected.get(panel) }
+  set_time_limit(120s)
+  compare_with_hand(sketch.plan())
+}
+
+test "so do those of a busy day, when much is hot at once" {
+  set_time_limit(120s)
+  compare_with_hand(busy_plan(u64(each(0..30))))
 }

@@ -69,10 +69,10 @@ test "a protected place that's cut off twice is warned of both times, and only i
 }
 
 test "a night's work that runs into the next day's dismissal is warned of" {
-  tab = open_plan(Plan { ..example_plan(), start: at(20, 0), delivery: 50, dismissal: at(13, 0) })
-  expect bar_times(tab, "School", ".outage") == "12:58 PM next day – 1:48 PM next day"
-  expect verdicts(tab)[1] == "Cut off 1:00 PM next day – 1:45 PM next day"
-  expect bar_times(tab, "School", ".protected") == "1:00 PM next day – 1:45 PM next day"
+  tab = open_plan(Plan { ..example_plan(), start: at(20, 0), delivery: 50, dismissal: at(13, 15) })
+  expect bar_times(tab, "School", ".outage") == "1:13 PM next day – 2:03 PM next day"
+  expect verdicts(tab)[1] == "Cut off 1:15 PM next day – 2:00 PM next day"
+  expect bar_times(tab, "School", ".protected") == "1:15 PM next day – 2:00 PM next day"
   expect bar_times(tab, "Fire station", ".protected") == "7:00 PM – 7:00 PM next day"
   tab.click("Door notices")
   expect tab.is_visible("This plan still cuts off a protected place.")
