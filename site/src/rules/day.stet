@@ -1,6 +1,7 @@
 // Everything that follows from a plan. The map draws a Snapshot, and the notices list `outages`.
 import ./access { find_outages, forever, has_way_out, is_exact, open_at }
 import ./addresses { Address, addresses }
+import ./hold { Hold, holds_of, minutes_held }
 import ./network { network, panels }
 import ./plan { Plan }
 import ./routes { Search, is_joined, is_linked }
@@ -136,6 +137,9 @@ pub fn Day.paving_ends(self) -> Int? { @runs.last()?.end() }
 
 // This needn't be the last pass's time, since an earlier one may be thicker.
 pub fn Day.all_open(self) -> Int? { @runs.map(run => run.opens()).max() }
+
+pub fn Day.holds(self) -> List<Hold> { @runs.flat_map(holds_of) }
+pub fn Day.held_minutes(self) -> Int { minutes_held(@holds()) }
 
 pub fn Day.affected_count(self) -> Int { @outages.count(hours => not hours.is_empty()) }
 

@@ -15,6 +15,28 @@ pub fn plan_of(passes: [Pass]) -> Plan {
   plan
 }
 
+// The first lane is still hot when the second walls off the trucks, a panel into Heron Way.
+pub const down_and_back: List<Pass> = [
+  pass_on(:heron, :left, 18, 0), pass_on(:heron, :right, 0, 18),
+]
+
+// The first pass runs across the mouth of Wren Court, and leaves the paver outside.
+pub const walled_off_court: List<Pass> = [
+  pass_on(:depot, :right, 0, 18), pass_on(:wren, :right, 10, 0),
+]
+
+// The first pass ends at that mouth, so the paver can step into the court.
+pub const trucks_shut_out: List<Pass> = [
+  pass_on(:depot, :right, 0, 8), pass_on(:wren, :left, 0, 10),
+]
+
+// The paver ends up at the far end of Birch Street, with both of its lanes hot.
+pub const detour: List<Pass> = [
+  pass_on(:birch, :left, 0, 10),
+  pass_on(:birch, :right, 10, 0),
+  pass_on(:mill, :left, 27, 20),
+]
+
 // A generated drag on the map, and the mat that's chosen for it.
 pub data Stroke {
   lane: Lane,

@@ -1,4 +1,5 @@
 import ./helpers { Sketch, Stroke, at, busy_plan, drawn_plan, pass_on, plan_of }
+import ./hold { Cause, holds_of }
 import ./streets { Panel }
 
 // This is 36 tons, which takes 12 minutes at 180 tons an hour, and then 80 to cool.
@@ -73,6 +74,7 @@ data Crew {
   ticks: Int,
   closed: Map<Int, Span> = Map(),
   move_feet: List<Int> = [],
+  held: List<(Cause, Int)> = [],
 }
 
 fn Crew.minute(self) -> Int { @ticks.ceil_div(@ticks_a_minute) }
@@ -82,6 +84,11 @@ fn Crew.is_hot(self, place: Int) -> Bool {
   @closed.get(place) is some(span) and @minute() < span.to
 }
 
+fn Crew.hold(edit self, cause: Cause) {
+  @held.push((cause, @minute()))
+  @spend(1)
+}
+
 fn Crew.move(edit self, from: Panel, to: Panel) {
   loop {
     if steps_to(to, [place_of(from)], place => @is_hot(place)) is some(steps) {
@@ -89,7 +96,7 @@ fn Crew.move(edit self, from: Panel, to: Panel) {
       return @spend(4 + (steps * 25).ceil_div(200))
     }
 
-    @spend(1)
+    @hold(:paver)
   }
 }
 
@@ -97,7 +104,7 @@ fn Crew.await_trucks(edit self, panel: Panel) {
   loop {
     edges = network.starts.filter(place => not @is_hot(place))
     if steps_to(panel, edges, place => @is_hot(place)) is not none { return }
-    @spend(1)
+    @hold(:trucks)
   }
 }
 
@@ -132,9 +139,13 @@ fn compare_with_hand(plan: Plan) {
   (runs, crew) = (time_passes(plan), drive_by_hand(plan))
   for place, panel in panels { expect closure(runs, panel) == crew.closed.get(place) }
   expect runs.filter_map(run => run.move?.feet()) == crew.move_feet
+  held = runs
+    .flat_map(holds_of)
+    .flat_map(hold => List.filled_by(hold.span.minutes(), i => (hold.cause, hold.span.from + i)))
+  expect held == crew.held
 }
 
-test "every panel's times match a paver that's driven by hand" (sketch: Sketch) {
+test "every panel's times, move and hold match a paver that's driven by hand" (sketch: Sketch) {
   set_time_limit(120s)
   compare_with_hand(sketch.plan())
 }
