@@ -25,4 +25,5 @@
   --alarm: #b5123e;
   --caution: #944b00;
   --go: #12773f;
+  --held: #6b2fb3;
 }

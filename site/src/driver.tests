@@ -56,6 +56,17 @@ pub fn width_warnings(tab: BrowserTab) -> List<Text> {
   List.filled_by(pass_lanes(tab).size, at => tab.texts(css("#pass-{at} .width-warning")).join(""))
 }
 
+// What each row says of its holds, or "" if it has none.
+pub fn row_holds(tab: BrowserTab) -> List<Text> {
+  List.filled_by(pass_lanes(tab).size, at => tab.texts(css("#pass-{at} .time-held")).join(""))
+}
+
+// Selects the pass, and reads its editor.
+pub fn move_and_holds(tab: BrowserTab, at: Int) -> List<Text> {
+  select_pass(tab, at)
+  tab.texts(css(".pass-editor .move, .pass-editor .holds li"))
+}
+
 pub fn flagged(tab: BrowserTab) -> List<Text> { tab.texts(css(".address.cut-off text")) }
 
 // The asphalt, the longest cut off, and when it's all laid and all open.

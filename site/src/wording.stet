@@ -1,4 +1,5 @@
 // How times, weights and distances are written, so that the map and the notices say them alike.
+import ./rules/hold { Cause }
 import ./rules/pass { Pass }
 import ./rules/schedule { pounds_per_ton }
 import ./rules/span { Span, minutes_per_day }
@@ -57,6 +58,11 @@ expect [0, 13].map(station) == ["0+00", "3+25"]
 
 pub fn extent(pass: Pass) -> Text {
   "{station(pass.from)} to {station(pass.to)} · {pass.feet().with_commas()} ft · {tons(pass.pounds())}"
+}
+
+pub table cause(lacking: Cause) -> Str {
+  :paver  => "no way for the paver"
+  :trucks => "no way for the trucks"
 }
 
 pub fn addresses(count: Int) -> Text { count.with_noun("address", "addresses") }

@@ -10,6 +10,7 @@ h1, h2, h3 { margin: 0; font-family: var(--lettering); font-weight: bold; letter
 .toolbar { display: flex; align-items: center; gap: 12px; height: 44px; padding: 6px 124px 0 10px }
 .address-status { flex: none; border: 1px solid; line-height: 1.15 }
 .address-status span { display: block; font-weight: normal }
+.time-held { color: var(--held); font-weight: bold }
 .hint { flex: 1; font-size: 13px; line-height: 1.2 }
 .drawing { position: relative; display: grid; place-items: center; container-type: size; margin: 10px }
 .drawing > div { position: static; width: min(100cqw, 100cqh * 1600 / 950) }

@@ -7,13 +7,17 @@
 .sidebar > .passes { flex: 1 1 0; min-height: 180px; padding-bottom: 0; outline: none }
 .passes .pass-list { flex: 1; gap: 0; margin: 0 -14px; overflow-y: auto }
 .passes .pass-list > li { gap: 0; padding: 0 6px 0 2px; border: 0; border-top: 1px solid var(--rule); border-radius: 0; background: var(--paper) }
-.pass { display: flex; flex: 1; align-items: center }
-.pass .pass-summary { display: grid; flex: 1; grid-template-columns: auto 1fr; align-content: center; align-items: center; gap: 0 8px; padding: 1px 2px; line-height: 15px; text-align: left }
+.pass { display: grid; flex: 1; grid-template: 1fr 15px / 1fr minmax(40px, auto) auto; align-items: center }
+.pass .icon { justify-self: end }
+.pass .time-held { grid-column: 2 / -1; justify-self: end; font: bold 12px/15px var(--lettering); white-space: nowrap }
+.pass .pass-summary { display: grid; grid-row: span 2; grid-template-columns: auto 1fr; align-content: center; align-items: center; gap: 0 8px; padding: 1px 2px; line-height: 15px; text-align: left }
 .pass-summary small { color: var(--pencil); font-size: 12px }
 .pass-number { grid-row: span 3; width: 24px; border: 1.5px solid; border-radius: 50%; background: white; font: bold 14px/21px var(--lettering); text-align: center }
 .pass.selected .pass-number { border-color: var(--blue); background: var(--blue); color: white }
 .passes .pass-list > li:has(.selected), .pass-editor { background: #e9f1fb }
-.facts, .impact, #widths { font-size: 12px; line-height: 16px }
+.pass-editor .summary, .impact, #widths { font-size: 12px; line-height: 16px }
+.holds { max-height: 88px; margin: 0; padding: 0; overflow-y: auto; list-style: none }
+.holds li { margin: 0 }
 .width-warning { display: flex; align-items: center; gap: 4px; color: var(--caution); font-size: 12px; font-weight: bold }
 .width-warning svg { width: 12px; height: 12px }
 

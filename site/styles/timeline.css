@@ -3,6 +3,7 @@
 .readout .time { font: bold 32px/1 var(--lettering) }
 .readout .count { color: var(--go); font-weight: bold; font-size: 13px }
 .readout .count.has-some { color: var(--alarm) }
+.readout .count + p { font-size: 13px }
 
 .tracks { position: relative; flex: 1; margin-left: 76px; font: 13px var(--lettering) }
 .hour-marks { position: relative; height: 22px }

@@ -11,7 +11,8 @@ var tried = 0
 pub view BetterOrder() {
   <p class="impact">
     "This order cuts off " <b>{wording.addresses(desk.day.affected_count())}</b>
-    ", for " <b>{wording.duration(desk.day.cut_off_minutes())}</b> " in all."
+    ", for " <b>{wording.duration(desk.day.cut_off_minutes())}</b> " in all. " <br/>
+    "The crew is held for " <b>{wording.duration(desk.day.held_minutes())}</b> "."
   </p>
   if find_order.running {
     <div class="searching">

@@ -20,7 +20,8 @@ test "the cost of an order adds up everyone's time" {
   tab = open_plan(plan_of([pass_on(:depot, :right, 0, 18)]))
 
   // Two homes on Depot Street wait 81 minutes each, and four on Wren Court wait 80.
-  expect tab.texts(css(".impact")) == ["This order cuts off 6 addresses, for 8 h 2 min in all."]
+  expect tab.texts(css(".impact"))
+    == ["This order cuts off 6 addresses, for 8 h 2 min in all. The crew is held for 0 min."]
 }
 
 test "the search keeps the fire station open, as one step that Undo takes back" {

@@ -1,5 +1,6 @@
 import icons { Icon }
 import widgets/toasts
+import ../rules/hold { holds_of }
 import ../rules/pass { Pass, narrowest_mat }
 import ../rules/run { Run }
 import ../rules/streets { Station, Street, traffic_feet }
@@ -32,10 +33,24 @@ pub view PassEditor() {
 }
 
 view Facts(run: Run) {
-  <p class="facts">
-    "{wording.extent(run.pass)}"
-    if run.move is some(move) { " · after a {move.span.minutes()} min move" }
-  </p>
+  live holds = holds_of(run)
+
+  <div class="summary">
+    <p class="facts">{wording.extent(run.pass)}</p>
+    <p class="move">
+      if run.move is some(move) {
+        "Move: {move.feet().with_commas()} ft, {move.span.minutes()} min with setup"
+      } else {
+        "No move"
+      }
+    </p>
+    <ul class="holds">
+      for hold in @holds key hold.span {
+        <li class="time-held">"Held {wording.span(hold.span)}: {wording.cause(hold.cause)}"</li>
+      }
+      if @holds.is_empty() { <li>"No holds"</li> }
+    </ul>
+  </div>
 }
 
 fn set_width(at: Size, street: Street, feet: Int) {

@@ -1,6 +1,7 @@
 import test_tabs { css }
 import ../driver {
-  click_map, enter_width, open_plan, open_two_passes, pass_times, tap_map, totals, two_pass_times,
+  click_map, enter_width, move_and_holds, open_plan, open_two_passes, pass_times, tap_map, totals,
+  two_pass_times,
 }
 import ../rules/helpers { pass_on, plan_of }
 
@@ -37,7 +38,8 @@ test "splitting leaves the tonnage and the day's times as they were" {
   tab.click(css(".pass-number", text: "2"))
   tab.type("Split at station", "2+25")
   tab.click("Split pass")
-  expect tab.texts(css(".facts")) == ["2+50 to 2+25 · 25 ft · 3.6 tons · after a 6 min move"]
+  expect tab.texts(css(".facts")) == ["2+50 to 2+25 · 25 ft · 3.6 tons"]
+  expect move_and_holds(tab, 1) == ["Move: 275 ft, 6 min with setup", "No holds"]
   expect pass_times(tab)[2] == "7:32 AM – 7:42 AM · open 9:02 AM"
   expect totals(tab) == before and not tab.is_visible("Split pass")
 }

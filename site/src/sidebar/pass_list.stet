@@ -2,6 +2,7 @@ import icons { Icon }
 import extra/sortable { Sortable }
 import widgets/menus { Menu, MenuItem }
 import ../rules/example { example_plan }
+import ../rules/hold { holds_of, minutes_held }
 import ../rules/run { Run }
 import ../rules/sequence { Sequence }
 import ../rules/span { minutes_per_day }
@@ -81,6 +82,7 @@ view AddMenu() {
 
 view PassRow(at: Size, run: Run) {
   live is_selected = selection.pass == at
+  live held = minutes_held(holds_of(run))
 
   <div id="pass-{at}" class="pass" class.selected={@is_selected}>
     <button
@@ -111,5 +113,6 @@ view PassRow(at: Size, run: Run) {
     >
       <Icon name={icons.trash_2}/>
     </button>
+    if @held > 0 { <span class="time-held">"Held {@held} min"</span> }
   </div>
 }

@@ -3,8 +3,10 @@ import ../driver {
   enter_width, flagged, open_plan, open_two_passes, pass_lanes, pass_times, select_pass, set_clock,
   totals, two_pass_times, width_warnings,
 }
-import ../rules/helpers { busy_plan, pass_on, plan_of }
+import ../rules/helpers { at, busy_plan, down_and_back, pass_on, plan_of }
 import ../rules/pass { Pass }
+import ../rules/plan { Plan }
+import ../rules/streets { Street }
 
 with test_tabs
 
@@ -176,4 +178,25 @@ test "a short window shows five rows whatever their warnings, times and breaches
   set_time_limit(120s)
   (seed, selected) = each((1, 0), (2, 9), (3, 12), (4, 6))
   expect_room_to_reorder(open_plan(busy_plan(u64(seed))), selected)
+}
+
+// The thin lane is laid faster than the thick one beside it opens, so it's held at every panel.
+test "a short window shows five rows when the selected pass has many holds" {
+  set_time_limit(120s)
+  beside = [
+    Pass { ..pass_on(:heron, :left, 0, 18), thickness: 16 },
+    Pass { ..pass_on(:heron, :right, 0, 18), thickness: 4, width: 8 },
+  ]
+
+  others = [Street.birch, :wren, :quarry, :depot].map(street => pass_on(street, :left, 10, 0))
+  tab = open_plan(Plan { ..plan_of(others + beside), start: each(at(7, 0), at(20, 0)) })
+  expect_room_to_reorder(tab, 5)
+  expect tab.count(css(".holds .time-held")) > 10
+}
+
+test "a hold that comes or goes moves no row and no button" {
+  tab = open_plan(plan_of(down_and_back))
+  before = tab.bounding_boxes(css(".pass, .pass .icon"))
+  tab.click("Reverse pass 2")
+  expect tab.bounding_boxes(css(".pass, .pass .icon")) == before
 }

@@ -60,6 +60,7 @@ fn read(tab: BrowserTab) -> Reading {
     totals(tab),
     flagged(tab),
     tab.texts(css(".protections .verdict p, .impact, .protect:has(:checked)")),
+    tab.texts(css(".pass .time-held")),
     settings.map(label => tab.value(label)),
   ]
 

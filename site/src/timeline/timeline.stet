@@ -46,12 +46,14 @@ fn percent(minute: Int) -> F64 {
 
 view Readout() {
   live cut_off = clock.snapshot.is_reachable.count(it => not it)
+  live held = desk.day.held_minutes()
 
   <div class="readout">
     <output class="time" aria-live="off">{wording.time(clock.minute)}</output>
     <p class="count" class.has-some={@cut_off > 0}>
       if @cut_off == 0 { "Everyone can get out" } else { "{wording.addresses(@cut_off)} cut off" }
     </p>
+    <p class.time-held={@held > 0}>"Held {wording.duration(@held)} in all"</p>
     <button class="small" on.click={clock.toggle_play()}>
       if clock.is_playing {
         <Icon name={icons.pause}/>"Pause"
