@@ -1,6 +1,6 @@
 // Steps and readings that the page tests share.
 import json
-import test_tabs { BrowserTab, css, open_tab }
+import test_tabs { BoundingBox, BrowserTab, css, open_tab }
 import ./rules/helpers { at, pass_on, plan_of }
 import ./rules/plan { Plan }
 import ./rules/saved_plan { SavedPlan }
@@ -87,7 +87,15 @@ pub fn tap_map(tab: BrowserTab, x: F64, y: F64) {
 
 // Measures a bar on the timeline, and gives the times that it covers.
 pub fn bar_times(tab: BrowserTab, track: Str, bar: Str) -> Text {
-  box = tab.bounding_box(css(".track[aria-label='{track}'] {bar}"))
+  times_of(tab, tab.bounding_box(css(".track[aria-label='{track}'] {bar}")))
+}
+
+// The same for each of the paver's bars of one kind.
+pub fn paver_bars(tab: BrowserTab, bar: Str) -> List<Text> {
+  tab.bounding_boxes(css(".track[aria-label='Paver'] {bar}")).map(box => times_of(tab, box))
+}
+
+fn times_of(tab: BrowserTab, box: BoundingBox) -> Text {
   wording.span(Span { from: minute_at(tab, box.x), to: minute_at(tab, box.x + box.width) })
 }
 

@@ -62,6 +62,9 @@
 .sheet .way-out .route { stroke: #0c9a4b; stroke-width: 8; stroke-dasharray: 18 7 }
 .sheet .paver { fill: #ffd400; stroke: var(--ink); stroke-width: 2 }
 .sheet .paver .screed { fill: var(--ink) }
+.sheet .paver circle { fill: none; stroke: var(--held); stroke-width: 6 }
+.sheet .held-tag rect { fill: var(--held); stroke: white; stroke-width: 2 }
+.sheet .held-tag text { font-size: 20px; font-weight: bold; fill: white; text-anchor: middle; text-transform: uppercase }
 
 .sheet :is(.legend, .title-block) text { text-anchor: start }
 .sheet .legend text { font-size: 20px }

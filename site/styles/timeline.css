@@ -13,6 +13,9 @@
 .bar { position: absolute; top: 3px; bottom: 3px; min-width: 2px; overflow: hidden; line-height: 15px; text-align: center }
 .bar.cooling { background: #ffe3b0 }
 .bar.laying { background: #c93c0c; color: white; font-weight: bold; box-shadow: -1px 0 var(--paper) }
+.bar.hold { top: 1px; bottom: 1px; container-type: inline-size; background: repeating-linear-gradient(135deg, var(--held) 0 4px, #b791e6 4px 6px) }
+.bar.hold span { padding: 0 3px; background: var(--held); color: white; font-weight: bold; line-height: 19px }
+@container (width < 32px) { .bar.hold span { display: none } }
 .bar.protected { top: 1px; bottom: 1px; border: 1px solid var(--go); background: #d9eddc }
 .bar.outage { top: 6px; bottom: 6px; background: var(--alarm) }
 .chart { display: block; width: 100%; height: 32px; margin-top: 4px; overflow: visible }

@@ -1,10 +1,10 @@
 // The proofs stop at the Snapshot, so these measure what Chromium draws of one.
 import test_tabs { BrowserTab, css, open_tab }
-import ../driver { click_map, set_clock }
+import ../driver { click_map, open_plan, set_clock }
 import ../rules/addresses { addresses }
 import ../rules/day { Day, Snapshot }
 import ../rules/example { example_plan }
-import ../rules/helpers { at }
+import ../rules/helpers { at, down_and_back, plan_of, trucks_shut_out, walled_off_court }
 import ../rules/schedule { Surface }
 import ./buildings { mouth_of }
 import ./geometry { Point, sheet_width }
@@ -99,4 +99,33 @@ test "the legend explains every surface and mark on the streets, and the dots on
     expect tab.count(css(".sheet {symbol}")) > 1
     expect tab.texts(css(".legend {symbol} + text")) == [meaning]
   }
+}
+
+// Where the paver is drawn as held at this time, or "" if it isn't.
+fn held_at(tab: BrowserTab, hour: Int, minute: Int) -> Text {
+  set_clock(tab, hour, minute)
+  is_held = tab.count(css(".paver.held")) == 1
+  expect tab.count(css(".sheet > .held-tag")) == if is_held { 1 } else { 0 }
+  if is_held { tab.attribute(css(".paver"), "transform") else "" } else { "" }
+}
+
+// Heron Way begins at x = 925.
+test "a paver that's held in mid-pass stands at the end of its mat, and all ahead stays milled" {
+  tab = open_plan(plan_of(down_and_back))
+  for (hour, minute) in [(7, 26), (8, 0), (8, 39)] {
+    expect held_at(tab, hour, minute) == "translate(950.0 637.5) rotate(0)"
+    expect tab.count(css(".pavement .surface-milled")) == 17
+  }
+
+  for (hour, minute) in [(7, 25), (8, 40)] {
+    expect held_at(tab, hour, minute) == "" and tab.count(css(".paver")) == 1
+  }
+}
+
+test "a held paver stands where it stopped, or at the next pass once it has moved" {
+  tab = open_plan(plan_of(walled_off_court))
+  expect held_at(tab, 7, 22) == "translate(337.5 450.0) rotate(90)" and held_at(tab, 8, 29) == ""
+  other = open_plan(plan_of(trucks_shut_out))
+  expect held_at(other, 7, 14) == ""
+    and held_at(other, 7, 15) == "translate(325.0 187.5) rotate(180)"
 }

@@ -25,6 +25,20 @@ pub fn Run.opens(self) -> Int { @slabs[@slabs.size - 1].opens }
 
 pub fn Run.panels_entered(self, minute: Int) -> Int { @slabs.count(slab => slab.entered <= minute) }
 
+// When the paver is laying this pass. A hold ends one stretch, and the next begins after it.
+pub fn Run.stretches(self) -> List<Span> {
+  var spans = List<Span>()
+  for slab in @slabs {
+    if spans.last()?.to == slab.entered {
+      spans[spans.size - 1].to = slab.laid
+    } else {
+      spans.push(Span { from: slab.entered, to: slab.laid })
+    }
+  }
+
+  spans
+}
+
 // Whether `closed` lasts from when the paver enters this panel until all of it has cooled, and is
 // none if no pass paves it.
 pub spec fn is_closure_of(closed: Span?, panel: Panel, runs: [Run]) -> Bool {

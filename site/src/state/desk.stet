@@ -19,6 +19,7 @@ live saved = storage.slot("plan", @older.value, area: :unsent, on.outside_change
 
 pub live plan = @saved.value.open()
 pub live day = Day(@plan)
+pub live holds = @day.holds()
 pub live is_unreadable = @saved.is_unreadable or (@saved.found is none and @older.is_unreadable)
 pub live can_undo = @history.can_undo()
 pub live can_redo = @history.can_redo()

@@ -92,7 +92,10 @@ view PassBars() {
     <Bar class="bar cooling" span={Span { from: run.start(), to: run.opens() }}/>
   }
   for at, run in desk.day.runs key run.pass.id() {
-    <Bar class="bar laying" span={Span { from: run.start(), to: run.end() }}>"{at + 1}"</Bar>
+    for i, span in run.stretches() key i { <Bar class="bar laying" span={span}>"{at + 1}"</Bar> }
+  }
+  for hold in desk.holds key hold.span {
+    <Bar class="bar hold" span={hold.span}><span>"Held"</span></Bar>
   }
 }
 

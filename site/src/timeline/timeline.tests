@@ -1,5 +1,7 @@
 import test_tabs { BrowserTab, css, wait }
-import ../driver { open_two_passes, set_clock }
+import ../driver { open_plan, open_two_passes, paver_bars, set_clock }
+import ../rules/helpers { down_and_back, plan_of, walled_off_court }
+import ../rules/pass { Pass }
 
 with test_tabs
 
@@ -40,4 +42,21 @@ test "the slider keeps up with the clock when the day's hours move" {
   expect tab.value("Time of day") == "{19 * 60}"
   tab.click("Undo")
   expect shown_time(tab) == "11:30 AM" and tab.value("Time of day") == "690"
+}
+
+test "a hold in mid-pass breaks the pass's bar, and Undo brings both back" {
+  tab = open_plan(plan_of(down_and_back))
+  tab.click("Reverse pass 2")
+  expect tab.count(css(".bar.hold")) == 0 and tab.texts(css(".bar.laying")) == ["1", "2"]
+  tab.click("Undo")
+  expect paver_bars(tab, ".hold") == ["7:26 AM – 8:40 AM"] and tab.is_visible(css(".hold span"))
+  expect tab.texts(css(".bar.laying")) == ["1", "2", "2"]
+  laying = paver_bars(tab, ".laying")
+  expect laying[1].starts_with("7:25 AM") and laying[2] == "8:40 AM – 8:59 AM"
+}
+
+test "neither the wait before a hold nor the move after it is marked as held" {
+  tab = open_plan(plan_of([walled_off_court[0], Pass { ..walled_off_court[1], wait: 30 }]))
+  expect paver_bars(tab, ".hold") == ["7:52 AM – 8:29 AM"]
+  expect paver_bars(tab, ".laying") == ["7:00 AM – 7:22 AM", "8:36 AM – 8:47 AM"]
 }
