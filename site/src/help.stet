@@ -45,13 +45,21 @@ pub view Help(on.close) {
 }
 
 view Rules() {
-  <div class="stack">
+  <div class="stack wide">
     <h2>"How it works"</h2>
     <p>
       <b>"Timing. "</b>
       "The paver lays mix as fast as the plant delivers it. Between passes it travels at "
       "{travel_feet_per_minute} feet a minute and takes {setup_minutes} minutes to set up, "
       "unless it's carrying straight on. Drag a pass in the list to change the order."
+    </p>
+    <p>
+      <b>"Holds. "</b>
+      "Neither the paver nor its trucks can cross hot asphalt. After any wait of yours, the paver "
+      "takes the shortest open route to its pass. Select a pass to see that route in yellow dots. "
+      "With no way for the paver, or none for the trucks before any panel, the crew is held until "
+      "there is one. A hold is a striped purple bar on the timeline, and a purple ring and tag "
+      "mark the paver on the map."
     </p>
     <p>
       <b>"Cooling. "</b>
@@ -62,7 +70,8 @@ view Rules() {
       <b>"Getting out. "</b>
       "An address is reachable while open pavement joins one of its driveways to the edge of the "
       "map. One open lane is enough, since a mat must leave {traffic_feet} feet of its street for "
-      "traffic. Red dots mark pavement that's walled in."
+      "traffic. Click a house to see its way out in green dashes. Red dots mark pavement that's "
+      "walled in."
     </p>
     <p>
       <b>"Protection. "</b>

@@ -18,4 +18,4 @@ h1, h2, h3 { margin: 0; font-family: var(--lettering); font-weight: bold; letter
 /* The zoom buttons go at the end of the toolbar, where they cover nothing on the sheet. */
 .drawing .zoomable-buttons { inset: -44px 0 auto auto }
 
-dialog.help { width: min(840px, 94vw); max-width: none }
+dialog.help { width: min(960px, 94vw); max-width: none }

@@ -19,7 +19,8 @@
   .hint:has(+ .address-status) { display: none }
 
   .timeline { display: grid; gap: 20px }
-  .readout { display: flex; flex-wrap: wrap; align-items: center; justify-content: space-between; width: auto }
+  .readout { grid-template-columns: 1fr auto; align-items: center; width: auto }
+  .readout button { grid-area: 1 / 2; justify-self: end }
   .readout .time { font-size: 24px }
   .tracks { margin-left: 66px }
   .hour-marks span:not(:nth-child(3n + 1)) { display: none }

@@ -60,11 +60,14 @@
 .sheet .way-out { fill: none; stroke-linejoin: round }
 .sheet .way-out .halo { stroke: white; stroke-width: 14 }
 .sheet .way-out .route { stroke: #0c9a4b; stroke-width: 8; stroke-dasharray: 18 7 }
+.sheet .paver-route { fill: none; stroke-linecap: round; stroke-linejoin: round }
+.sheet .paver-route .halo { stroke: var(--ink); stroke-width: 11 }
+.sheet .paver-route .dots { stroke: #ffd400; stroke-width: 7; stroke-dasharray: 0 12 }
 .sheet .paver { fill: #ffd400; stroke: var(--ink); stroke-width: 2 }
 .sheet .paver .screed { fill: var(--ink) }
 .sheet .paver circle { fill: none; stroke: var(--held); stroke-width: 6 }
-.sheet .held-tag rect { fill: var(--held); stroke: white; stroke-width: 2 }
-.sheet .held-tag text { font-size: 20px; font-weight: bold; fill: white; text-anchor: middle; text-transform: uppercase }
+.sheet g.held-tag rect { fill: var(--held); stroke: white; stroke-width: 2 }
+.sheet g.held-tag text { font-size: 20px; font-weight: bold; fill: white; text-anchor: middle; text-transform: uppercase }
 
 .sheet :is(.legend, .title-block) text { text-anchor: start }
 .sheet .legend text { font-size: 20px }

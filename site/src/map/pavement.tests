@@ -1,6 +1,6 @@
 // The proofs stop at the Snapshot, so these measure what Chromium draws of one.
 import test_tabs { BrowserTab, css, open_tab }
-import ../driver { click_map, open_plan, set_clock }
+import ../driver { click_map, open_plan, select_pass, set_clock }
 import ../rules/addresses { addresses }
 import ../rules/day { Day, Snapshot }
 import ../rules/example { example_plan }
@@ -97,6 +97,19 @@ test "the legend explains every surface and mark on the streets, and the dots on
 
   for (symbol, meaning) in keys {
     expect tab.count(css(".sheet {symbol}")) > 1
+    expect tab.texts(css(".legend {symbol} + text")) == [meaning]
+  }
+}
+
+test "the legend explains the held paver and its route" {
+  tab = open_tab("/")
+  set_clock(tab, 12, 20)
+  select_pass(tab, 6)
+  for (symbol, meaning) in [
+    (".held-tag", "Crew forced to stand"),
+    (".paver-route", "Paver's route"),
+  ] {
+    expect tab.count(css(".sheet > {symbol}")) == 1
     expect tab.texts(css(".legend {symbol} + text")) == [meaning]
   }
 }

@@ -6,6 +6,7 @@ import ../state/selection
 import ./buildings { Buildings, address_at }
 import ./geometry { Point, sheet_height, sheet_width }
 import ./pavement { PassArrows, Pavement, Paver, StrandedMarks }
+import ./paver_route { PaverRoute }
 import ./scenery { Grounds, NorthArrow, ScaleBar, StreetLines }
 import ./title_block { Legend, TitleBlock }
 import ./tools { Preview }
@@ -31,7 +32,7 @@ pub view Sheet() {
         <StreetLines/>
         <Buildings/>
         <StrandedMarks/>
-        <PassArrows><WayOut/></PassArrows>
+        <PassArrows><PaverRoute/><WayOut/></PassArrows>
         <Paver/>
         <Preview/>
         <NorthArrow/>

@@ -4,7 +4,8 @@ import ../state/desk
 import ../wording
 import ./buildings { Flag }
 import ./geometry { Point }
-import ./pavement { StrandedDot }
+import ./pavement { HeldTag, StrandedDot }
+import ./paver_route { Trail }
 
 pub view TitleBlock() {
   <g class="title-block" transform="translate(1020 790)">
@@ -56,6 +57,10 @@ pub view Legend() {
         <text x="40">{meaning(surface)}</text>
       </g>
     }
+    <Trail points={[Point { x: 4.0, y: -28.0 }, Point { x: 28.0, y: -28.0 }]}/>
+    <text x="40" y="-28">"Paver's route"</text>
+    <HeldTag at={Point { x: 192.0, y: -28.0 }}/>
+    <text x="230" y="-28">"Crew forced to stand"</text>
     <StrandedDot at={Point { x: 442.0, y: -28.0 }}/>
     <text x="466" y="-28">"Pavement that's walled in"</text>
     <Flag at={Point { x: 584.0, y: 0.0 }}/>
