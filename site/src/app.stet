@@ -7,6 +7,7 @@ import ./help { Help }
 import ./map/sheet { Sheet }
 import ./map/tools { Toolbar }
 import ./reports/address_table { AddressTable }
+import ./reports/crew_sheet { CrewSheet }
 import ./reports/notices { Notices }
 import ./sidebar/conditions { Conditions }
 import ./sidebar/pass_editor { PassEditor }
@@ -68,6 +69,7 @@ view Workspace() {
       }
       :addresses => <AddressTable/>
       :notices => <Notices/>
+      :crew => <CrewSheet/>
     }
   </tabs.Panel>
 }

@@ -67,7 +67,7 @@ test "every screen fits a phone, and picking a pass doesn't scroll the map away"
   click_map(tab, 1100, 637)
   expect tab.has_text(css(".pass-editor"), "4+50 to 0+00")
   expect tab.bounding_box(css(".sheet")) == before
-  for screen in ["Plan sheet", "Addresses", "Door notices"] {
+  for screen in ["Plan sheet", "Addresses", "Door notices", "Crew sheet"] {
     tab.click(screen)
     expect not tab.overflows_horizontally(css("html"))
   }
@@ -92,6 +92,8 @@ test "the largest and slowest plan that can be drawn still opens" {
   expect totals(tab)[0] == "3,672.0 tons"
   tab.click("Door notices")
   expect tab.is_visible("Print 8 notices")
+  tab.click("Crew sheet")
+  expect tab.count(css(".pass-line")) == panels.size
 }
 
 test "a saved plan that can't be read gives way to the example, and the page says so" {

@@ -36,10 +36,12 @@ pub fn duration(minutes: Int) -> Text {
 
 expect [0, 59, 60, 135].map(duration) == ["0 min", "59 min", "1 h", "2 h 15 min"]
 
-pub fn tons(pounds: Int) -> Text {
+pub fn ton_figure(pounds: Int) -> Text {
   tenths = (pounds * 10 + pounds_per_ton / 2) / pounds_per_ton
-  "{(tenths / 10).with_commas()}.{tenths % 10} tons"
+  "{(tenths / 10).with_commas()}.{tenths % 10}"
 }
+
+pub fn tons(pounds: Int) -> Text { "{ton_figure(pounds)} tons" }
 
 expect [7200, 7299, 7300, 2_469_000].map(tons)
   == ["3.6 tons", "3.6 tons", "3.7 tons", "1,234.5 tons"]

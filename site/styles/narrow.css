@@ -10,6 +10,8 @@
 @media screen and (max-width: 640px) {
   .top h1 { flex: 1 0 70%; font-size: 18px }
   .top :is([role="tablist"], .undo-buttons) { order: 1 }
+  .top [role="tablist"] { gap: 12px }
+  .top [role="tab"] { font-family: var(--lettering) }
   .undo-buttons button { gap: 0; padding-inline: 10px; font-size: 0 }
   .undo-buttons svg { width: 18px; height: 18px }
 

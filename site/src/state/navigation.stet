@@ -6,6 +6,7 @@ pub table Screen | title: Str {
   sheet          | "Plan sheet"
   addresses      | "Addresses"
   notices        | "Door notices"
+  crew           | "Crew sheet"
 }
 
 pub var screen = Screen.sheet
