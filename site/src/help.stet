@@ -76,7 +76,7 @@ view Rules() {
     <p>
       <b>"Protection. "</b>
       "You're warned while a plan cuts off a protected place, and “Find a better order” tries to "
-      "mend that before anything else."
+      "mend that before anything else. Next it cuts holds, and then everyone's time cut off."
     </p>
   </div>
 }

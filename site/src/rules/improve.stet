@@ -8,7 +8,7 @@ import ./protection { Protection, breaches, protections }
 import ./sequence { Sequence }
 
 // Lower is better, and each field only matters when those above it are equal.
-pub data Score { breach_minutes: Int, cut_off_minutes: Int, all_open: Int }
+pub data Score { breach_minutes: Int, held_minutes: Int, cut_off_minutes: Int, all_open: Int }
 pub Score is Ordered
 
 pub fn score(plan: Plan, day: Day) -> Score {
@@ -16,6 +16,7 @@ pub fn score(plan: Plan, day: Day) -> Score {
 
   Score {
     breach_minutes: breaches(plan, day).sum(span => span.minutes()),
+    held_minutes: day.held_minutes(),
     cut_off_minutes: day.cut_off_minutes(),
     all_open: day.all_open() else plan.start,
   }

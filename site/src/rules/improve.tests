@@ -1,27 +1,36 @@
 import ./example { example_plan }
-import ./helpers { at, pass_on, plan_of }
+import ./helpers { at, down_and_back, pass_on, plan_of }
 import ./pass { Pass }
 import ./protection { all_day_for_fire, protections }
 
-test "the example breaks both protections, and reordering alone mends them" {
+test "the example breaks both protections and has a hold, and reordering alone mends them" {
   example = example_plan()
   expect protections(example).count(it => not it.breaches(Day(example)).is_empty()) == 2
 
   var improver = Improver(example, each(1, 2, 3))
   for _ in 0..100 {
-    if improver.best_score.breach_minutes > 0 { improver.try_another() }
+    best = improver.best_score
+    if best.breach_minutes > 0 or best.held_minutes > 0 { improver.try_another() }
   }
 
   expect score(improver.best, Day(improver.best)).breach_minutes == 0
+  expect Day(improver.best).holds() == []
 }
 
 // The fire station is cut off from 7:08 until 8:22, and its back drive opens at 8:29.
 test "a score counts the protected minutes and everyone's minutes, and when the day ends" {
   plan = plan_of([pass_on(:mill, :left, 19, 20), pass_on(:depot, :left, 14, 15)])
-  expected = Score { breach_minutes: 74, cut_off_minutes: 74, all_open: at(8, 29) }
+  expected = Score { breach_minutes: 74, held_minutes: 0, cut_off_minutes: 74, all_open: at(8, 29) }
   expect score(plan, Day(plan)) == expected
   expect score(Plan { ..plan, protects_fire_station: false }, Day(plan))
     == Score { ..expected, breach_minutes: 0 }
+}
+
+test "a score counts the minutes held, and the search ends a hold" {
+  var improver = Improver(plan_of(down_and_back), each(1, 2, 3))
+  expect improver.best_score.held_minutes == 74
+  for _ in 0..30 { improver.try_another() }
+  expect Day(improver.best).holds() == []
 }
 
 // The school's lane is paved between the fire station's two driveways, and gives the first one time
@@ -55,9 +64,11 @@ test "nor does it keep a fire station that's already cut off waiting longer" {
   expect all_day_for_fire.breaches(Day(improver.best)).sum(span => span.minutes()) <= 1
 }
 
-test "protection counts before everyone's time, and that before an early finish" {
-  middling = Score { breach_minutes: 5, cut_off_minutes: 500, all_open: 900 }
-  expect Score { breach_minutes: 4, cut_off_minutes: 999, all_open: 999 } < middling
+test "protection counts before holds, those before everyone's time, and that before an early finish" {
+  middling = Score { breach_minutes: 5, held_minutes: 50, cut_off_minutes: 500, all_open: 900 }
+  expect Score { breach_minutes: 4, held_minutes: 99, cut_off_minutes: 999, all_open: 999 }
+    < middling
+  expect Score { ..middling, held_minutes: 49, cut_off_minutes: 999, all_open: 999 } < middling
   expect Score { ..middling, cut_off_minutes: 499, all_open: 999 } < middling
   expect Score { ..middling, all_open: 899 } < middling
 }

@@ -48,12 +48,19 @@ action find_order() {
   toasts.show(report(before, improver.best_score), duration: 10s)
 }
 
+fn went(before: Int, after: Int) -> Text {
+  "went from {wording.duration(before)} to {wording.duration(after)}"
+}
+
 fn report(before: Score, after: Score) -> Text {
-  (was, now) = (wording.duration(before.cut_off_minutes), wording.duration(after.cut_off_minutes))
+  cut_off =
+    "Time cut off, over all addresses, {went(before.cut_off_minutes, after.cut_off_minutes)}."
   outcome = if after == before {
     "No better order turned up."
+  } else if after.held_minutes == before.held_minutes {
+    "Reordered. {cut_off}"
   } else {
-    "Reordered. Time cut off, over all addresses, went from {was} to {now}."
+    "Reordered. Time held {went(before.held_minutes, after.held_minutes)}. {cut_off}"
   }
 
   if after.breach_minutes > 0 {

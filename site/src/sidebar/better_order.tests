@@ -1,6 +1,6 @@
-import test_tabs { BrowserTab, css, wait }
-import ../driver { open_plan, pass_lanes, pass_times, totals }
-import ../rules/helpers { pass_on, plan_of }
+import test_tabs { BrowserTab, css, open_tab, wait }
+import ../driver { open_plan, pass_lanes, pass_times, row_holds, totals }
+import ../rules/helpers { down_and_back, pass_on, plan_of }
 import ../rules/pass { Pass }
 
 with test_tabs
@@ -35,6 +35,23 @@ test "the search keeps the fire station open, as one step that Undo takes back" 
   expect pass_times(tab) == times and tab.is_disabled("Undo")
 }
 
+test "the search ends a hold, and says so" {
+  set_time_limit(120s)
+  tab = open_plan(plan_of(down_and_back))
+  search(tab)
+  expect row_holds(tab) == ["", ""]
+  expect tab.has_text(css(".toast"), "Time held went from 1 h 14 min to 0 min.")
+}
+
+test "the search leaves the example with both protections kept, and no hold" {
+  set_time_limit(180s)
+  tab = open_tab("/")
+  search(tab)
+  expect tab.texts(css(".protections .verdict p"))
+    == ["Open all day", "Open for dismissal, 2:30 PM – 3:15 PM"]
+  expect tab.has_text(css(".impact"), "The crew is held for 0 min.")
+}
+
 test "it says so when no order that it tried keeps the fire station open" {
   set_time_limit(120s)
   tab = open_plan(plan_of([apron, back_drive]))
@@ -58,7 +75,7 @@ test "Stop leaves the plan alone, and an edit during the search isn't overwritte
 }
 
 test "the report gives the old cost and then the new" {
-  before = Score { breach_minutes: 0, cut_off_minutes: 200, all_open: 900 }
+  before = Score { breach_minutes: 0, held_minutes: 0, cut_off_minutes: 200, all_open: 900 }
   expect report(before, Score { ..before, cut_off_minutes: 120 })
     .ends_with("from 3 h 20 min to 2 h.")
   expect report(before, before) == "No better order turned up."
