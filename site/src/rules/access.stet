@@ -108,6 +108,7 @@ pub spec fn is_open_way(
 pub fn first_way(network: Network, closures: [Span?], place: Int, ready: Int) -> (Int, List<Int>) {
   claim is_first_chance(network, closures, place, ready, result.0)
   claim is_open_way(network, closures, place, result.0, result.1)
+  claim if every closed in closures { closed is none } { result.0 == ready }
 
   var minute = ready
   loop {

@@ -3,8 +3,16 @@
 import ./routes { Network }
 import ./streets { End, Panel, ends, lanes }
 
+type DistinctPanels = List<Panel> where has_no_repeats(it)
+
+fn has_no_repeats(all: [Panel]) -> Bool {
+  every later in 0..all.size {
+    every earlier in 0..later { all[earlier] != all[later] }
+  }
+}
+
 // A panel's position in this list is its place in the network.
-pub const panels: List<Panel> =
+pub const panels: DistinctPanels =
   lanes.flat_map(lane => List.filled_by(lane.street.length, station => Panel { lane, station }))
 
 pub const network = Network {

@@ -46,7 +46,7 @@ spec fn closures_with(closures: [Span?], pass: Pass, slabs: [Slab]) -> [Span?] {
 
   range_list(0, panels.size).map(place => {
     count = pass.count_before(panels[place])
-    is_new = closures[place] is none and pass.covers(panels[place]) and count < slabs.size
+    is_new = pass.covers(panels[place]) and count < slabs.size
     if is_new { some(slabs[count].hot_span()) } else { closures[place] }
   })
 }
@@ -120,8 +120,33 @@ pub fn time_passes(plan: Plan) -> List<Run> {
   }
 
   var runs = List<Run>(), closures = List<Span?>.filled(panels.size, none)
-  for pass in plan.sequence.passes { runs.push(time_pass(plan, runs, pass, edit closures)) }
+  for at, pass in plan.sequence.passes {
+    invariant runs.map(run => run.pass) == plan.sequence.passes[..at]
+    invariant closures == closures_of(runs)
+    invariant every i, run in runs { follows(plan, runs[..i], run) }
+    invariant every i, run in runs {
+      run.end()
+        >= plan.start
+          + minutes_to_deliver(plan.sequence.passes[..i + 1].sum(it => it.pounds()), plan.delivery)
+    }
+
+    invariant if runs.first() is some(first) { first.start() == plan.start + first.pass.wait }
+
+    run = time_pass(plan, runs, pass, edit closures)
+    prove every i in 0..at { runs[i].pass == plan.sequence.passes[i] }
+    prove every other in runs { not other.pass.overlaps(pass) }
+    runs.push(run)
+    proof extends_closures(runs, at)
+  }
+
   runs
+}
+
+proof fn extends_closures(runs: [Run], last: Int) {
+  require last >= 0 and last == runs.size - 1 and runs.size <= Size.max_items()
+  require every other in runs[..last] { not other.pass.overlaps(runs[last].pass) }
+  claim closures_of(runs)
+    == closures_with(closures_of(runs[..last]), runs[last].pass, runs[last].slabs)
 }
 
 // `closures` has only what's been laid so far, since nothing else can be in the crew's way.
@@ -129,6 +154,10 @@ fn time_pass(plan: Plan, earlier: [Run], pass: Pass, edit closures: List<Span?>)
   proved require closures == closures_of(earlier)
   claim result.pass == pass and follows(plan, earlier, result)
   claim closures == closures_with(old closures, pass, result.slabs)
+  claim if earlier.is_empty() { result.start() == plan.start + pass.wait }
+  claim result.end() - result.wait.from
+    >= minutes_to_deliver(result.pounds_before + pass.pounds(), plan.delivery)
+      - minutes_to_deliver(result.pounds_before, plan.delivery)
 
   pounds_before = earlier.sum(run => run.pass.pounds())
   free = earlier.last()?.end() else plan.start
@@ -173,11 +202,25 @@ fn lay(
   claim result.size == pass.panel_count()
   claim is_laid(plan, pass, old closures, pounds_before, arrives, result)
   claim closures == closures_with(old closures, pass, result)
+  claim if every closed in old closures { closed is none } { result[0].entered == arrives }
+  claim result[result.size - 1].laid - arrives
+    >= minutes_to_deliver(pounds_before + pass.pounds(), plan.delivery)
+      - minutes_to_deliver(pounds_before, plan.delivery)
 
   cooling_minutes = (plan.cooling * pass.thickness).ceil_div(4)
   var slabs = List<Slab>()
   for count in 0..pass.panel_count() {
+    invariant slabs.size == count and closures == closures_with(old closures, pass, slabs)
+    invariant is_laid(plan, pass, old closures, pounds_before, arrives, slabs)
+    invariant (slabs.last()?.laid else arrives) - arrives
+      >= minutes_to_deliver(pounds_before + count * pass.panel_pounds(), plan.delivery)
+        - minutes_to_deliver(pounds_before, plan.delivery)
+    invariant if count > 0 and (every closed in old closures { closed is none }) {
+      slabs[0].entered == arrives
+    }
+
     place = place_of(pass.panel_after(count))
+    prove every other in 0..panels.size { other == place or panels[other] != panels[place] }
     ready = slabs.last()?.laid else arrives
     (entered, _) = first_way(network, closures, place, ready)
 
