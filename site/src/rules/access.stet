@@ -12,7 +12,7 @@ pub fn open_at(closures: [Span?], minute: Int) -> List<Bool> {
   closures.map(closed => surface(closed, minute) != :hot)
 }
 
-spec fn open_places(closures: [Span?], minute: Int) -> [Bool] {
+pub spec fn open_places(closures: [Span?], minute: Int) -> [Bool] {
   closures.map(closed => not (closed is some(span) and span.from <= minute < span.to))
 }
 

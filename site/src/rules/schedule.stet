@@ -18,6 +18,11 @@ spec fn minutes_to_deliver(pounds: Int, tons_per_hour: TonsPerHour) -> Int {
   (pounds * 60).ceil_div(tons_per_hour * 2000)
 }
 
+pub proof fn more_takes_longer(less: Int, more: Int, tons_per_hour: TonsPerHour) {
+  require less <= more
+  claim minutes_to_deliver(less, tons_per_hour) <= minutes_to_deliver(more, tons_per_hour)
+}
+
 fn delivery_minutes(pounds: Int, tons_per_hour: TonsPerHour) -> Int {
   claim result == minutes_to_deliver(pounds, tons_per_hour)
 
@@ -38,10 +43,10 @@ spec fn carries_straight_on(done: Pass, next: Pass) -> Bool {
 }
 
 // When each place is hot, as far as these runs go.
-spec fn closures_of(runs: [Run]) -> [Span?] { panels.map(panel => closure(runs, panel)) }
+pub spec fn closures_of(runs: [Run]) -> [Span?] { panels.map(panel => closure(runs, panel)) }
 
 // The same, once these first slabs of another pass are down too.
-spec fn closures_with(closures: [Span?], pass: Pass, slabs: [Slab]) -> [Span?] {
+pub spec fn closures_with(closures: [Span?], pass: Pass, slabs: [Slab]) -> [Span?] {
   require closures.size == panels.size
 
   range_list(0, panels.size).map(place => {
@@ -51,13 +56,16 @@ spec fn closures_with(closures: [Span?], pass: Pass, slabs: [Slab]) -> [Span?] {
   })
 }
 
+// The paver may step off the panel that it last laid, so to the paver that one isn't hot.
+pub spec fn leaving(closures: [Span?], here: Int) -> [Span?] {
+  range_list(0, closures.size).map(place => if place == here { none } else { closures[place] })
+}
+
 // Whether the paver leaves at its first chance, by a route that's open, and takes the time for it.
-// It may step off the panel that it last laid.
 spec fn is_move_to(next: Pass, closures: [Span?], ready: Int, move: Move) -> Bool {
   (here, goal) = (place_of(move.after.last_panel()), place_of(next.panel_after(0)))
   streets = Network { ..network, starts: [here] }
-  ahead =
-    range_list(0, closures.size).map(place => if place == here { none } else { closures[place] })
+  ahead = leaving(closures, here)
   is_first_chance(streets, ahead, goal, ready, move.span.from)
     and is_open_way(streets, ahead, goal, move.span.from, move.route)
     and move.span.to == move.span.from + 4 + ((move.route.size - 1) * 25).ceil_div(200)
@@ -88,7 +96,7 @@ spec fn is_laid(
 }
 
 // Whether the run is timed by the plan's rules, given all the runs before it.
-spec fn follows(plan: Plan, earlier: [Run], run: Run) -> Bool {
+pub spec fn follows(plan: Plan, earlier: [Run], run: Run) -> Bool {
   arrives = run.move?.span.to else run.wait.to
   run.pounds_before == earlier.sum(it => it.pass.pounds())
     and run.wait.from == (earlier.last()?.end() else plan.start)

@@ -1,0 +1,168 @@
+// What must never happen to the crew. The schedule only looks at what's been laid so far, so these
+// judge its answer by the whole day's closures, which are what the map draws. Nothing here runs.
+import ./access { open_places }
+import ./day { Day }
+import ./hold { is_paver_held }
+import ./network { network, panels, place_of }
+import ./plan { Plan }
+import ./routes { Network, is_joined }
+import ./run { Run, closure }
+import ./schedule { closures_of, closures_with, follows, leaving, more_takes_longer }
+import ./span { Span }
+
+spec fn is_hot(closed: Span?, minute: Int) -> Bool { closed is some(span) and span.has(minute) }
+
+// At no minute of a move is any of its route hot, but for the panel that the paver steps off.
+pub proof fn paver_keeps_off_hot_asphalt(plan: Plan, day: Day, at: Int, minute: Int) {
+  require is_day_of(plan, day) and 0 <= at < day.runs.size
+  claim if day.runs[at].move is some(move) and move.span.has(minute) {
+    every place in move.route {
+      place == place_of(move.after.last_panel()) or not is_hot(day.closures[place], minute)
+    }
+  }
+
+  if day.runs[at].move is some(move) and move.span.has(minute) {
+    goes_forward(plan, day.runs[..at], day.runs[at])
+    map_shows_what_is_laid(plan, day, at, 0, minute)
+    prove every i in 0..at { day.runs[i].end() <= day.runs[at].wait.from } by {
+      comes_first(plan, day.runs, i, at)
+    }
+
+    prove every i in 0..at { is_forward(day.runs[i]) } by {
+      goes_forward(plan, day.runs[..i], day.runs[i])
+    }
+
+    prove every closed in closures_of(day.runs[..at]) {
+      if closed is some(span) { span.from <= move.span.from }
+    }
+
+    // What was open as the paver left stays open, since nothing is laid until it arrives.
+    (here, laid) = (place_of(move.after.last_panel()), closures_of(day.runs[..at]))
+    prove closures_with(laid, day.runs[at].pass, day.runs[at].slabs[..0]) == laid
+    prove every place in 0..panels.size {
+      is_hot(laid[place], minute) == is_hot(day.closures[place], minute)
+    }
+
+    prove every place in move.route {
+      open_places(leaving(laid, here), move.span.from).get(place) == true
+    }
+
+    prove every place in move.route {
+      0 <= place < panels.size and (place == here or not is_hot(laid[place], move.span.from))
+    }
+
+    prove every place in move.route { place == here or not is_hot(laid[place], minute) }
+  }
+}
+
+// At every minute that the paver is held before a move, the map has no open route for it.
+pub proof fn paver_is_held_only_with_no_way(plan: Plan, day: Day, at: Int, minute: Int) {
+  require is_day_of(plan, day) and 0 <= at < day.runs.size
+  claim if day.runs[at].move is some(move) and is_paver_held(day.runs[at], minute) {
+    here = place_of(move.after.last_panel())
+    not is_joined(
+      Network { ..network, starts: [here] },
+      open_places(leaving(day.closures, here), minute),
+      place_of(day.runs[at].pass.panel_after(0)),
+    )
+  }
+
+  if day.runs[at].move is some(move) and is_paver_held(day.runs[at], minute) {
+    here = place_of(move.after.last_panel())
+    goes_forward(plan, day.runs[..at], day.runs[at])
+    map_shows_what_is_laid(plan, day, at, 0, minute)
+    prove open_places(leaving(day.closures, here), minute)
+      == open_places(leaving(closures_of(day.runs[..at]), here), minute)
+  }
+}
+
+// At every minute that it's held for trucks, the map has no open route to the panel ahead.
+pub proof fn trucks_hold_only_with_no_way(plan: Plan, day: Day, at: Int, count: Int, minute: Int) {
+  require is_day_of(plan, day) and 0 <= at < day.runs.size and 0 <= count < day.runs[at].slabs.size
+  require day.runs[at].slabs[count].ready <= minute < day.runs[at].slabs[count].entered
+  claim not is_joined(
+    network,
+    open_places(day.closures, minute),
+    place_of(day.runs[at].pass.panel_after(count)),
+  )
+
+  run = day.runs[at]
+  map_shows_what_is_laid(plan, day, at, count, minute)
+  prove open_places(day.closures, minute)
+    == open_places(closures_with(closures_of(day.runs[..at]), run.pass, run.slabs[..count]), minute)
+}
+
+spec fn is_timed_by(plan: Plan, runs: [Run]) -> Bool {
+  every at, run in runs { follows(plan, runs[..at], run) }
+}
+
+spec fn is_day_of(plan: Plan, day: Day) -> Bool {
+  day.runs.map(run => run.pass) == plan.sequence.passes and is_timed_by(plan, day.runs)
+}
+
+pub proof fn covers_every_day(plan: Plan) {
+  claim if Day(plan) returns day { is_day_of(plan, day) }
+}
+
+// Until the paver enters a panel, nothing that's laid from there on is hot.
+proof fn map_shows_what_is_laid(plan: Plan, day: Day, at: Int, count: Int, minute: Int) {
+  require is_day_of(plan, day) and 0 <= at < day.runs.size and 0 <= count < day.runs[at].slabs.size
+  require minute < day.runs[at].slabs[count].entered
+  claim every place, closed in closures_with(
+    closures_of(day.runs[..at]),
+    day.runs[at].pass,
+    day.runs[at].slabs[..count],
+  ) {
+    is_hot(closed, minute) == is_hot(day.closures[place], minute)
+  }
+
+  runs = day.runs
+  prove every i in at..runs.size { is_forward(runs[i]) } by {
+    goes_forward(plan, runs[..i], runs[i])
+  }
+
+  prove every i in at + 1..runs.size { runs[at].end() <= runs[i].wait.from } by {
+    comes_first(plan, runs, at, i)
+  }
+
+  prove every i in at + 1..runs.size {
+    every slab in runs[i].slabs { minute < slab.entered }
+  }
+
+  prove every i in 0..runs.size { runs[i].pass == plan.sequence.passes[i] }
+  prove every i in 0..at { not runs[i].pass.overlaps(runs[at].pass) }
+}
+
+// Whether the run's wait, its move and its panels come one after another.
+spec fn is_forward(run: Run) -> Bool {
+  arrives = run.move?.span.to else run.wait.to
+  run.wait.from <= run.wait.to
+    and (if run.move is some(move) { run.wait.to <= move.span.from < move.span.to })
+    and every later, slab in run.slabs {
+      arrives <= slab.entered <= slab.laid
+        and every earlier in 0..later { run.slabs[earlier].laid <= slab.entered }
+    }
+}
+
+proof fn goes_forward(plan: Plan, earlier: [Run], run: Run) {
+  require follows(plan, earlier, run)
+  claim is_forward(run)
+
+  prove every count, slab in run.slabs { slab.entered <= slab.laid } by {
+    more_takes_longer(
+      run.pounds_before + count * run.pass.panel_pounds(),
+      run.pounds_before + (count + 1) * run.pass.panel_pounds(),
+      plan.delivery,
+    )
+  }
+}
+
+proof fn comes_first(plan: Plan, runs: [Run], earlier: Int, later: Int) {
+  require is_timed_by(plan, runs) and 0 <= earlier < later < runs.size
+  claim runs[earlier].end() <= runs[later].wait.from
+
+  if earlier < later - 1 {
+    comes_first(plan, runs, earlier, later - 1)
+    goes_forward(plan, runs[..later - 1], runs[later - 1])
+  }
+}
