@@ -28,9 +28,7 @@ pub proof fn paver_keeps_off_hot_asphalt(plan: Plan, day: Day, at: Int, minute: 
       comes_first(plan, day.runs, i, at)
     }
 
-    prove every i in 0..at { is_forward(day.runs[i]) } by {
-      goes_forward(plan, day.runs[..i], day.runs[i])
-    }
+    prove every i in 0..at { is_forward(day.runs[i]) }
 
     prove every closed in closures_of(day.runs[..at]) {
       if closed is some(span) { span.from <= move.span.from }
@@ -39,9 +37,6 @@ pub proof fn paver_keeps_off_hot_asphalt(plan: Plan, day: Day, at: Int, minute: 
     // What was open as the paver left stays open, since nothing is laid until it arrives.
     (here, laid) = (place_of(move.after.last_panel()), closures_of(day.runs[..at]))
     prove closures_with(laid, day.runs[at].pass, day.runs[at].slabs[..0]) == laid
-    prove every place in 0..panels.size {
-      is_hot(laid[place], minute) == is_hot(day.closures[place], minute)
-    }
 
     prove every place in move.route {
       open_places(leaving(laid, here), move.span.from).get(place) == true
@@ -50,8 +45,6 @@ pub proof fn paver_keeps_off_hot_asphalt(plan: Plan, day: Day, at: Int, minute: 
     prove every place in move.route {
       0 <= place < panels.size and (place == here or not is_hot(laid[place], move.span.from))
     }
-
-    prove every place in move.route { place == here or not is_hot(laid[place], minute) }
   }
 }
 

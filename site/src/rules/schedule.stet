@@ -141,20 +141,23 @@ pub fn time_passes(plan: Plan) -> List<Run> {
     invariant if runs.first() is some(first) { first.start() == plan.start + first.pass.wait }
 
     run = time_pass(plan, runs, pass, edit closures)
-    prove every i in 0..at { runs[i].pass == plan.sequence.passes[i] }
-    prove every other in runs { not other.pass.overlaps(pass) }
     runs.push(run)
-    proof extends_closures(runs, at)
+    proof extends_closures(plan, runs, at)
   }
 
   runs
 }
 
-proof fn extends_closures(runs: [Run], last: Int) {
+// No panel is paved twice, so the last run only adds closures.
+proof fn extends_closures(plan: Plan, runs: [Run], last: Int) {
   require last >= 0 and last == runs.size - 1 and runs.size <= Size.max_items()
-  require every other in runs[..last] { not other.pass.overlaps(runs[last].pass) }
+  require last < plan.sequence.passes.size
+  require runs.map(run => run.pass) == plan.sequence.passes[..last + 1]
   claim closures_of(runs)
     == closures_with(closures_of(runs[..last]), runs[last].pass, runs[last].slabs)
+
+  prove every i in 0..=last { runs[i].pass == plan.sequence.passes[i] }
+  prove every other in runs[..last] { not other.pass.overlaps(runs[last].pass) }
 }
 
 // `closures` has only what's been laid so far, since nothing else can be in the crew's way.
