@@ -16,11 +16,15 @@ experimental, and it has only been tried in Chromium.
 - **Lay a pass** by dragging along a free lane, in the direction that the paver will go. A click
   paves all that's free. Click a pass to set its width, its thickness or a wait, or cut it with Split.
   Its row warns if it overlaps the mat across the street, or leaves a bare strip.
+- **Watch for holds,** when hot asphalt leaves no way for the paver or its trucks. A pass's row gives its
+  minutes held, and its editor the move and each hold. The day's total is beside both counts of
+  addresses cut off. A hold is a purple bar on the timeline, and the map shows where the paver stands.
+  Selecting a pass traces the paver's route to it in yellow dots.
 - **Try another order** by dragging passes in the list, or reversing them. "Find a better order"
   tries 300 variations and keeps the best, which needn't be the best there is.
 - **Protect** the fire station all day and the school at dismissal. The example day breaks both.
 - **Addresses** lists everyone, worst off first. **Door notices** prints a page for each street where
-  anyone is cut off.
+  anyone is cut off. **Crew sheet** prints the passes, waits and holds, for the crew and the plant.
 - The last 1,000 changes to the plan can be undone, until the page is reloaded or another tab changes
   the plan. Help lists the keys.
 - On a touch screen one finger draws, and two never do. A pinch doesn't zoom if its first finger lands
@@ -56,6 +60,9 @@ The brief leaves these open, so they're the owner's later rulings or this page's
 - A hold lasts whole minutes, and the plant stores up no mix during it. What's laid goes on cooling,
   and the panel ahead stays milled. The crew blocks nobody, and a hold never refuses an edit.
 - Splitting a pass changes no panel's times and no hold's hours. A hold at the cut goes to the later part.
+- A paver that's yet to move stands at the end of the pass before, but the hold belongs to the pass that
+  it's bound for. On the crew sheet, lines are in the order that they begin, so a hold in mid-pass comes
+  below its pass, and "tons so far" includes the line's own pass.
 - A panel closes as the paver enters it, across the lane's whole width. Once laid, it cools for an
   adjustable number of minutes for each inch. Milled pavement can be driven on.
 - One open lane is enough for traffic both ways. An intersection belongs to the through street, so
@@ -98,20 +105,28 @@ rules out a panic or a hang, and they stop at the values that the views are give
 - No two passes share a panel. Reversing or deleting one, or setting its width, thickness or wait,
   leaves the others as they were. So does splitting one, whose parts keep its place, direction and mat,
   and wait only once (sequence, pass).
-- The first pass starts at the plan's start, after its wait. Each later one starts when the one before
-  has ended and its move and its wait are over. None ends before the plant could have delivered all
+- The first pass starts at the plan's start, after its wait. Each later one's wait begins as the one
+  before ends, and its move and its panels follow. None ends before the plant could have delivered all
   the mix so far (schedule).
-- A panel closes exactly if a pass paves it. That's at the plan's start, plus the moves and waits so
-  far, plus the time to deliver the mix before it. It opens once it's laid and has cooled, by the
-  plan's rule and its pass's thickness (schedule, day). A move takes no time if the paver carries
-  straight on, and otherwise at least 4 minutes. Its exact length is only tested.
+- **Neither the paver nor a truck crosses hot asphalt, and the crew is never held for a minute when it
+  could go on.** The paver leaves at the first minute when it has an open route, and takes one that's
+  unbroken and open. It enters each panel at the first minute when trucks have a route from the map's
+  edge (schedule). As the map draws the day, nothing on the paver's route is hot at any minute of its
+  move, but for the panel that it steps off, and at every minute held there's no route (crew).
+- There's a move exactly when a pass isn't the first and doesn't carry straight on. It takes 4 minutes,
+  plus its route at 200 feet a minute (schedule). That the route is the shortest is only tested.
+- A pass's holds cover exactly the minutes when the paver has yet to leave after its wait, or is ready
+  for a panel and hasn't entered it, each with its cause (hold). Where it stands is only tested.
+- A panel closes exactly if a pass paves it, as the paver enters it. Laying it takes as long as the
+  plant needs for its mix, whatever holds came before. It opens once it's laid and has cooled, by the
+  plan's rule and its pass's thickness (schedule, day).
 - The breaches, which give the warnings, are exactly the minutes when the fire station has no way
   out, or the school has none at any day's dismissal, and that place is protected (protection).
 - The search for a better order keeps every setting and every pass, and so the tonnage, and changes
   only their order and direction. The score that it gives is its plan's own, and is no worse than the
   one that it began with. It never breaks a protection that was kept, or adds to a protected fire
-  station's total time cut off (improve). How minutes and scores are added up, and which part of a
-  score counts first, are only tested.
+  station's total time cut off (improve). How minutes cut off and held are added up, and which
+  part of a score counts first, are only tested.
 
 ## What's only tested
 
@@ -121,21 +136,28 @@ rules out a panic or a hang, and they stop at the values that the views are give
   the fields with what was there before (state/desk.tests).
 - The facts that the proofs start from, which tests compare with the drawing: which panels adjoin,
   that each link runs both ways, which panels touch the edge, and which a driveway opens onto.
-- On generated plans: that every panel's times, with the moves, match a paver that's driven a panel at
-  a time; that splitting a pass changes none of them; and that a traced way out is as short as any.
+- On generated plans: that every panel's times, each move's length and each minute held match a paver
+  that's driven a panel at a time; that **splitting a pass changes no panel's times and no hold;** and
+  that a traced way out is as short as any.
+- That **the crew sheet, list, timeline and map give the same times.** All read them from the same runs.
+  Tests compare the sheet with the list, the editor and the timeline on three generated plans, and
+  check the map, where the held paver stands, the tons so far and Undo on days worked out by hand.
 - That the hours as they're printed are when the map flags those addresses. A test reads both from the
   page, around a sample of the printed times, for the example and six generated plans.
 - That the editor takes the allowed widths and refuses others, and that each row's width warning, as
   it's written, matches a count of the mats on each foot of the street.
 - That a window of 1280 by 640 shows five rows and the selected pass's fields, that a way out is drawn
-  under the passes' numbers and arrowheads, and that the legend explains the surfaces, flags and dots.
-- That the search mends the example day.
+  under the passes' numbers and arrowheads, and that the legend explains the surfaces, flags, dots,
+  held paver and route.
+- That the search mends the example day's protections and its hold. It's random, and did so from each of
+  1,000 seeds that were tried once by hand.
 - That no edit, Undo or Redo overwrites another tab's plan unseen. Two tabs that save within a few
   milliseconds of each other still can.
 - All else that the page draws, writes and saves, its other totals, and its gestures and fields. Print
   styles are tested. No test sees the breaks between sheets of paper, the colors on the map, or a real
   crash of the browser. Those were tried by hand in Chromium: an edit outlasts a crash, and a notice
-  fits one Letter or A4 sheet, though one ran over when every panel was its own pass.
+  fits one Letter or A4 sheet, though one ran over when every panel was its own pass. The example's
+  crew sheet fits one Letter sheet. With every panel its own pass, an edit showed in under half a second.
 
 ## What's checked as it runs
 
@@ -152,5 +174,7 @@ The views are in map/, timeline/, sidebar/ and reports/.
 It uses Stet's look, icons, sortable, zoomable, data_table, undo, tabs, menus, dialog, toasts,
 tooltips and shortcuts. It leaves out panes, since the sidebar's contents have one useful width and
 go below the map on a phone, and combobox, since the table already searches the addresses. A door
-notice's list isn't a data_table, since it's for paper, where it runs in two columns. The page is
-always light, as a plan sheet is.
+notice's list isn't a data_table, since it's for paper, where it runs in two columns. Nor is the
+crew sheet, which has to print every line in one fixed order, with waits and holds that span its
+columns. A data_table draws only a page of rows, or those in view. The page is always light, as a plan
+sheet is.
