@@ -7,7 +7,7 @@ import ./network { network, panels, place_of }
 import ./plan { Plan }
 import ./routes { Network, is_joined }
 import ./run { Run, closure }
-import ./schedule { closures_of, closures_with, follows, leaving, more_takes_longer }
+import ./schedule { closes_long_enough, closures_of, closures_with, follows, leaving }
 import ./span { Span }
 
 spec fn is_hot(closed: Span?, minute: Int) -> Bool { closed is some(span) and span.has(minute) }
@@ -142,11 +142,7 @@ proof fn goes_forward(plan: Plan, earlier: [Run], run: Run) {
   claim is_forward(run)
 
   prove every count, slab in run.slabs { slab.entered <= slab.laid } by {
-    more_takes_longer(
-      run.pounds_before + count * run.pass.panel_pounds(),
-      run.pounds_before + (count + 1) * run.pass.panel_pounds(),
-      plan.delivery,
-    )
+    closes_long_enough(plan, run.pass, run.pounds_before, count, slab)
   }
 }
 

@@ -18,7 +18,7 @@ spec fn minutes_to_deliver(pounds: Int, tons_per_hour: TonsPerHour) -> Int {
   (pounds * 60).ceil_div(tons_per_hour * 2000)
 }
 
-pub proof fn more_takes_longer(less: Int, more: Int, tons_per_hour: TonsPerHour) {
+proof fn more_takes_longer(less: Int, more: Int, tons_per_hour: TonsPerHour) {
   require less <= more
   claim minutes_to_deliver(less, tons_per_hour) <= minutes_to_deliver(more, tons_per_hour)
 }
@@ -69,6 +69,24 @@ spec fn is_move_to(next: Pass, closures: [Span?], ready: Int, move: Move) -> Boo
   is_first_chance(streets, ahead, goal, ready, move.span.from)
     and is_open_way(streets, ahead, goal, move.span.from, move.route)
     and move.span.to == move.span.from + 4 + ((move.route.size - 1) * 25).ceil_div(200)
+}
+
+// Nobody is let onto mix that was laid less than the cooling time ago.
+pub proof fn closes_long_enough(
+  plan: Plan,
+  pass: Pass,
+  pounds_before: Int,
+  count: Int,
+  slab: Slab,
+) {
+  require is_paced(plan, pass, pounds_before, count, slab)
+  claim slab.entered <= slab.laid and (slab.opens - slab.laid) * 4 >= plan.cooling * pass.thickness
+
+  more_takes_longer(
+    pounds_before + count * pass.panel_pounds(),
+    pounds_before + (count + 1) * pass.panel_pounds(),
+    plan.delivery,
+  )
 }
 
 // Whether the paver enters each panel at the trucks' first chance, and lays it at the plant's pace.
