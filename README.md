@@ -9,6 +9,13 @@ experimental, and it has only been tried in Chromium.
     stet test           # runs the tests
     stet prove          # proves the claims
 
+## A question for the owner
+
+**Should lunch be able to begin where a pass was split?** For now it can't. Lunch comes at the end of the
+first pass that ends once it's due, but splitting a pass must change no panel's times, and a lunch at the
+cut would delay every panel after it. The older rule is kept, and the mat is spared a cold joint. To have
+lunch at a cut, give the later part a wait of a minute.
+
 ## Using it
 
 - **Drag the clock** along the timeline, or play the day. Lanes turn from milled to hot to open, and
@@ -20,11 +27,14 @@ experimental, and it has only been tried in Chromium.
   minutes held, and its editor the move and each hold. The day's total is beside both counts of
   addresses cut off. A hold is a purple bar on the timeline, and the map shows where the paver stands.
   Selecting a pass traces the paver's route to it in yellow dots.
+- **Set Lunch,** beside the day's start, to None or to after 3, 4, 5 or 6 hours. Its hours show beside
+  it, as a bar on the timeline, and on the crew sheet.
 - **Try another order** by dragging passes in the list, or reversing them. "Find a better order"
   tries 300 variations and keeps the best, which needn't be the best there is.
 - **Protect** the fire station all day and the school at dismissal. The example day breaks both.
 - **Addresses** lists everyone, worst off first. **Door notices** prints a page for each street where
-  anyone is cut off. **Crew sheet** prints the passes, waits and holds, for the crew and the plant.
+  anyone is cut off. **Crew sheet** prints the passes, lunch, waits and holds, for the crew and the
+  plant.
 - The last 1,000 changes to the plan can be undone, until the page is reloaded or another tab changes
   the plan. Help lists the keys.
 - On a touch screen one finger draws, and two never do. A pinch doesn't zoom if its first finger lands
@@ -50,7 +60,8 @@ The brief leaves these open, so they're the owner's later rulings or this page's
 - The crew uses the residents' routes, and the paver never leaves the map. To the crew, a panel is hot
   if it's already laid, and isn't yet open at the minute that the clock shows. Time that it's forced to
   stand is a **hold**. Each pass goes in this order:
-  1. Its "Wait first", which isn't a hold, but can shorten or replace one.
+  1. Lunch, if it falls here, and then the pass's "Wait first". Neither is a hold, but either can
+     shorten or replace one.
   2. The paver moves from the panel that it last laid to the pass's first. It may step off that hot
      panel, but onto nothing hot. It holds until the first minute when there's a route, and takes the
      shortest that's open then. It travels at 200 feet a minute and takes 4 minutes to set up. The day's
@@ -59,7 +70,15 @@ The brief leaves these open, so they're the owner's later rulings or this page's
      panel from an edge of the map. The pass starts when the paver enters its first panel.
 - A hold lasts whole minutes, and the plant stores up no mix during it. What's laid goes on cooling,
   and the panel ahead stays milled. The crew blocks nobody, and a hold never refuses an edit.
-- Splitting a pass changes no panel's times and no hold's hours. A hold at the cut goes to the later part.
+- **Lunch** is due the set number of hours after the day's start, and lasts 30 minutes. It begins at the
+  end of the first pass that ends, as the list shows it, at or after that time. If no pass follows that
+  one, or none ends so late, there's no lunch. The crew takes one at most, never before it's due, and
+  never in mid-pass. Asphalt goes on cooling, and the plant stores up no mix.
+- The example, and a plan that was saved before there was a Lunch setting, have None. The search never
+  changes the setting, though a new order can move lunch or leave the day without one.
+- Splitting a pass changes no panel's times, and no hold's or lunch's hours. A hold at the cut goes to the
+  later part. For lunch, two passes count as one if a split could have made them: the second carries
+  straight on, at the same width and thickness, with no wait.
 - A paver that's yet to move stands at the end of the pass before, but the hold belongs to the pass that
   it's bound for. On the crew sheet, lines are in the order that they begin, so a hold in mid-pass comes
   below its pass, and "tons so far" includes the line's own pass.
