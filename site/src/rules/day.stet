@@ -138,6 +138,8 @@ pub fn Day.paving_ends(self) -> Int? { @runs.last()?.end() }
 // This needn't be the last pass's time, since an earlier one may be thicker.
 pub fn Day.all_open(self) -> Int? { @runs.map(run => run.opens()).max() }
 
+pub fn Day.lunch(self) -> Span? { @runs.filter_map(run => run.lunch).first() }
+
 pub fn Day.holds(self) -> List<Hold> { @runs.flat_map(holds_of) }
 pub fn Day.held_minutes(self) -> Int { minutes_held(@holds()) }
 

@@ -1,6 +1,6 @@
 import random
 import ./pass { Pass, Quarters, Wait, Width }
-import ./plan { MinutesPerInch, Plan, TimeOfDay, TonsPerHour }
+import ./plan { LunchHours, MinutesPerInch, Plan, TimeOfDay, TonsPerHour }
 import ./streets { Lane, Panel, Side, Station, Street, lanes }
 
 pub fn at(hour: Int, minute: Int) -> Int { hour * 60 + minute }
@@ -37,6 +37,12 @@ pub const detour: List<Pass> = [
   pass_on(:mill, :left, 27, 20),
 ]
 
+// These take 20 minutes and 11, with a move of 11 between them.
+pub fn heron_then_wren(wait: Wait) -> Plan {
+  passes = [Pass { ..pass_on(:heron, :left, 18, 0), wait }, pass_on(:wren, :right, 10, 0)]
+  Plan { ..plan_of(passes), lunch_after: 3 }
+}
+
 // A generated drag on the map, and the mat that's chosen for it.
 pub data Stroke {
   lane: Lane,
@@ -69,12 +75,19 @@ pub fn drawn_plan(strokes: [Stroke]) -> Plan {
 pub data Sketch {
   strokes: List<Stroke>,
   start: TimeOfDay,
+  lunch_after: LunchHours? = none,
   delivery: TonsPerHour,
   cooling: MinutesPerInch,
 }
 
 pub fn Sketch.plan(self) -> Plan {
-  Plan { ..drawn_plan(@strokes), start: @start, delivery: @delivery, cooling: @cooling }
+  Plan {
+    ..drawn_plan(@strokes),
+    start: @start,
+    lunch_after: @lunch_after,
+    delivery: @delivery,
+    cooling: @cooling,
+  }
 }
 
 // Twenty strokes at random, with settings that the page offers. Most follow on without a wait, so
@@ -95,4 +108,9 @@ pub fn busy_plan(seed: u64) -> Plan {
 
   start = 5 * 60 + 15 * dice.below(61)
   Sketch { strokes, start, delivery: 50 + dice.below(351), cooling: 10 + dice.below(111) }.plan()
+}
+
+// The same, with each of the settings for lunch in turn.
+pub fn busy_plan_with_lunch(seed: u64) -> Plan {
+  Plan { ..busy_plan(seed), lunch_after: 3 + Int(seed % 4) }
 }

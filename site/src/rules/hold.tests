@@ -1,7 +1,8 @@
 import ./day { Day }
 import ./example { example_plan }
 import ./helpers {
-  Sketch, at, busy_plan, detour, down_and_back, plan_of, trucks_shut_out, walled_off_court,
+  Sketch, at, busy_plan, busy_plan_with_lunch, detour, down_and_back, plan_of, trucks_shut_out,
+  walled_off_court,
 }
 import ./plan { Plan }
 import ./streets { Street }
@@ -47,9 +48,10 @@ test "splitting a pass changes no hold" (sketch: Sketch, which: u8, offset: u8) 
   expect holds_in(plan) == before
 }
 
-test "a busy day that's split at every station keeps its holds and its panels' times" {
+test "a busy day that's split at every station keeps its holds, its lunch and its panels' times" {
   set_time_limit(120s)
-  plan = busy_plan(u64(each(0..30)))
+  seed = u64(each(0..30))
+  plan = if each(false, true) { busy_plan_with_lunch(seed) } else { busy_plan(seed) }
   var pieces = copy plan, at = 0
   while at < pieces.sequence.passes.size {
     pass = copy pieces.sequence.passes[at]
@@ -59,4 +61,5 @@ test "a busy day that's split at every station keeps its holds and its panels' t
 
   expect pieces.sequence.passes.all(pass => pass.panel_count() == 1)
   expect holds_in(pieces) == holds_in(plan) and Day(pieces).closures == Day(plan).closures
+  expect Day(pieces).lunch() == Day(plan).lunch()
 }

@@ -108,6 +108,12 @@ pub fn Pass.split_at(self, station: Station) -> (Pass, Pass) {
   (Pass { ..self, to: station }, Pass { ..self, from: station, wait: 0 })
 }
 
+// Whether it carries straight on with the same mat and no wait, as a split pass's later part does.
+pub fn Pass.is_rest_of(self, first: Pass) -> Bool {
+  (@lane, @from, @width, @thickness, @wait)
+      == (first.lane, first.to, first.width, first.thickness, 0)
+}
+
 test "250 feet, 12 wide and 2 inches thick, is 500 cubic feet" {
   expect Pass(Lane { street: :alder, side: :left }, 14, 4).pounds() == 500 * 144
 }

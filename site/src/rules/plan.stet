@@ -4,6 +4,7 @@ import ./sequence { Sequence }
 import ./span { minutes_per_day }
 
 pub type TimeOfDay = Int where 0 <= it < minutes_per_day
+pub type LunchHours = Int where 3 <= it <= 6
 pub type TonsPerHour = Int where 50 <= it <= 400, "The plant delivers 50 to 400 tons an hour."
 pub type MinutesPerInch = Int where 10 <= it <= 120, "Allow 10 to 120 minutes for each inch."
 pub type DismissalMinutes = Int where 15 <= it <= 60
@@ -11,6 +12,7 @@ pub type DismissalMinutes = Int where 15 <= it <= 60
 pub data Plan {
   sequence: Sequence = Sequence(),
   start: TimeOfDay = 7 * 60,
+  lunch_after: LunchHours? = none,
   delivery: TonsPerHour = 180,
   cooling: MinutesPerInch = 40,
   protects_fire_station: Bool = true,

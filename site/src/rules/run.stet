@@ -15,9 +15,16 @@ pub data Move { after: Pass, route: List<Int>, span: Span }
 
 pub fn Move.feet(self) -> Int { (@route.size - 1) * panel_feet }
 
-// `wait` begins as the pass before ends, and `slabs` are in the order that they're laid.
-pub data Run { pass: Pass, pounds_before: Size, wait: Span, move: Move?, slabs: List<Slab> }
-  where slabs.size == pass.panel_count()
+// Once the pass before ends, any `lunch` comes first, and then `wait`. `slabs` are in the order
+// that they're laid.
+pub data Run {
+  pass: Pass,
+  pounds_before: Size,
+  lunch: Span?,
+  wait: Span,
+  move: Move?,
+  slabs: List<Slab>,
+} where slabs.size == pass.panel_count()
 
 pub fn Run.start(self) -> Int { @slabs[0].entered }
 pub fn Run.end(self) -> Int { @slabs[@slabs.size - 1].laid }

@@ -2,7 +2,7 @@
 // it's apart from Plan, whose rules can then be stricter.
 import json { Json }
 import ./pass { Pass }
-import ./plan { DismissalMinutes, MinutesPerInch, Plan, TimeOfDay, TonsPerHour }
+import ./plan { DismissalMinutes, LunchHours, MinutesPerInch, Plan, TimeOfDay, TonsPerHour }
 import ./sequence { Sequence, are_apart }
 
 type SavedSequence { passes: List<Pass> }
@@ -13,6 +13,7 @@ pub SavedSequence is Json
 pub type SavedPlan {
   sequence: SavedSequence = SavedSequence { passes: [] },
   start: TimeOfDay = 7 * 60,
+  lunch_after: LunchHours? = none,
   delivery: TonsPerHour = 180,
   cooling: MinutesPerInch = 40,
   protects_fire_station: Bool = true,
@@ -29,6 +30,7 @@ pub fn SavedPlan.new(plan: Plan) -> SavedPlan {
   SavedPlan {
     sequence: SavedSequence { passes: plan.sequence.passes },
     start: plan.start,
+    lunch_after: plan.lunch_after,
     delivery: plan.delivery,
     cooling: plan.cooling,
     protects_fire_station: plan.protects_fire_station,
@@ -42,6 +44,7 @@ pub fn SavedPlan.new(plan: Plan) -> SavedPlan {
 pub fn SavedPlan.open(self) -> Plan {
   claim result.sequence.passes == @sequence.passes.map(pass => pass.narrowed())
   claim (result.start, result.delivery, result.cooling) == (@start, @delivery, @cooling)
+  claim result.lunch_after == @lunch_after
   claim (result.dismissal, result.dismissal_minutes) == (@dismissal, @dismissal_minutes)
   claim result.protects_fire_station == @protects_fire_station
   claim result.protects_school == @protects_school
@@ -49,6 +52,7 @@ pub fn SavedPlan.open(self) -> Plan {
   Plan {
     sequence: Sequence.narrowing(@sequence.passes),
     start: @start,
+    lunch_after: @lunch_after,
     delivery: @delivery,
     cooling: @cooling,
     protects_fire_station: @protects_fire_station,

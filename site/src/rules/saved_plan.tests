@@ -24,3 +24,9 @@ test "opening narrows each mat to its own street's limit, and keeps all else" {
   expect json.encode(SavedPlan(saved.open())) == old_save.replace("15", "14").replace("13", "12")
   expect saved.narrowed_count() == 2
 }
+
+test "a plan from before there was lunch has none, and only the offered hours are read" {
+  expect json.decode<SavedPlan>(old_save).open().lunch_after is none
+  read = [2, 3, 6, 7].map(hours => json.try_decode<SavedPlan>("\{\"lunch_after\":{hours}}"))
+  expect read.map(saved => saved?.open().lunch_after) == [none, 3, 6, none]
+}

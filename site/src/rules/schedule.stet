@@ -1,6 +1,7 @@
 // Times the passes. The paver moves as fast as the plant feeds it, so a wider or thicker mat is
 // slower to lay. It holds while hot asphalt leaves no way for it, or for its trucks.
 import ./access { first_way, is_first_chance, is_open_way }
+import ./lunch { lunch_before }
 import ./network { network, panels, place_of }
 import ./pass { Pass }
 import ./plan { Plan, TonsPerHour }
@@ -117,7 +118,7 @@ spec fn is_laid(
 pub spec fn follows(plan: Plan, earlier: [Run], run: Run) -> Bool {
   arrives = run.move?.span.to else run.wait.to
   run.pounds_before == earlier.sum(it => it.pass.pounds())
-    and run.wait.from == (earlier.last()?.end() else plan.start)
+    and run.wait.from == (run.lunch?.to else earlier.last()?.end() else plan.start)
     and run.wait.to == run.wait.from + run.pass.wait
     and match (earlier.last(), run.move) {
       (some(done), some(move)) => not carries_straight_on(done.pass, run.pass)
@@ -189,7 +190,8 @@ fn time_pass(plan: Plan, earlier: [Run], pass: Pass, edit closures: List<Span?>)
       - minutes_to_deliver(result.pounds_before, plan.delivery)
 
   pounds_before = earlier.sum(run => run.pass.pounds())
-  free = earlier.last()?.end() else plan.start
+  lunch = lunch_before(pass, plan, earlier)
+  free = lunch?.to else earlier.last()?.end() else plan.start
   wait = Span { from: free, to: free + pass.wait }
   move = if earlier.last() is some(done) {
     find_move(done.pass, pass, closures, wait.to)
@@ -198,7 +200,7 @@ fn time_pass(plan: Plan, earlier: [Run], pass: Pass, edit closures: List<Span?>)
   }
 
   slabs = lay(plan, pass, edit closures, pounds_before, move?.span.to else wait.to)
-  Run { pass, pounds_before, wait, move, slabs }
+  Run { pass, pounds_before, lunch, wait, move, slabs }
 }
 
 // Unless it's carrying straight on, the paver goes by the shortest way that's open as it leaves,

@@ -1,4 +1,6 @@
-import ./helpers { Sketch, Stroke, at, busy_plan, drawn_plan, pass_on, plan_of }
+import ./helpers {
+  Sketch, Stroke, at, busy_plan, busy_plan_with_lunch, drawn_plan, pass_on, plan_of,
+}
 import ./hold { Cause, holds_of }
 import ./streets { Panel }
 
@@ -75,6 +77,7 @@ data Crew {
   closed: Map<Int, Span> = Map(),
   move_feet: List<Int> = [],
   held: List<(Cause, Int)> = [],
+  lunches: List<Span> = [],
 }
 
 fn Crew.minute(self) -> Int { @ticks.ceil_div(@ticks_a_minute) }
@@ -87,6 +90,21 @@ fn Crew.is_hot(self, place: Int) -> Bool {
 fn Crew.hold(edit self, cause: Cause) {
   @held.push((cause, @minute()))
   @spend(1)
+}
+
+fn Crew.eat_if_due(edit self, plan: Plan) {
+  hours = plan.lunch_after else return
+  if @lunches.is_empty() and @minute() - plan.start >= hours * 60 {
+    @lunches.push(Span { from: @minute(), to: @minute() + 30 })
+    @spend(30)
+  }
+}
+
+// Whether one pass could have been split to give these two.
+fn are_parts(first: Pass, second: Pass) -> Bool {
+  if second.to == first.from or second.lane != first.lane { return false }
+  whole = Pass { ..first, to: second.to }
+  whole.can_split_at(first.to) and whole.split_at(first.to) == (first, second)
 }
 
 fn Crew.move(edit self, from: Panel, to: Panel) {
@@ -112,9 +130,10 @@ fn Crew.await_trucks(edit self, panel: Panel) {
 fn drive_by_hand(plan: Plan) -> Crew {
   var crew = Crew { ticks_a_minute: plan.delivery * 100, ticks: plan.start * plan.delivery * 100 }
   var last: Panel? = none, stopped_at = 0
-  for pass in plan.sequence.passes {
+  for i, pass in plan.sequence.passes {
     step = if pass.to > pass.from { 1 } else { -1 }
     var station: Int = pass.from
+    if i > 0 and not are_parts(plan.sequence.passes[i - 1], pass) { crew.eat_if_due(plan) }
     crew.spend(pass.wait)
     while station != pass.to {
       panel = Panel { lane: pass.lane, station: min(station, station + step) }
@@ -143,9 +162,12 @@ fn compare_with_hand(plan: Plan) {
     .flat_map(holds_of)
     .flat_map(hold => List.filled_by(hold.span.minutes(), i => (hold.cause, hold.span.from + i)))
   expect held == crew.held
+  expect runs.filter_map(run => run.lunch) == crew.lunches
 }
 
-test "every panel's times, move and hold match a paver that's driven by hand" (sketch: Sketch) {
+test "every panel's times, move, hold and lunch match a paver that's driven by hand" (
+  sketch: Sketch,
+) {
   set_time_limit(120s)
   compare_with_hand(sketch.plan())
 }
@@ -153,4 +175,9 @@ test "every panel's times, move and hold match a paver that's driven by hand" (s
 test "so do those of a busy day, when much is hot at once" {
   set_time_limit(120s)
   compare_with_hand(busy_plan(u64(each(0..30))))
+}
+
+test "so do those of a busy day with lunch" {
+  set_time_limit(120s)
+  compare_with_hand(busy_plan_with_lunch(u64(each(0..30))))
 }
