@@ -13,15 +13,20 @@ fn meridiem(minute: Int) -> Str {
 
 pub fn hour(minute: Int) -> Text { "{twelve_hour(minute)} {meridiem(minute)}" }
 
+pub fn on_clock(minute: Int) -> Text {
+  "{twelve_hour(minute)}:{(minute % 60).zero_pad(2)} {meridiem(minute)}"
+}
+
 // A slow plan can run past midnight, and a notice has to say so.
-pub fn time(minute: Int) -> Text {
-  on_clock = "{twelve_hour(minute)}:{(minute % 60).zero_pad(2)} {meridiem(minute)}"
+pub fn day_suffix(minute: Int) -> Text {
   match minute / minutes_per_day {
-    0 => on_clock
-    1 => "{on_clock} next day"
-    days => "{on_clock} {days} days later"
+    0 => ""
+    1 => " next day"
+    days => " {days} days later"
   }
 }
+
+pub fn time(minute: Int) -> Text { on_clock(minute) + day_suffix(minute) }
 
 expect [0, 545, 720, 1439].map(time) == ["12:00 AM", "9:05 AM", "12:00 PM", "11:59 PM"]
 expect [1440, 2940].map(time) == ["12:00 AM next day", "1:00 AM 2 days later"]

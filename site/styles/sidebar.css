@@ -3,14 +3,15 @@
 .sidebar > section + section { border-top: 1px solid var(--ink) }
 .sidebar header { display: flex; align-items: center; gap: 4px }
 .sidebar h2 { margin-right: auto; font-size: 15px }
+.sidebar .unbroken { white-space: nowrap }
 
 .sidebar > .passes { flex: 1 1 0; min-height: 180px; padding-bottom: 0; outline: none }
 .passes .pass-list { flex: 1; gap: 0; margin: 0 -14px; overflow-y: auto }
-.passes .pass-list > li { gap: 0; padding: 0 6px 0 2px; border: 0; border-top: 1px solid var(--rule); border-radius: 0; background: var(--paper) }
+.passes .pass-list > li { gap: 0; padding: 0 4px 0 0; border: 0; border-top: 1px solid var(--rule); border-radius: 0; background: var(--paper) }
 .pass { display: grid; flex: 1; grid-template: 1fr 15px / 1fr minmax(40px, auto) auto; align-items: center }
 .pass .icon { justify-self: end }
 .pass .time-held { grid-column: 2 / -1; justify-self: end; font: bold 12px/15px var(--lettering); white-space: nowrap }
-.pass .pass-summary { display: grid; grid-row: span 2; grid-template-columns: auto 1fr; align-content: center; align-items: center; gap: 0 8px; padding: 1px 2px; line-height: 15px; text-align: left }
+.pass .pass-summary { display: grid; grid-row: span 2; grid-template-columns: auto 1fr; align-content: center; align-items: center; gap: 0 5px; padding: 1px 0; line-height: 15px; text-align: left }
 .pass-summary small { color: var(--pencil); font-size: 12px }
 .pass-number { grid-row: span 3; width: 24px; border: 1.5px solid; border-radius: 50%; background: white; font: bold 14px/21px var(--lettering); text-align: center }
 .pass.selected .pass-number { border-color: var(--blue); background: var(--blue); color: white }

@@ -9,7 +9,7 @@ import ../rules/span { minutes_per_day }
 import ../state/desk
 import ../state/drawing
 import ../state/selection
-import ../wording
+import ./time { Time }
 import ./width_warning { WidthWarning }
 
 data Row { at: Size, run: Run }
@@ -93,7 +93,8 @@ view PassRow(at: Size, run: Run) {
       <span class="pass-number">"{at + 1}"</span>
       <b>{run.pass.lane.title()}</b>
       <small>
-        "{wording.time(run.start())} – {wording.time(run.end())} · open {wording.time(run.opens())}"
+        <Time minute={run.start()}/> " – " <Time minute={run.end()}/>
+        " · open " <Time minute={run.opens()}/>
       </small>
       <WidthWarning pass={run.pass}/>
     </button>

@@ -200,3 +200,23 @@ test "a hold that comes or goes moves no row and no button" {
   tab.click("Reverse pass 2")
   expect tab.bounding_boxes(css(".pass, .pass .icon")) == before
 }
+
+fn line_counts(tab: BrowserTab, selector: Str) -> List<F64> {
+  tab.bounding_boxes(css(selector)).map(box => (box.height / 15.0).round())
+}
+
+// A short window gives the sidebar and the list a scroll bar each. A test's browser draws none, so
+// a window that's 339 pixels wide stands in for the room that they leave.
+test "the example's times fit on one line, even beside two scroll bars" {
+  tab = open_tab("/")
+  tab.resize(each(1280, 339), 640)
+  select_pass(tab, 4)
+  expect line_counts(tab, ".pass small") == List.filled(10, 1.0)
+}
+
+test "a row that has to wrap never breaks a time before its AM or PM" {
+  tab = open_tab("/")
+  tab.resize(320, 640)
+  expect line_counts(tab, ".pass small").has(2.0)
+  expect line_counts(tab, ".pass small span") == List.filled(30, 1.0)
+}
