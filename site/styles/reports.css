@@ -32,6 +32,7 @@
 .crew-sheet thead th { border-bottom: 2px solid var(--ink) }
 .crew-sheet tr { break-inside: avoid }
 .crew-sheet .number { text-align: right }
+.crew-sheet .number + .number { padding-right: 2em }
 .crew-sheet .clock { min-width: 5.4em }
 .crew-sheet .unbroken { white-space: nowrap }
 .crew-sheet .hold-line { background: #f1e9fb; font-weight: bold }

@@ -56,8 +56,10 @@ view Lines() {
           for title in ["Pass", "Lane", "Stations", "Width", "Thickness"] {
             <th scope="col">{title}</th>
           }
-          for title in ["Tons", "Tons so far"] { <th scope="col" class="number">{title}</th> }
-          for title in ["Start", "End", "Open"] { <th scope="col">{title}</th> }
+          for title in ["Tons", "Tons so far"] {
+            <th scope="col" class="number"><span>{title}</span></th>
+          }
+          for title in ["Start", "End", "Open"] { <th scope="col"><span>{title}</span></th> }
         </tr>
       </thead>
       <tbody>

@@ -121,3 +121,15 @@ test "no column runs off the paper when the work runs for days" {
   table = tab.bounding_box(css(".crew-sheet table"))
   expect table.x + table.width <= 672.0
 }
+
+test "the tons so far stand clear of the start, on the screen and on paper" {
+  tab = open_tab("/")
+  _ = lines(tab)
+  if each(false, true) {
+    tab.resize(672, 912)
+    tab.set_printing(true)
+  }
+
+  tons = tab.bounding_box(css("thead span", text: "Tons so far"))
+  expect tab.bounding_box(css("thead span", text: "Start")).x - (tons.x + tons.width) >= 24.0
+}
