@@ -67,6 +67,9 @@ pub fn move_and_holds(tab: BrowserTab, at: Int) -> List<Text> {
   tab.texts(css(".pass-editor .move, .pass-editor .holds li"))
 }
 
+// What the Lunch setting says beside it.
+pub fn lunch_hours(tab: BrowserTab) -> Text { tab.texts(css("#lunch-hours")).join("") }
+
 pub fn flagged(tab: BrowserTab) -> List<Text> { tab.texts(css(".address.cut-off text")) }
 
 // The asphalt, the longest cut off, and when it's all laid and all open.

@@ -31,6 +31,8 @@
 .fields :is(input, select) { width: 100%; min-width: 0 }
 .fields input { appearance: textfield }
 .fields input::-webkit-inner-spin-button { display: none }
+.fields .lunch select { padding-inline: 6px 24px }
+#lunch-hours { align-content: center; min-height: 30px; font-size: 12px; line-height: 15px }
 .fields .unit { flex: none; color: var(--pencil); font-size: 12px; font-weight: normal }
 
 .protections .school { display: flex; align-items: center; gap: 4px }

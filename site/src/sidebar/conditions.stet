@@ -1,5 +1,6 @@
 import ../state/desk
 import ./fields { Measure, TimeSelect }
+import ./time { Time }
 
 pub view Conditions() {
   <section>
@@ -14,6 +15,7 @@ pub view Conditions() {
           on.pick={desk.change(plan => plan.start = value)}
         />
       </label>
+      <Lunch/>
       <Measure label="Delivery" unit="tons/h">
         <input
           type="number"
@@ -36,4 +38,25 @@ pub view Conditions() {
       </Measure>
     </div>
   </section>
+}
+
+view Lunch() {
+  <label class="lunch">
+    "Lunch"
+    <select
+      aria-describedby="lunch-hours"
+      value={desk.plan.lunch_after}
+      on.change={desk.change(plan => plan.lunch_after = value)}
+    >
+      <option value="">"None"</option>
+      for hours in 3..=6 { <option value="{hours}">"After {hours} hours"</option> }
+    </select>
+  </label>
+  <p id="lunch-hours" role="status">
+    if desk.day.lunch() is some(lunch) {
+      <Time minute={lunch.from}/> " – " <Time minute={lunch.to}/>
+    } else if desk.plan.lunch_after is not none {
+      "No lunch in this plan"
+    }
+  </p>
 }

@@ -27,6 +27,7 @@ type Edit =
   | thickness
   | wait
   | start
+  | lunch
   | delivery
   | cooling
   | protect_fire_station
@@ -39,6 +40,7 @@ type Edit =
 
 const settings: List<Text> = [
   "Start",
+  "Lunch",
   "Delivery, in tons an hour",
   "Cooling, in minutes for each inch",
   "Dismissal begins",
@@ -60,7 +62,7 @@ fn read(tab: BrowserTab) -> Reading {
     totals(tab),
     flagged(tab),
     tab.texts(css(".protections .verdict p, .impact, .protect:has(:checked)")),
-    tab.texts(css(".pass .time-held")),
+    tab.texts(css(".pass .time-held, #lunch-hours")),
     settings.map(label => tab.value(label)),
   ]
 
@@ -108,6 +110,7 @@ fn make(tab: BrowserTab, kind: Edit, plan: Plan, at: Size) {
     :thickness => tab.type("Thickness", wording.inches(passes[at].thickness + 3))
     :wait => enter(tab, "Wait first, in minutes", passes[at].wait + 25)
     :start => tab.type("Start", wording.time(plan.start + 45))
+    :lunch => tab.type("Lunch", "After 3 hours")
     :delivery => enter(tab, "Delivery, in tons an hour", plan.delivery + 35)
     :cooling => enter(tab, "Cooling, in minutes for each inch", plan.cooling + 15)
     :protect_fire_station => tab.click("Protect the fire station all day")
