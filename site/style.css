@@ -26,4 +26,5 @@
   --caution: #944b00;
   --go: #12773f;
   --held: #6b2fb3;
+  --lunch: #0a7080;
 }

@@ -35,6 +35,7 @@ test "the keys do what Help says, and leave a field its typing" {
   tab = open_two_passes()
   tab.click("Help")
   expect tab.has_text(css("dialog"), "40 minutes for each inch")
+  expect tab.has_text(css("dialog"), "after the day's start, and lasts 30 minutes")
   tab.click("Close")
 
   tab.press("s")

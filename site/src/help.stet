@@ -1,6 +1,7 @@
 // The keyboard's shortcuts, and the dialog that explains them and the page's rules.
 import widgets/dialog { Dialog }
 import widgets/shortcuts { Command }
+import ./rules/lunch { lunch_minutes }
 import ./rules/schedule { setup_minutes, travel_feet_per_minute }
 import ./rules/streets { panel_feet, traffic_feet }
 import ./state/clock
@@ -60,6 +61,15 @@ view Rules() {
       "With no way for the paver, or none for the trucks before any panel, the crew is held until "
       "there is one. A hold is a striped purple bar on the timeline, and a purple ring and tag "
       "mark the paver on the map."
+    </p>
+    <p>
+      <b>"Lunch. "</b>
+      "It's due a set number of hours after the day's start, and lasts {lunch_minutes} minutes. "
+      "Stopping in mid-pass leaves a cold joint, so it begins at the end of the first pass that "
+      "ends at or after that time, if another follows. The next pass's wait and move come after "
+      "it. Lunch isn't a hold, but can shorten one. It's a teal bar with a knife and fork on the "
+      "timeline. Splitting a pass doesn't move lunch, unless you give the later part a wait or a "
+      "different mat."
     </p>
     <p>
       <b>"Cooling. "</b>

@@ -36,6 +36,7 @@
 .crew-sheet .clock { min-width: 5.4em }
 .crew-sheet .unbroken { white-space: nowrap }
 .crew-sheet .hold-line { background: #f1e9fb; font-weight: bold }
+.crew-sheet .lunch-line { background: #e0f2f4 }
 
 @media screen { .crew-sheet table { min-width: 720px } }
 

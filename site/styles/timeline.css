@@ -16,6 +16,9 @@
 .bar.hold { top: 1px; bottom: 1px; container-type: inline-size; background: repeating-linear-gradient(135deg, var(--held) 0 4px, #b791e6 4px 6px) }
 .bar.hold span { padding: 0 3px; background: var(--held); color: white; font-weight: bold; line-height: 19px }
 @container (width < 32px) { .bar.hold span { display: none } }
+.bar.lunch { top: 1px; bottom: 1px; display: grid; place-content: center; container-type: inline-size; background: var(--lunch); color: white }
+.bar.lunch svg { width: 13px; height: 13px }
+@container (width < 13px) { .bar.lunch svg { display: none } }
 .bar.protected { top: 1px; bottom: 1px; border: 1px solid var(--go); background: #d9eddc }
 .bar.outage { top: 6px; bottom: 6px; background: var(--alarm) }
 .chart { display: block; width: 100%; height: 32px; margin-top: 4px; overflow: visible }

@@ -49,7 +49,7 @@ view Breaches() {
 }
 
 view Lines() {
-  <div class="lines" role="region" aria-label="Passes, waits and holds" tabindex="0">
+  <div class="lines" role="region" aria-label="Passes, lunch, waits and holds" tabindex="0">
     <table>
       <thead>
         <tr>
@@ -73,6 +73,11 @@ view Lines() {
 view PassLines(number: Int, run: Run) {
   live holds = holds_of(run)
 
+  if run.lunch is some(lunch) {
+    <Pause class="lunch-line" span={lunch}>
+      "Lunch before pass {number}, {lunch.minutes()} min"
+    </Pause>
+  }
   if run.wait.minutes() > 0 {
     <Pause span={run.wait}>"Wait before pass {number}, {run.wait.minutes()} min"</Pause>
   }

@@ -1,6 +1,10 @@
 import test_tabs { BrowserTab, css, open_tab, role }
-import ../driver { move_and_holds, open_plan, pass_times, paver_bars }
-import ../rules/helpers { busy_plan, down_and_back, plan_of, trucks_shut_out, walled_off_court }
+import ../driver {
+  enter, lunch_hours, move_and_holds, open_plan, pass_times, paver_bars, select_pass,
+}
+import ../rules/helpers {
+  busy_plan, busy_plan_with_lunch, down_and_back, plan_of, trucks_shut_out, walled_off_court,
+}
 import ../rules/pass { Pass }
 import ../rules/plan { Plan }
 
@@ -95,21 +99,51 @@ test "the sheet, the list, the editor and the timeline give the same times" {
 }
 
 // A Letter page with margins of three quarters of an inch has 672 by 912 pixels.
+fn expect_one_letter_page(tab: BrowserTab) {
+  tab.resize(672, 912)
+  tab.set_printing(true)
+  table = tab.bounding_box(css(".crew-sheet table"))
+  expect table.x + table.width <= 672.0 and tab.bounding_box(css(".planner")).height <= 912.0
+}
+
 test "the sheet prints by itself, and the example's fits one Letter page" {
   set_time_limit(120s)
   tab = open_tab("/")
   on_screen = lines(tab)
-  tab.resize(672, 912)
-  tab.set_printing(true)
+  expect_one_letter_page(tab)
   expect tab.texts(css(".crew-sheet tbody tr")) == on_screen
   expect not tab.is_visible(css(".top, .sidebar, .print-bar, .door-notice"))
-  table = tab.bounding_box(css(".crew-sheet table"))
-  expect table.x + table.width <= 672.0 and tab.bounding_box(css(".planner")).height <= 912.0
 
   tab.set_printing(false)
   tab.click("Door notices")
   tab.set_printing(true)
   expect tab.is_visible(css(".door-notice")) and not tab.is_visible(css(".crew-sheet"))
+}
+
+test "lunch has a line above the next pass's wait, and the sheet still fits one Letter page" {
+  set_time_limit(120s)
+  tab = open_tab("/")
+  tab.type("Lunch", "After 5 hours")
+  select_pass(tab, 6)
+  enter(tab, "Wait first, in minutes", 20)
+  listed = lines(tab)
+  expect listed.size == 12 and figures(tab)[3] == "0 min"
+  expect listed[6..9] == [
+    "Lunch before pass 7, 30 min 12:18 PM 12:48 PM",
+    "Wait before pass 7, 20 min 12:48 PM 1:08 PM",
+    "7 Schoolhouse Loop, outer lane 11+50 to 0+00 12 ft 2 in 165.6 720.0 1:23 PM 2:45 PM 4:05 PM",
+  ]
+
+  expect_one_letter_page(tab)
+}
+
+test "the sheet, the setting and the timeline give the same lunch" {
+  set_time_limit(120s)
+  tab = open_plan(busy_plan_with_lunch(each(1, 4, 19)))
+  bars = paver_bars(tab, ".lunch")
+  _ = lines(tab)
+  hours = tab.texts(css(".lunch-line .clock")).join(" – ")
+  expect bars == [hours] and lunch_hours(tab) == hours
 }
 
 test "no column runs off the paper when the work runs for days" {

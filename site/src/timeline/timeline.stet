@@ -97,6 +97,11 @@ view PassBars() {
   for hold in desk.holds key hold.span {
     <Bar class="bar hold" span={hold.span}><span>"Held"</span></Bar>
   }
+  if desk.day.lunch() is some(lunch) {
+    <Bar class="bar lunch" span={lunch} role="img" aria-label="Lunch, {wording.span(lunch)}">
+      <Icon name={icons.utensils}/>
+    </Bar>
+  }
 }
 
 pub view OutageBars(address: Size) {

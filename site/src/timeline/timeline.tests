@@ -1,7 +1,8 @@
 import test_tabs { BrowserTab, css, wait }
 import ../driver { open_plan, open_two_passes, paver_bars, set_clock }
-import ../rules/helpers { down_and_back, plan_of, walled_off_court }
+import ../rules/helpers { down_and_back, heron_then_wren, plan_of, walled_off_court }
 import ../rules/pass { Pass }
+import ../rules/plan { Plan }
 
 with test_tabs
 
@@ -59,4 +60,18 @@ test "neither the wait before a hold nor the move after it is marked as held" {
   tab = open_plan(plan_of([walled_off_court[0], Pass { ..walled_off_court[1], wait: 30 }]))
   expect paver_bars(tab, ".hold") == ["7:52 AM – 8:29 AM"]
   expect paver_bars(tab, ".laying") == ["7:00 AM – 7:22 AM", "8:36 AM – 8:47 AM"]
+}
+
+test "lunch has a bar of its own, apart from the hold that follows it" {
+  tab = open_plan(plan_of([Pass { ..walled_off_court[0], wait: 180 }, walled_off_court[1]]))
+  tab.type("Lunch", "After 3 hours")
+  expect paver_bars(tab, ".lunch") == ["10:22 AM – 10:52 AM"] and tab.is_visible(css(".lunch svg"))
+  expect paver_bars(tab, ".hold") == ["10:52 AM – 11:29 AM"]
+  tab.click("Undo")
+  expect tab.count(css(".bar.lunch")) == 0 and paver_bars(tab, ".hold") == ["10:22 AM – 11:29 AM"]
+}
+
+test "a lunch that's set but not taken isn't marked" {
+  tab = open_plan(each(Plan { lunch_after: 3 }, heron_then_wren(159)))
+  expect tab.count(css(".bar.lunch")) == 0
 }
