@@ -3,6 +3,7 @@
 import ./access { open_places }
 import ./day { Day }
 import ./hold { is_paver_held }
+import ./lunch { is_lunch_chance }
 import ./network { network, panels, place_of }
 import ./plan { Plan }
 import ./routes { Network, is_joined }
@@ -83,6 +84,44 @@ pub proof fn trucks_hold_only_with_no_way(plan: Plan, day: Day, at: Int, count: 
   map_shows_what_is_laid(plan, day, at, count, minute)
   prove open_places(day.closures, minute)
     == open_places(closures_with(closures_of(day.runs[..at]), run.pass, run.slabs[..count]), minute)
+}
+
+// The crew takes one lunch at most, only if one is set, and never before it's due.
+pub proof fn lunch_is_never_early_or_repeated(plan: Plan, day: Day, at: Int) {
+  require is_day_of(plan, day) and 0 <= at < day.runs.size
+  claim if day.runs[at].lunch is some(lunch) {
+    plan.lunch_after is some(hours) and lunch.from >= plan.start + hours * 60
+  }
+
+  claim if day.runs[at].lunch is not none {
+    every i in 0..at { day.runs[i].lunch is none }
+  }
+}
+
+// Each pass is either finished before lunch, or isn't begun until after it, and nor is its wait.
+pub proof fn lunch_interrupts_no_pass(plan: Plan, day: Day, at: Int, other: Int) {
+  require is_day_of(plan, day) and 0 <= at < day.runs.size and 0 <= other < day.runs.size
+  claim if day.runs[at].lunch is some(lunch) {
+    day.runs[other].end() <= lunch.from
+      or lunch.to <= day.runs[other].wait.from <= day.runs[other].start()
+  }
+
+  goes_forward(plan, day.runs[..other], day.runs[other])
+  if other < at - 1 {
+    comes_first(plan, day.runs, other, at - 1)
+    goes_forward(plan, day.runs[..at - 1], day.runs[at - 1])
+  } else if other > at {
+    comes_first(plan, day.runs, at, other)
+    goes_forward(plan, day.runs[..at], day.runs[at])
+  }
+}
+
+// Once lunch is due, the crew begins no new pass without having eaten.
+pub proof fn lunch_is_never_put_off(plan: Plan, day: Day, at: Int) {
+  require is_day_of(plan, day) and 0 < at < day.runs.size
+  claim if is_lunch_chance(plan, day.runs[at - 1], day.runs[at].pass) {
+    any i in 0..=at { day.runs[i].lunch is not none }
+  }
 }
 
 spec fn is_timed_by(plan: Plan, runs: [Run]) -> Bool {

@@ -138,7 +138,14 @@ pub fn Day.paving_ends(self) -> Int? { @runs.last()?.end() }
 // This needn't be the last pass's time, since an earlier one may be thicker.
 pub fn Day.all_open(self) -> Int? { @runs.map(run => run.opens()).max() }
 
-pub fn Day.lunch(self) -> Span? { @runs.filter_map(run => run.lunch).first() }
+pub fn Day.lunch(self) -> Span? {
+  claim (result is none) == every run in @runs { run.lunch is none }
+  claim if result is not none {
+    any run in @runs { run.lunch == result }
+  }
+
+  @runs.first_where(run => run.lunch is not none)?.lunch
+}
 
 pub fn Day.holds(self) -> List<Hold> { @runs.flat_map(holds_of) }
 pub fn Day.held_minutes(self) -> Int { minutes_held(@holds()) }

@@ -103,6 +103,7 @@ pub fn Pass.split_at(self, station: Station) -> (Pass, Pass) {
   // The paver carries straight on with the same mat, and only waits before the first part.
   claim (result.0.from, result.0.to, result.1.from, result.1.to) == (@from, station, station, @to)
   claim result.0.wait == @wait and result.1.wait == 0
+  claim result.1.is_rest_of(result.0)
   claim every part in [result.0, result.1] { part.width == @width and part.thickness == @thickness }
 
   (Pass { ..self, to: station }, Pass { ..self, from: station, wait: 0 })
@@ -111,7 +112,7 @@ pub fn Pass.split_at(self, station: Station) -> (Pass, Pass) {
 // Whether it carries straight on with the same mat and no wait, as a split pass's later part does.
 pub fn Pass.is_rest_of(self, first: Pass) -> Bool {
   (@lane, @from, @width, @thickness, @wait)
-      == (first.lane, first.to, first.width, first.thickness, 0)
+    == (first.lane, first.to, first.width, first.thickness, 0)
 }
 
 test "250 feet, 12 wide and 2 inches thick, is 500 cubic feet" {

@@ -1,7 +1,7 @@
 // Times the passes. The paver moves as fast as the plant feeds it, so a wider or thicker mat is
 // slower to lay. It holds while hot asphalt leaves no way for it, or for its trucks.
 import ./access { first_way, is_first_chance, is_open_way }
-import ./lunch { lunch_before }
+import ./lunch { is_lunch_before, lunch_before }
 import ./network { network, panels, place_of }
 import ./pass { Pass }
 import ./plan { Plan, TonsPerHour }
@@ -118,6 +118,7 @@ spec fn is_laid(
 pub spec fn follows(plan: Plan, earlier: [Run], run: Run) -> Bool {
   arrives = run.move?.span.to else run.wait.to
   run.pounds_before == earlier.sum(it => it.pass.pounds())
+    and is_lunch_before(run.pass, plan, earlier, run.lunch)
     and run.wait.from == (run.lunch?.to else earlier.last()?.end() else plan.start)
     and run.wait.to == run.wait.from + run.pass.wait
     and match (earlier.last(), run.move) {
