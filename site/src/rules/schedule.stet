@@ -83,6 +83,7 @@ pub proof fn closes_long_enough(
   require is_paced(plan, pass, pounds_before, count, slab)
   claim slab.entered <= slab.laid and (slab.opens - slab.laid) * 4 >= plan.cooling * pass.thickness
 
+  // The day's mix only grows, so no panel is laid before it's entered.
   more_takes_longer(
     pounds_before + count * pass.panel_pounds(),
     pounds_before + (count + 1) * pass.panel_pounds(),
