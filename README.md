@@ -125,8 +125,12 @@ rules out a panic or a hang, and they stop at the values that the views are give
   leaves the others as they were. So does splitting one, whose parts keep its place, direction and mat,
   and wait only once (sequence, pass).
 - The first pass starts at the plan's start, after its wait. Each later one's wait begins as the one
-  before ends, and its move and its panels follow. None ends before the plant could have delivered all
-  the mix so far (schedule).
+  before ends, or as a lunch between them does, and its move and its panels follow. None ends before the
+  plant could have delivered all the mix so far (schedule).
+- **The crew takes one lunch at most, never before it's due, and never in mid-pass.** With None it takes
+  none. Otherwise lunch is the 30 minutes from the end of the first pass that ends at or after the due
+  time and has another after it, unless that other carries straight on with the same mat and no wait, as
+  the later part of a split pass does (lunch, schedule, crew, pass).
 - **Neither the paver nor a truck crosses hot asphalt, and the crew is never held for a minute when it
   could go on.** The paver leaves at the first minute when it has an open route, and takes one that's
   unbroken and open. It enters each panel at the first minute when trucks have a route from the map's
@@ -155,12 +159,15 @@ rules out a panic or a hang, and they stop at the values that the views are give
   the fields with what was there before (state/desk.tests).
 - The facts that the proofs start from, which tests compare with the drawing: which panels adjoin,
   that each link runs both ways, which panels touch the edge, and which a driveway opens onto.
-- On generated plans: that every panel's times, each move's length and each minute held match a paver
-  that's driven a panel at a time; that **splitting a pass changes no panel's times and no hold;** and
-  that a traced way out is as short as any.
+- On generated plans: that every panel's times, each move's length, each minute held and lunch match
+  a paver that's driven a panel at a time; that **splitting a pass changes no panel's times, no hold and
+  no lunch;** and that a traced way out is as short as any.
+- That **with no lunch set, every time is as it was before there was the setting.** The tests' times
+  from then still stand.
 - That **the crew sheet, list, timeline and map give the same times.** All read them from the same runs.
   Tests compare the sheet with the list, the editor and the timeline on three generated plans, and
   check the map, where the held paver stands, the tons so far and Undo on days worked out by hand.
+  Lunch's hours are compared between the setting, the timeline and the sheet in the same ways.
 - That the hours as they're printed are when the map flags those addresses. A test reads both from the
   page, around a sample of the printed times, for the example and six generated plans.
 - That the editor takes the allowed widths and refuses others, and that each row's width warning, as
@@ -168,6 +175,8 @@ rules out a panic or a hang, and they stop at the values that the views are give
 - That a window of 1280 by 640 shows five rows and the selected pass's fields, that a way out is drawn
   under the passes' numbers and arrowheads, and that the legend explains the surfaces, flags, dots,
   held paver and route.
+- That a row never breaks a time before its AM or PM. A test's browser draws no scroll bars, so a narrow
+  window stands in for them, and real ones were tried by hand.
 - That the search mends the example day's protections and its hold. It's random, and did so from each of
   1,000 seeds that were tried once by hand.
 - That no edit, Undo or Redo overwrites another tab's plan unseen. Two tabs that save within a few
@@ -176,7 +185,8 @@ rules out a panic or a hang, and they stop at the values that the views are give
   styles are tested. No test sees the breaks between sheets of paper, the colors on the map, or a real
   crash of the browser. Those were tried by hand in Chromium: an edit outlasts a crash, and a notice
   fits one Letter or A4 sheet, though one ran over when every panel was its own pass. The example's
-  crew sheet fits one Letter sheet. With every panel its own pass, an edit showed in under half a second.
+  crew sheet fits one Letter sheet, even with lunch and a wait. With every panel its own pass, an edit
+  showed in under half a second.
 
 ## What's checked as it runs
 
@@ -194,6 +204,6 @@ It uses Stet's look, icons, sortable, zoomable, data_table, undo, tabs, menus, d
 tooltips and shortcuts. It leaves out panes, since the sidebar's contents have one useful width and
 go below the map on a phone, and combobox, since the table already searches the addresses. A door
 notice's list isn't a data_table, since it's for paper, where it runs in two columns. Nor is the
-crew sheet, which has to print every line in one fixed order, with waits and holds that span its
+crew sheet, which has to print every line in one fixed order, with lunch, waits and holds that span its
 columns. A data_table draws only a page of rows, or those in view. The page is always light, as a plan
 sheet is.
