@@ -10,7 +10,7 @@
 - 32 mixed edits, all undone and redone. Undo and Delete in the middle of dragging a row. Blank, fractional
   and out-of-range entries, and entries left unfinished by a click on another pass or on the map.
 - Two tabs, full storage, a saved plan cut short, and an older plan with mats that are too wide.
-- Nine searches, of 2 to 434 passes, which took 3 to 14 seconds. One was also stopped, and one edited under.
+- Nine searches, of 2 to 434 passes, which took 3 to 14 seconds. Stopping one, and editing during one.
 - Printing the notices of 29 plans, each of which took one sheet a street, and the crew sheets of four.
   The paving date in two far-apart time zones.
 
