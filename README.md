@@ -100,56 +100,68 @@ The brief leaves these open, so they're the owner's later rulings or this page's
 
 ## What's proved
 
-These hold for every plan. The claims are in site/src/rules. They're about calls that return, so none
-rules out a panic or a hang, and they stop at the values that the views are given.
+These hold for every plan. The claims are in site/src/rules, in the files named in parentheses. They share
+three gaps:
+
+- They're about the answers that the rules work out. What the page then draws and prints is only tested,
+  and no claim rules out a panic or a hang.
+- They take the map as given. That its streets and driveways join up as they're drawn is only tested.
+- They time each panel. It's only tested that a pass's start, end and opening time are taken from its
+  first and last panels, and that the paver sets off from the last.
+
+### Getting out
 
 - **An address is reachable exactly when an unbroken open route joins it to the map's edge,** at any
-  minute (routes, access, day).
-- A panel is hot exactly while it's closed. Hot panels stop a route, and no others do (day).
-- **A lane that shows as open has at least 10 feet of its street clear of hot asphalt,** however the
-  plan was made or loaded (day, sequence).
-- Opening a saved plan narrows just the mats that leave less, each to its street's limit, and counts
-  them. It keeps all else, so a plan whose widths are all allowed opens unchanged (saved_plan, pass).
-  Reading the text that earlier versions saved is only tested.
-- **A pass has a width warning exactly when it overlaps another or leaves a bare strip,** and the
-  figures are its widest of each (fit).
+  minute. Hot panels stop a route, and no others do (routes, access, day).
+- A panel closes only if a pass paves it. It's hot from when the paver enters it until it has been laid
+  and has cooled, by the plan's rule and its pass's thickness (schedule, day).
 - A way out is traced exactly when there is one. It leads from one of the address's driveways to the
   edge, with no break and over nothing hot (day). That it's the shortest is only tested.
-- **The notices agree with the map.** A street gets one notice if anyone on it is cut off, and
-  otherwise none. It has all of that street's addresses and no others. Each one's hours are exactly
-  the minutes when it has no such route, and the street's hours are exactly the minutes when any of
-  them has none (notice).
+- **The notices agree with the map.** A street gets one notice if anyone on it is cut off, and otherwise
+  none. It lists all of that street's addresses, each with exactly the minutes when it's cut off. The
+  street's hours are exactly the minutes when any of them is (notice).
+- A protection's warning covers exactly the minutes when that place is cut off: at any time for the fire
+  station, and during any day's dismissal for the school (protection).
+
+### Passes and mats
+
 - **Splitting, reordering or reversing passes never changes the total tonnage,** and a pass weighs
   144 pounds for each cubic foot (sequence, pass).
-- No two passes share a panel. Reversing or deleting one, or setting its width, thickness or wait,
-  leaves the others as they were. So does splitting one, whose parts keep its place, direction and mat,
-  and wait only once (sequence, pass).
-- The first pass starts at the plan's start, after its wait. Each later one's wait begins as the one
-  before ends, or as a lunch between them does, and its move and its panels follow. None ends before the
-  plant could have delivered all the mix so far (schedule).
-- **The crew takes one lunch at most, never before it's due, and never in mid-pass.** With None it takes
-  none. Otherwise lunch is the 30 minutes from the end of the first pass that ends at or after the due
-  time and has another after it, unless that other carries straight on with the same mat and no wait, as
-  the later part of a split pass does (lunch, schedule, crew, pass).
-- **Neither the paver nor a truck crosses hot asphalt, and the crew is never held for a minute when it
-  could go on.** The paver leaves at the first minute when it has an open route, and takes one that's
-  unbroken and open. It enters each panel at the first minute when trucks have a route from the map's
-  edge (schedule). As the map draws the day, nothing on the paver's route is hot at any minute of its
-  move, but for the panel that it steps off, and at every minute held there's no route (crew).
-- There's a move exactly when a pass isn't the first and doesn't carry straight on. It takes 4 minutes,
+- No panel is paved twice. Editing, splitting or deleting a pass changes no other pass's stations, mat or
+  wait, though it can move their times. A split's two parts keep the pass's place in the order, its
+  direction and its mat, and only the first has its wait (sequence, pass).
+- **A lane that shows as open has at least 10 feet of its street clear of hot asphalt,** however the
+  plan was made or loaded (day, sequence).
+- Opening a saved plan narrows each mat that's too wide to its street's limit, counts those, and changes
+  nothing else (saved_plan, pass). Reading the saved text is only tested.
+- **A pass has a width warning exactly when it overlaps another or leaves a bare strip,** and the
+  figures are its widest of each (fit).
+
+### The crew's day
+
+- The first pass starts at the plan's start, after its wait. Each later one follows the one before, in
+  this order: any lunch, its wait, its move, and its panels. Each panel takes as long as the plant needs
+  for its mix, and none is stored up while the crew stands (schedule).
+- The paver moves before every pass but the first, unless it carries straight on. A move takes 4 minutes,
   plus its route at 200 feet a minute (schedule). That the route is the shortest is only tested.
-- A pass's holds cover exactly the minutes when the paver has yet to leave after its wait, or is ready
-  for a panel and hasn't entered it, each with its cause (hold). Where it stands is only tested.
-- A panel closes exactly if a pass paves it, as the paver enters it. Laying it takes as long as the
-  plant needs for its mix, whatever holds came before. It opens once it's laid and has cooled, by the
-  plan's rule and its pass's thickness (schedule, day).
-- The breaches, which give the warnings, are exactly the minutes when the fire station has no way
-  out, or the school has none at any day's dismissal, and that place is protected (protection).
-- The search for a better order keeps every setting and every pass, and so the tonnage, and changes
-  only their order and direction. The score that it gives is its plan's own, and is no worse than the
-  one that it began with. It never breaks a protection that was kept, or adds to a protected fire
-  station's total time cut off (improve). How minutes cut off and held are added up, and which
-  part of a score counts first, are only tested.
+- **The paver never drives onto hot asphalt, and never enters a panel that trucks can't reach.** Its route
+  is unbroken, and stays open for the whole move. Trucks have an open route from the map's edge at the
+  minute when it enters each panel. Their trips aren't timed (schedule, crew).
+- **The crew is never held for a minute when it could go on.** A pass's holds are exactly the minutes when
+  it's ready but there's no way for the paver, or none for the trucks, and each says which (schedule, crew,
+  hold). Where the paver stands, and the totals of time held, are only tested.
+- **The crew takes one lunch at most, never before it's due, and never in mid-pass.** With None it takes
+  none. Otherwise it takes 30 minutes at the first break between passes once lunch is due, so a day with
+  no such break has no lunch. It's no break if the next pass carries straight on with the same mat and no
+  wait, as after a split (lunch, schedule, crew, pass).
+
+### The search
+
+- "Find a better order" changes only the passes' order and direction. It keeps every setting and every
+  pass, and so the tonnage (improve).
+- It never breaks a protection that was kept, or adds to a protected fire station's total time cut off.
+  Its order never ranks below the one that it began with (improve). The ranking itself, the adding up of
+  minutes, and that it ever finds a better order are only tested.
 
 ## What's only tested
 
