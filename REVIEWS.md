@@ -31,3 +31,43 @@ README.md gives both of these as rules, but either can leave the crew without lu
    three left no lunch, on a day that ran from 7:00 AM to about 1:50 PM. The search's message told only of
    the gains. "No lunch in this plan" shows beside the setting, which a short window scrolls out of sight,
    and the crew sheet just has no lunch line.
+
+## 2027-01-08, a second look, where the first didn't (74fbbe7)
+
+**One bug was found,** in the Undo key. All of this was tried on the built page, in Chromium.
+
+- 60 random plans, at 2,392 minutes when someone loses or regains a way out. Flags, red dots and the count
+  cut off matched routes that were worked out from the drawn pavement alone. The Addresses tab, its totals,
+  the timeline's peak and both protections' warnings agreed with them.
+- Emulated touch, at a phone's size and a tablet's: drawing, drawing off the map's edge, splitting, pinching,
+  dragging rows and the clock, and entries left unfinished. A pen, and drawing while zoomed in.
+- The keys in Help, menus, selects and fields. Reordering by keyboard, and Undo in the middle of that.
+- Searching and sorting the addresses. A search that ends during a drag or an entry, and typing during play.
+- Half-typed and impossible dates, markup in the phone number, and printing from a phone or with an error
+  showing. Coming Back to the page after another tab's edit, and 1,003 edits, of which 1,000 were undone.
+
+Real touch screens and other browsers weren't tried.
+
+### Bug: with the cursor in a field, Ctrl+Z takes back an older setting in another field
+
+- **Input.** On the example, enter 60 for Cooling and press Enter. Delete pass 1. Click in Delivery, type
+  nothing, and press Ctrl+Z. Then click the page's title.
+- **Right answer.** Help gives Ctrl+Z as Undo, and SPEC.md says that Undo restores the plan and its timings.
+  So pass 1 comes back, Cooling stays at 60, and all is open at 8:01 PM. Doing nothing would be fair too,
+  since the field has no typing to take back.
+- **What it did.** Pass 1 stays deleted. The cursor jumps to Cooling, which reads 40 while the times are
+  still those for 60. The click then saves 40 as a new edit, with no message, and all is open at 4:17 PM.
+  That plan never existed before. The Undo button takes it back, until a reload.
+- **It reaches the notices.** On the example, enter 60 for Cooling. On Door notices, type 555 as the phone
+  number, press Ctrl+Z twice, and click Print. Until that click, 3 Mill Road's hours read 8:26 AM – 10:28 AM.
+  They go to the printer as 8:26 AM – 9:48 AM, which is 40 minutes before that driveway has cooled.
+- **In the same field,** enter 60 for Cooling, press Enter, and press Ctrl+Z. It reads 40, but all is still
+  open at 8:01 PM, and not at 6:03 PM. Clicking Undo then leaves Cooling at 60.
+
+### For the owner to decide
+
+1. **Should a cleared plan be recoverable after a reload?** Click Clear, and reload. Every pass is gone for
+   good, since Clear doesn't ask, Undo ends at a reload, as README.md says, and there's no other copy.
+2. **Should R reverse a pass while the Addresses tab's Street filter is open?** On the example, select
+   pass 2, open that filter, and type "wren" to find Wren Court. Pass 2 is reversed with no message, and the
+   time cut off goes from 94 h 3 min to 93 h 45 min. Undo takes it back.
