@@ -12,6 +12,11 @@ pub fn save_plan(tab: BrowserTab, plan: Plan, is_heard: Bool = true) {
   tab.store(:unsent, "plan", json.encode(SavedPlan(plan)), is_heard: is_heard)
 }
 
+pub fn saved_plan(tab: BrowserTab) -> Plan {
+  json.try_decode<SavedPlan>(tab.stored(:unsent, "plan") else "")?.open()
+    else panic("no plan is saved")
+}
+
 pub fn open_plan(plan: Plan) -> BrowserTab {
   tab = open_tab("/")
   save_plan(tab, plan, is_heard: false)

@@ -1,9 +1,8 @@
-import json
 import random
 import test_tabs { BrowserTab, css, role, wait }
 import ../driver {
-  click_map, enter, flagged, open_plan, pass_lanes, pass_times, point_at, save_plan, select_pass,
-  totals,
+  click_map, enter, flagged, open_plan, pass_lanes, pass_times, point_at, save_plan, saved_plan,
+  select_pass, totals,
 }
 import ../map/geometry { lane_center, panel_center }
 import ../rules/helpers { pass_on, plan_of }
@@ -49,11 +48,6 @@ const settings: List<Text> = [
 
 // The plan that's saved, and what the page shows of it.
 data Reading { plan: Plan, shown: List<List<Text>> }
-
-fn saved_plan(tab: BrowserTab) -> Plan {
-  json.try_decode<SavedPlan>(tab.stored(:unsent, "plan") else "")?.open()
-    else panic("no plan is saved")
-}
 
 fn read(tab: BrowserTab) -> Reading {
   shown: List<List<Text>> = [
