@@ -96,6 +96,13 @@ The brief leaves these open, so they're the owner's later rulings or this page's
 - The search never cuts off a protected place that the plan kept open, even where that would free the
   other one for longer. Nor does it keep a protected fire station cut off for longer. It may cost the
   school minutes to save the fire station more.
+- **Apart from an unfinished or refused entry, every field shows the plan** that the times and notices come
+  from. In Delivery, Cooling, Width and Wait first, Ctrl+Z drops such an entry, and otherwise is Undo. A
+  refused width that has already gone back to the plan's is no longer an entry. Ctrl+Shift+Z is Redo, and
+  drops an entry only if there's something to redo.
+- The browser's own Undo and Redo are turned off, since they reach from one field into another. So Ctrl+Y
+  and the browser's Undo menu do nothing, and nor does Ctrl+Z in the phone number, the paving date or the
+  address search.
 - A tab that has missed another tab's change drops the edit that finds this out, and says so.
 
 ## What's proved
@@ -169,6 +176,9 @@ three gaps:
   from the plan. A test makes every kind of edit through the page's controls, in two shuffled orders,
   then undoes and redoes them all. At each step it compares the saved plan, the times, the flags and
   the fields with what was there before (state/desk.tests).
+- That **every field shows the plan.** In Chromium, three drawn runs of typing, refused entries and the
+  Undo and Redo keys are compared with a model at each step (undo_keys.tests). No test opens the browser's
+  Undo menu. The commands that it sends were tried by hand, in Chromium alone.
 - The facts that the proofs start from, which tests compare with the drawing: which panels adjoin,
   that each link runs both ways, which panels touch the edge, and which a driveway opens onto.
 - On generated plans: that every panel's times, each move's length, each minute held and lunch match

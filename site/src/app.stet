@@ -23,6 +23,7 @@ view Page() {
   <div
     class="planner light"
     on.keydown={if @listener.press(event, help.commands) is some(shortcut) { help.run(shortcut) }}
+    on.beforeinput={if is_browser_undo(event.input_type) { event.prevent_default() }}
   >
     <TopBar/>
     <main><Workspace/></main>
@@ -36,6 +37,10 @@ view Page() {
     <ToastList/>
   </div>
 }
+
+// The browser has one Undo list for all of the page's fields. Whichever key or menu asks for it, it
+// could change a field that's far from the cursor, and leave it at odds with the plan.
+fn is_browser_undo(input_type: Str) -> Bool { input_type is "historyUndo" | "historyRedo" }
 
 view TopBar() {
   var shows_help = false

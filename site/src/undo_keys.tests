@@ -50,6 +50,17 @@ test "Ctrl+Z takes back a width that was just entered, and its tons" {
   expect tab.value(width) == "13" and totals(tab)[0] == "1,004.4 tons"
 }
 
+test "an entry with a leading zero is undone once it's finished, and one with a bare point is dropped" {
+  set_time_limit(120s)
+  tab = open_in_chromium(example_plan())
+  tab.type(cooling, "060")
+  for key in ["enter", "ctrl+z"] { tab.press(key) }
+  expect outline(tab) == ("40", 10, "6:03 PM")
+  tab.press("ctrl+shift+z")
+  for key in ["end", ".", "ctrl+z"] { tab.press(key) }
+  expect outline(tab) == ("60", 10, "8:01 PM")
+}
+
 test "Ctrl+Z drops an unfinished entry and nothing else, and Ctrl+Y doesn't bring it back" {
   set_time_limit(120s)
   tab = open_in_chromium(example_plan())
@@ -61,6 +72,22 @@ test "Ctrl+Z drops an unfinished entry and nothing else, and Ctrl+Y doesn't brin
   tab.press("ctrl+y")
   click_title(tab)
   expect outline(tab) == ("40", 9, "4:17 PM")
+}
+
+test "Ctrl+Z drops a refused entry with its reason, and later entries still count" {
+  set_time_limit(120s)
+  tab = open_in_chromium(example_plan())
+  enter(tab, cooling, 60)
+  enter(tab, cooling, 999)
+  expect tab.has_text(css("#notices"), "120")
+  tab.press("ctrl+z")
+  expect outline(tab) == ("60", 10, "8:01 PM") and tab.texts(css("#notices *")) == []
+
+  // The last entry is the number that the field had before the dropped one.
+  for key in ["7", "ctrl+z", "ctrl+z"] { tab.press(key) }
+  expect outline(tab) == ("40", 10, "6:03 PM")
+  enter(tab, cooling, 60)
+  expect outline(tab) == ("60", 10, "8:01 PM")
 }
 
 test "Ctrl+Z in the phone number, the date or the search leaves the notices' hours alone" {

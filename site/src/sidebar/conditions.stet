@@ -16,7 +16,7 @@ pub view Conditions() {
         />
       </label>
       <Lunch/>
-      <Measure label="Delivery" unit="tons/h">
+      <Measure label="Delivery" unit="tons/h" planned={desk.plan.delivery}>
         <input
           type="number"
           min="50"
@@ -26,7 +26,7 @@ pub view Conditions() {
           on.change={desk.change(plan => plan.delivery = value)}
         />
       </Measure>
-      <Measure label="Cooling" unit="min/inch">
+      <Measure label="Cooling" unit="min/inch" planned={desk.plan.cooling}>
         <input
           type="number"
           min="10"

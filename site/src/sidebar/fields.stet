@@ -1,10 +1,68 @@
 // Fields that change the plan once an entry is finished, so that each entry is one step for Undo.
+import browser
+import notices
+import widgets/shortcuts
 import ../rules/plan { TimeOfDay }
+import ../state/desk
 import ../wording
 
-// A field with its unit after it.
-pub view Measure(label: Str, unit: Str, children: view()) {
-  <label>{label} <span class="input">children() <span class="unit">{unit}</span></span></label>
+// A field for one of the plan's numbers, with its unit after it. `planned` is the plan's value.
+pub view Measure(label: Str, unit: Str, planned: Int, children: view()) {
+  var is_typing = false
+
+  // A field is drawn afresh once its entry is dropped. Otherwise Chromium goes on comparing later
+  // entries with the value from before that one, and can miss that they're changes.
+  var dropped_count = 0
+
+  fn drop_entry() {
+    @is_typing = false
+    @dropped_count += 1
+
+    // The reason for a refusal would outlast the old field, and no later entry would end it.
+    for notice in notices.all {
+      if notice.kind == :invalid { notice.choose(:dismiss) }
+    }
+  }
+
+  // The page's shortcuts leave Undo and Redo to a field.
+  fn press(key: KeyEvent) {
+    field = browser.event_of(key.handle)?.target?.as<HTMLInputElement>() else return
+    has_entry = @is_typing or field.value.to_float() != F64(planned)
+    match shortcuts.keys_of(key) else return {
+      "enter" => @is_typing = false
+      "mod+z" => {
+        key.prevent_default()
+        if has_entry { drop_entry() } else { desk.undo() }
+      }
+      "mod+shift+z" => {
+        key.prevent_default()
+        if has_entry and desk.can_redo { drop_entry() }
+        desk.redo()
+      }
+      else => {}
+    }
+  }
+
+  <label
+    on.input={@is_typing = true}
+    on.change={@is_typing = false}
+    on.focusout={@is_typing = false}
+    on.keydown={press(event)}
+  >
+    {label}
+    <span
+      class="input"
+      key={@dropped_count}
+      on.mount={if @dropped_count > 0 { focus_field_in(element) }}
+    >
+      children() <span class="unit">{unit}</span>
+    </span>
+  </label>
+}
+
+fn focus_field_in(box: HTMLElement) {
+  field = box.query_selector("input")?.as<HTMLInputElement>() else panic("a Measure has an input")
+  field.focus()
 }
 
 // Offers each quarter hour from `earliest` to `latest`.

@@ -70,7 +70,7 @@ view MatFields(at: Size, pass: Pass) {
   street = pass.lane.street
 
   <div class="fields">
-    <Measure label="Width" unit="ft">
+    <Measure label="Width" unit="ft" planned={pass.width}>
       // It takes any Int, so that a refusal gives this street's limit and not the screed's.
       <input
         type="number"
@@ -93,7 +93,7 @@ view MatFields(at: Size, pass: Pass) {
         }
       </select>
     </label>
-    <Measure label="Wait first" unit="min">
+    <Measure label="Wait first" unit="min" planned={pass.wait}>
       <input
         type="number"
         min="0"
