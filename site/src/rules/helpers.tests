@@ -43,6 +43,19 @@ pub fn heron_then_wren(wait: Wait) -> Plan {
   Plan { ..plan_of(passes), lunch_after: 3 }
 }
 
+// After the wait, Depot Street walls off Wren Court. Lunch is due at 10:00.
+pub fn wait_then_court(wait: Wait = 180) -> Plan {
+  passes = [Pass { ..pass_on(:depot, :right, 0, 18), wait }, pass_on(:wren, :left, 10, 0)]
+  Plan { ..plan_of(passes), lunch_after: 3 }
+}
+
+// This has a lunch, but would all be laid before then if Depot Street came last.
+pub fn short_day() -> Plan {
+  var plan = wait_then_court(wait: 100)
+  expect plan.sequence.add(pass_on(:wren, :right, 10, 0))
+  plan
+}
+
 // A generated drag on the map, and the mat that's chosen for it.
 pub data Stroke {
   lane: Lane,

@@ -64,6 +64,16 @@ test "nor does it keep a fire station that's already cut off waiting longer" {
   expect all_day_for_fire.breaches(Day(improver.best)).sum(span => span.minutes()) <= 1
 }
 
+test "every search of the example at 170 tons an hour leaves a lunch, from 1:00 PM on" {
+  set_time_limit(180s)
+  plan = Plan { ..example_plan(), delivery: 170, lunch_after: 6 }
+  expect Day(plan).lunch()?.from == at(13, 0)
+  var improver = Improver(plan, each(1, 2, 3))
+  for _ in 0..300 { improver.try_another() }
+  expect improver.best != plan
+  expect Day(improver.best).lunch() is some(lunch) and lunch.from >= at(13, 0)
+}
+
 test "protection counts before holds, those before everyone's time, and that before an early finish" {
   middling = Score { breach_minutes: 5, held_minutes: 50, cut_off_minutes: 500, all_open: 900 }
   expect Score { breach_minutes: 4, held_minutes: 99, cut_off_minutes: 999, all_open: 999 }

@@ -1,6 +1,6 @@
 import test_tabs { BrowserTab, css, open_tab, wait }
-import ../driver { open_plan, pass_lanes, pass_times, row_holds, totals }
-import ../rules/helpers { down_and_back, pass_on, plan_of }
+import ../driver { lunch_hours, open_plan, pass_lanes, pass_times, row_holds, totals }
+import ../rules/helpers { down_and_back, pass_on, plan_of, short_day, wait_then_court }
 import ../rules/pass { Pass }
 
 with test_tabs
@@ -72,6 +72,32 @@ test "Stop leaves the plan alone, and an edit during the search isn't overwritte
   wait(2s)
   expect pass_lanes(tab) == ["Mill Road, north lane", "Depot Street, east lane"]
   expect tab.has_text(css(".toast"), "the search stopped")
+}
+
+const lunchtime_note = "All is laid by lunchtime, so there's no lunch."
+
+// Putting Wren Court first would end the hold, but would pave until 10:38 or later with no lunch.
+test "the search keeps lunch, though an order without one would have no hold" {
+  set_time_limit(120s)
+  tab = open_plan(wait_then_court())
+  expect lunch_hours(tab) == "10:22 AM – 10:52 AM" and row_holds(tab) == ["", "Held 37 min"]
+  search(tab)
+  expect pass_lanes(tab) == ["Depot Street, west lane", "Wren Court, south lane"]
+  expect pass_times(tab)[1].starts_with("11:35 AM – 11:46 AM")
+  expect lunch_hours(tab) == "10:22 AM – 10:52 AM"
+  expect tab.has_text(css(".toast"), "Reordered.") and not tab.has_text(css(".toast"), "lunch")
+}
+
+test "the search may drop lunch if all is laid by then, and says so only when it does" {
+  set_time_limit(120s)
+  tab = open_plan(short_day())
+  expect lunch_hours(tab) == "10:27 AM – 10:57 AM"
+  search(tab)
+  expect pass_lanes(tab)[2] == "Depot Street, west lane" and row_holds(tab) == ["", "", ""]
+  expect totals(tab)[2] == "9:34 AM" and tab.has_text(css(".toast"), lunchtime_note)
+  wait(15s)
+  search(tab)
+  expect tab.texts(css(".toast")) == ["No better order turned up. ×"]
 }
 
 test "the report gives the old cost and then the new" {
