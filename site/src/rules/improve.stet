@@ -53,6 +53,12 @@ pub type Improver {
     fire_station_minutes(Day(@best)) <= @fire_station_limit
   }
 
+  // A crew that had a lunch still has one, or else has ended every pass by the time that it's due.
+  claim if Day(@original).lunch() is not none and Day(@best).lunch() is none {
+    @original.lunch_after is some(hours)
+      and every run in Day(@best).runs { run.end() <= @original.start + hours * 60 }
+  }
+
 pub fn Improver.new(plan: Plan, seed: u64) -> Improver {
   claim result.original == plan and result.best == plan
 
