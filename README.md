@@ -75,7 +75,7 @@ The brief leaves these open, so they're the owner's later rulings or this page's
   one, or none ends so late, there's no lunch. The crew takes one at most, never before it's due, and
   never in mid-pass. Asphalt goes on cooling, and the plant stores up no mix.
 - The example, and a plan that was saved before there was a Lunch setting, have None. The search never
-  changes the setting, though a new order can move lunch or leave the day without one.
+  changes the setting.
 - Splitting a pass changes no panel's times, and no hold's or lunch's hours. A hold at the cut goes to the
   later part. For lunch, two passes count as one if a split could have made them: the second carries
   straight on, at the same width and thickness, with no wait.
@@ -96,6 +96,9 @@ The brief leaves these open, so they're the owner's later rulings or this page's
 - The search never cuts off a protected place that the plan kept open, even where that would free the
   other one for longer. Nor does it keep a protected fire station cut off for longer. It may cost the
   school minutes to save the fire station more.
+- If the plan has a lunch, so does the search's order, however much better another would rank. Lunch may
+  move. The one exception is an order that has all laid at or before the minute when lunch is due, and
+  the search's message then says so.
 - **Apart from an unfinished or refused entry, every field shows the plan** that the times and notices come
   from. In Delivery, Cooling, Width and Wait first, Ctrl+Z drops such an entry, and otherwise is Undo. A
   refused width that has already gone back to the plan's is no longer an entry. Ctrl+Shift+Z is Redo, and
@@ -169,6 +172,9 @@ three gaps:
 - It never breaks a protection that was kept, or adds to a protected fire station's total time cut off.
   Its order never ranks below the one that it began with (improve). The ranking itself, the adding up of
   minutes, and that it ever finds a better order are only tested.
+- **It never takes lunch away from a crew that's still paving after it's due.** If the plan had a lunch and
+  the new order has none, every pass ends by the minute when it's due (improve). That the search does
+  allow such an order, that it says so, and that a plan with no lunch isn't held to this are only tested.
 
 ## What's only tested
 

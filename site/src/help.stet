@@ -86,7 +86,8 @@ view Rules() {
     <p>
       <b>"Protection. "</b>
       "You're warned while a plan cuts off a protected place, and “Find a better order” tries to "
-      "mend that before anything else. Next it cuts holds, and then everyone's time cut off."
+      "mend that before anything else. Next it cuts holds, and then everyone's time cut off. "
+      "It never takes lunch away, unless all is laid by lunchtime."
     </p>
   </div>
 }

@@ -50,8 +50,8 @@ pub fn wait_then_court(wait: Wait = 180) -> Plan {
 }
 
 // This has a lunch, but would all be laid before then if Depot Street came last.
-pub fn short_day() -> Plan {
-  var plan = wait_then_court(wait: 100)
+pub fn short_day(wait: Wait = 100) -> Plan {
+  var plan = wait_then_court(wait: wait)
   expect plan.sequence.add(pass_on(:wren, :right, 10, 0))
   plan
 }

@@ -3,6 +3,7 @@
 import random
 import ./addresses { fire_station, index_of }
 import ./day { Day }
+import ./lunch { lunch_due }
 import ./plan { Plan }
 import ./protection { Protection, breaches, protections }
 import ./sequence { Sequence }
@@ -24,10 +25,16 @@ pub fn score(plan: Plan, day: Day) -> Score {
 
 fn fire_station_minutes(day: Day) -> Int { day.outages[index_of(fire_station)].minutes() }
 
+fn is_laid_by_lunchtime(plan: Plan, day: Day) -> Bool {
+  due = lunch_due(plan) else return false
+  day.runs.all(run => run.end() <= due)
+}
+
 pub type Improver {
   original: Plan,
   kept: List<Protection>,
   fire_station_limit: Int,
+  had_lunch: Bool,
   pub readonly best: Plan,
   pub readonly best_score: Score,
   dice: random.Rng,
@@ -54,6 +61,7 @@ pub type Improver {
   }
 
   // A crew that had a lunch still has one, or else has ended every pass by the time that it's due.
+  claim @had_lunch == (Day(@original).lunch() is not none)
   claim if Day(@original).lunch() is not none and Day(@best).lunch() is none {
     @original.lunch_after is some(hours)
       and every run in Day(@best).runs { run.end() <= @original.start + hours * 60 }
@@ -67,6 +75,7 @@ pub fn Improver.new(plan: Plan, seed: u64) -> Improver {
     original: plan,
     kept: protections(plan).filter(protected => protected.is_kept(day)),
     fire_station_limit: fire_station_minutes(day),
+    had_lunch: day.lunch() is not none,
     best: plan,
     best_score: score(plan, day),
     dice: random.new(seed),
@@ -87,9 +96,13 @@ pub fn Improver.try_another(edit self) {
   day = Day(candidate)
   if not @kept.all(protected => protected.is_kept(day)) { return }
   if candidate.protects_fire_station and fire_station_minutes(day) > @fire_station_limit { return }
+  if @had_lunch and day.lunch() is none and not is_laid_by_lunchtime(candidate, day) { return }
   candidate_score = score(candidate, day)
   if candidate_score < @best_score { (@best, @best_score) = (candidate, candidate_score) }
 }
+
+// This happens only if all is laid by lunchtime.
+pub fn Improver.has_dropped_lunch(self) -> Bool { @had_lunch and Day(@best).lunch() is none }
 
 fn shuffle_once(edit sequence: Sequence, edit dice: random.Rng) {
   claim sequence.weight() == old sequence.weight()

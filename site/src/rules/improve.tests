@@ -1,5 +1,5 @@
 import ./example { example_plan }
-import ./helpers { at, down_and_back, pass_on, plan_of }
+import ./helpers { at, down_and_back, pass_on, plan_of, short_day, wait_then_court }
 import ./pass { Pass }
 import ./protection { all_day_for_fire, protections }
 
@@ -72,6 +72,28 @@ test "every search of the example at 170 tons an hour leaves a lunch, from 1:00 
   for _ in 0..300 { improver.try_another() }
   expect improver.best != plan
   expect Day(improver.best).lunch() is some(lunch) and lunch.from >= at(13, 0)
+}
+
+fn day_after_search(plan: Plan) -> Day {
+  var improver = Improver(plan, 1)
+  for _ in 0..300 { improver.try_another() }
+  Day(improver.best)
+}
+
+test "lunch may go if all is laid on the minute that it's due, but not a minute later" {
+  set_time_limit(120s)
+  in_time = day_after_search(short_day(wait: 126))
+  expect in_time.lunch() is none and in_time.paving_ends() == at(10, 0)
+  expect day_after_search(short_day(wait: 127)).lunch() is not none
+}
+
+// With the shorter wait, Depot Street ends at 9:52, before lunch is due.
+test "a plan that has no lunch may be given an order that paves past lunchtime without one" {
+  set_time_limit(120s)
+  plan = wait_then_court(wait: 150)
+  expect Day(plan).lunch() is none
+  day = day_after_search(plan)
+  expect day.holds() == [] and day.lunch() is none and (day.paving_ends() else 0) > at(10, 0)
 }
 
 test "protection counts before holds, those before everyone's time, and that before an early finish" {

@@ -6,6 +6,8 @@ import ./span { Span }
 
 pub const lunch_minutes = 30
 
+pub fn lunch_due(plan: Plan) -> Int? { plan.start + (try plan.lunch_after) * 60 }
+
 // Whether lunch is due as this run ends, and the next pass is more than the rest of a split one.
 pub spec fn is_lunch_chance(plan: Plan, done: Run, next: Pass) -> Bool {
   plan.lunch_after is some(hours)
@@ -31,7 +33,7 @@ pub spec fn is_lunch_before(next: Pass, plan: Plan, earlier: [Run], lunch: Span?
 pub fn lunch_before(next: Pass, plan: Plan, earlier: [Run]) -> Span? {
   claim is_lunch_before(next, plan, earlier, result)
 
-  due = plan.start + (try plan.lunch_after) * 60
+  due = try lunch_due(plan)
   done = try earlier.last()
   if done.end() < due or earlier.any(run => run.lunch is not none) { return none }
 

@@ -45,7 +45,9 @@ action find_order() {
   }
 
   if not desk.change(plan => plan = copy improver.best) { return }
-  toasts.show(report(before, improver.best_score), duration: 10s)
+  var message = report(before, improver.best_score)
+  if improver.has_dropped_lunch() { message += " All is laid by lunchtime, so there's no lunch." }
+  toasts.show(message, duration: 10s)
 }
 
 fn went(before: Int, after: Int) -> Text {
