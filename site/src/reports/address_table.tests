@@ -1,5 +1,5 @@
-import test_tabs { css }
-import ../driver { open_plan }
+import test_tabs { css, open_tab }
+import ../driver { open_plan, pass_lanes, select_pass }
 import ../rules/helpers { pass_on, plan_of }
 import ../rules/pass { Pass }
 
@@ -15,4 +15,28 @@ test "the worst off come first, and each leads to the moment that it's cut off" 
   tab.click("6 Wren Court")
   expect tab.texts(css(".readout .time")) == ["7:09 AM"]
     and tab.is_visible("No way out until 8:29 AM")
+}
+
+test "typing a street's name in the filter or the Columns list leaves the plan alone"
+    with test_tabs {
+  set_time_limit(120s)
+  tab = open_tab("/")
+  select_pass(tab, 1)
+  tab.click("Addresses")
+  opener = each(css("button", text: "Street"), css("button", text: "Columns"))
+  tab.click(opener)
+  for letter in "wrenschoolhouse loop".chars {
+    // On the list's own button, a space would close it.
+    if letter != ' ' { tab.press("{letter}") }
+  }
+
+  tab.press("delete")
+  expect pass_lanes(tab).size == 10 and tab.has_text(css(".impact"), "for 94 h 3 min")
+  expect tab.is_disabled("Undo")
+  tab.click(opener)
+  tab.press("r")
+  expect tab.has_text(css(".impact"), "for 93 h 45 min")
+  tab.click("Plan sheet")
+  expect tab.attribute("Lay", "aria-pressed") == "true" and tab.is_visible("Play the day")
+  expect tab.texts(css(".readout .time")) == ["11:30 AM"]
 }
