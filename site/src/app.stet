@@ -22,7 +22,7 @@ view Page() {
 
   <div
     class="planner light"
-    on.keydown={if @listener.press(event, help.commands) is some(shortcut) { help.run(shortcut) }}
+    on.keydown={if @listener.press(event, help.commands_now()) is some(shortcut) { help.run(shortcut) }}
     on.beforeinput={if is_browser_undo(event.input_type) { event.prevent_default() }}
   >
     <TopBar/>

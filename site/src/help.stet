@@ -11,7 +11,7 @@ import ./state/selection
 
 pub type Shortcut = undo | redo | lay | split | reverse | delete | play | cancel
 
-pub const commands: List<Command<Shortcut>> = [
+const commands: List<Command<Shortcut>> = [
   Command { id: :undo, label: "Undo", keys: "mod+z" },
   Command { id: :redo, label: "Redo", keys: "mod+shift+z" },
   Command { id: :lay, label: "Lay passes", keys: "l" },
@@ -21,6 +21,13 @@ pub const commands: List<Command<Shortcut>> = [
   Command { id: :play, label: "Play or pause", keys: "p" },
   Command { id: :cancel, label: "Drop the stroke or the selection", keys: "escape" },
 ]
+
+// An open list or menu has the plain keys to itself, wherever the cursor is, so that typing a name
+// there changes nothing and Escape closes it.
+pub fn commands_now() -> List<Command<Shortcut>> {
+  is_list_open = not Window.find("[popover=auto]:popover-open, [role=menu]", "id").is_empty()
+  commands.filter(command => not is_list_open or command.id is :undo | :redo)
+}
 
 pub fn run(shortcut: Shortcut) {
   match shortcut {
