@@ -57,6 +57,37 @@ test "deleting a pass brings the next one forward, and an empty plan offers the 
   expect pass_times(tab) == two_pass_times
 }
 
+test "Clear asks first, and Cancel, Escape or a reload changes nothing" {
+  set_time_limit(120s)
+  tab = open_tab("/")
+  tab.click("Clear")
+  expect tab.is_visible("Clear all 10 passes?")
+  expect tab.texts(css("dialog button")).sorted() == ["Cancel", "Clear"]
+  match each("Cancel", "Escape", "reload") {
+    "Cancel" => tab.click("Cancel")
+    "Escape" => tab.press("escape")
+    else => tab.reload()
+  }
+
+  expect tab.count(css("dialog")) == 0 and pass_lanes(tab).size == 10 and tab.is_disabled("Undo")
+}
+
+test "confirming Clear is one step for Undo" {
+  tab = open_tab("/")
+  tab.click("Clear")
+  tab.click(css("dialog button", text: "Clear"))
+  expect pass_lanes(tab) == []
+  tab.click("Undo")
+  expect pass_lanes(tab).size == 10 and totals(tab)[3] == "6:03 PM" and tab.is_disabled("Undo")
+}
+
+test "Clear asks about a single pass too" {
+  tab = open_two_passes()
+  tab.click("Delete pass 1")
+  tab.click("Clear")
+  expect tab.is_visible("Clear the only pass?")
+}
+
 test "the plan is saved, and Undo can't erase another tab's work" {
   tab = open_two_passes()
   tab.click("Reverse pass 2")
