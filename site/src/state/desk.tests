@@ -5,7 +5,7 @@ import ../driver {
   select_pass, totals,
 }
 import ../map/geometry { lane_center, panel_center }
-import ../rules/helpers { pass_on, plan_of }
+import ../rules/helpers { detour, pass_on, plan_of }
 import ../wording
 
 with test_tabs
@@ -210,6 +210,24 @@ test "an edit that changes nothing is no step, and leaves what could be redone" 
   expect tab.has_text(css(".toast"), "No better order turned up.") and tab.is_disabled("Undo")
   tab.click("Redo")
   expect saved_plan(tab) == reversed
+}
+
+// A reload ends Undo, so what one press saves may be lost for good.
+test "no single press, on anything that Tab reaches, loses more than one pass" {
+  set_time_limit(300s)
+  three_passes = plan_of(detour)
+  tab = open_plan(three_passes)
+  var pressed = Set<Text>()
+  for tabs in 1..=tab.count(css("button, input, select, [tabindex]")) {
+    save_plan(tab, three_passes)
+    tab.reload()
+    for _ in 0..tabs { tab.press("tab") }
+    for text in tab.texts(css("button:focus")) { pressed.add(text) }
+    tab.press("enter")
+    expect saved_plan(tab).sequence.passes.size >= 2
+  }
+
+  expect pressed.has("Clear")
 }
 
 fn other_tabs_plan() -> Plan { plan_of([pass_on(:birch, :left, 0, 5)]) }
