@@ -35,6 +35,7 @@ lunch at a cut, give the later part a wait of a minute.
 - **Addresses** lists everyone, worst off first. **Door notices** prints a page for each street where
   anyone is cut off. **Crew sheet** prints the passes, lunch, waits and holds, for the crew and the
   plant.
+- **Clear** asks first, and is then one step for Undo. If another tab changes the plan, the question goes.
 - The last 1,000 changes to the plan can be undone, until the page is reloaded or another tab changes
   the plan. Help lists the keys.
 - On a touch screen one finger draws, and two never do. A pinch doesn't zoom if its first finger lands

@@ -1,4 +1,5 @@
 import icons { Icon }
+import widgets/dialog { ConfirmDialog }
 import widgets/shortcuts { Listener }
 import widgets/tabs
 import widgets/toasts { ToastList }
@@ -22,7 +23,9 @@ view Page() {
 
   <div
     class="planner light"
-    on.keydown={if @listener.press(event, help.commands_now()) is some(shortcut) { help.run(shortcut) }}
+    on.keydown={
+      if @listener.press(event, help.commands_now()) is some(shortcut) { help.run(shortcut) }
+    }
     on.beforeinput={if is_browser_undo(event.input_type) { event.prevent_default() }}
   >
     <TopBar/>
@@ -33,6 +36,7 @@ view Page() {
       <PassEditor/>
       <Conditions/>
     </aside>
+    <ConfirmDialog/>
     <Tooltips/>
     <ToastList/>
   </div>

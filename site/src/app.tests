@@ -1,6 +1,8 @@
 import json
 import test_tabs { css, open_blank_tab, open_tab, wait }
-import ./driver { click_map, open_plan, open_two_passes, pass_lanes, totals, width_warnings }
+import ./driver {
+  clear_plan, click_map, open_plan, open_two_passes, pass_lanes, totals, width_warnings,
+}
 import ./rules/helpers { pass_on, plan_of }
 import ./rules/network { panels }
 import ./rules/pass { Pass }
@@ -104,7 +106,7 @@ test "a saved plan that can't be read gives way to the example, and the page say
   expect pass_lanes(tab).size == 10
   warning = "Your saved plan couldn't be read, so this isn't it."
   expect tab.is_visible(warning)
-  tab.click("Clear")
+  clear_plan(tab)
   expect not tab.is_visible(warning)
 }
 

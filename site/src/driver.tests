@@ -53,6 +53,11 @@ pub fn enter_width(tab: BrowserTab, at: Int, feet: Int) {
   enter(tab, "Width, in feet", feet)
 }
 
+pub fn clear_plan(tab: BrowserTab) {
+  tab.click("Clear")
+  tab.click(css("dialog button", text: "Clear"))
+}
+
 pub fn pass_lanes(tab: BrowserTab) -> List<Text> { tab.texts(css(".pass b")) }
 pub fn pass_times(tab: BrowserTab) -> List<Text> { tab.texts(css(".pass small")) }
 

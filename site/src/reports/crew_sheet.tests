@@ -1,6 +1,6 @@
 import test_tabs { BrowserTab, css, open_tab, role }
 import ../driver {
-  enter, lunch_hours, move_and_holds, open_plan, pass_times, paver_bars, select_pass,
+  clear_plan, enter, lunch_hours, move_and_holds, open_plan, pass_times, paver_bars, select_pass,
 }
 import ../rules/helpers {
   busy_plan, busy_plan_with_lunch, down_and_back, plan_of, trucks_shut_out, walled_off_court,
@@ -52,7 +52,7 @@ test "a hold in mid-pass comes below its pass, and the sheet follows edits and U
   expect lines(tab).size == 2 and figures(tab)[3] == "0 min"
   tab.click("Undo")
   expect lines(tab) == held
-  tab.click("Clear")
+  clear_plan(tab)
   expect tab.is_visible("This plan has no passes, so there's no crew sheet to print.")
 }
 

@@ -1,5 +1,5 @@
 import test_tabs { BrowserTab, css, open_tab }
-import ../driver { flagged, open_plan, open_two_passes }
+import ../driver { clear_plan, flagged, open_plan, open_two_passes }
 import ../rules/helpers { busy_plan, pass_on, plan_of }
 import ../rules/pass { Pass }
 import ../rules/span { Span }
@@ -34,7 +34,7 @@ test "an address that's cut off twice is told both times, and the notices follow
   expect tab.texts(css(".street-hours li")) == ["9:00 AM – 10:22 AM"]
   tab.click("Undo")
   expect tab.texts(css(".door-notice dl div"))[3] == twice
-  tab.click("Clear")
+  clear_plan(tab)
   expect tab.is_visible("This plan cuts nobody off, so there are no notices to print.")
 }
 

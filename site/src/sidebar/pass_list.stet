@@ -4,7 +4,6 @@ import widgets/menus { Menu, MenuItem }
 import ../rules/example { example_plan }
 import ../rules/hold { holds_of, minutes_held }
 import ../rules/run { Run }
-import ../rules/sequence { Sequence }
 import ../rules/span { minutes_per_day }
 import ../state/desk
 import ../state/drawing
@@ -34,11 +33,7 @@ pub view PassList() {
     <header>
       <h2>"Passes, in order"</h2>
       <AddMenu/>
-      <button
-        class="ghost small"
-        disabled={@rows.is_empty()}
-        on.click={desk.change(plan => plan.sequence = Sequence())}
-      >
+      <button class="ghost small" disabled={@rows.is_empty()} on.click={desk.ask_to_clear()}>
         "Clear"
       </button>
     </header>

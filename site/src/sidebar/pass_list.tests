@@ -1,7 +1,7 @@
 import test_tabs { BoundingBox, BrowserTab, css, open_tab, role }
 import ../driver {
-  enter_width, flagged, open_plan, open_two_passes, pass_lanes, pass_times, select_pass, set_clock,
-  totals, two_pass_times, width_warnings,
+  clear_plan, enter_width, flagged, open_plan, open_two_passes, pass_lanes, pass_times, select_pass,
+  set_clock, totals, two_pass_times, width_warnings,
 }
 import ../rules/helpers { at, busy_plan, down_and_back, pass_on, plan_of }
 import ../rules/pass { Pass }
@@ -50,7 +50,7 @@ test "deleting a pass brings the next one forward, and an empty plan offers the 
   tab = open_two_passes()
   tab.click("Delete pass 1")
   expect pass_times(tab) == ["7:00 AM – 7:12 AM · open 8:32 AM"]
-  tab.click("Clear")
+  clear_plan(tab)
   tab.click("Load the example day")
   expect pass_lanes(tab).size == 10
   for _ in 0..3 { tab.press("ctrl+z") }
@@ -74,8 +74,7 @@ test "Clear asks first, and Cancel, Escape or a reload changes nothing" {
 
 test "confirming Clear is one step for Undo" {
   tab = open_tab("/")
-  tab.click("Clear")
-  tab.click(css("dialog button", text: "Clear"))
+  clear_plan(tab)
   expect pass_lanes(tab) == []
   tab.click("Undo")
   expect pass_lanes(tab).size == 10 and totals(tab)[3] == "6:03 PM" and tab.is_disabled("Undo")

@@ -1,11 +1,13 @@
 // The plan that's being worked on, its history, and all that follows from it.
 import storage
 import extra/undo { History }
+import widgets/dialog
 import widgets/toasts
 import ../rules/day { Day }
 import ../rules/example { example_plan }
 import ../rules/plan { Plan }
 import ../rules/saved_plan { SavedPlan }
+import ../rules/sequence { Sequence }
 import ../rules/streets { traffic_feet }
 
 var history = History<Plan>.new()
@@ -13,9 +15,9 @@ var history = History<Plan>.new()
 // Earlier versions of the page saved the plan here.
 live older = storage.slot("plan", SavedPlan(example_plan()))
 
-// This area outlasts a browser's crash. Undo would erase another tab's work, so its change ends
-// this tab's history.
-live saved = storage.slot("plan", @older.value, area: :unsent, on.outside_change: @history.clear())
+// This area outlasts a browser's crash.
+live saved =
+  storage.slot("plan", @older.value, area: :unsent, on.outside_change: yield_to_other_tab())
 
 pub live plan = @saved.value.open()
 pub live day = Day(@plan)
@@ -46,6 +48,12 @@ task catch_up {
   }
 }
 
+// Undo would erase another tab's work, and so would a yes to a question about the old plan.
+fn yield_to_other_tab() {
+  @history.clear()
+  ask_to_clear.stop()
+}
+
 // If the plan on the screen is out of date, this shows the newest one and returns false. An edit
 // that was meant for the old plan is then dropped, since it could land on the wrong pass.
 fn confirm_current() -> Bool {
@@ -63,6 +71,16 @@ pub fn change(make_change: fn(edit Plan)) -> ignorable Bool {
   @history.change(edit next, make_change)
   @saved.set(SavedPlan(next))
   true
+}
+
+pub action ask_to_clear() {
+  skip if running
+
+  count = @plan.sequence.passes.size
+  question = if count == 1 { "Clear the only pass?" } else { "Clear all {count} passes?" }
+  if await dialog.confirm(question, accept: "Clear", is_destructive: true) {
+    change(next => next.sequence = Sequence())
+  }
 }
 
 pub fn undo() {

@@ -1,8 +1,8 @@
 import random
 import test_tabs { BrowserTab, css, role, wait }
 import ../driver {
-  click_map, enter, flagged, open_plan, pass_lanes, pass_times, point_at, save_plan, saved_plan,
-  select_pass, totals,
+  clear_plan, click_map, enter, flagged, open_plan, pass_lanes, pass_times, point_at, save_plan,
+  saved_plan, select_pass, totals,
 }
 import ../map/geometry { lane_center, panel_center }
 import ../rules/helpers { detour, pass_on, plan_of }
@@ -117,7 +117,7 @@ fn make(tab: BrowserTab, kind: Edit, plan: Plan, at: Size) {
       // Its report covers part of the map until it fades.
       wait(15s)
     }
-    :clear => tab.click("Clear")
+    :clear => clear_plan(tab)
     :load_example => tab.click("Load the example day")
   }
 }
@@ -261,6 +261,14 @@ test "no kind of edit overwrites a plan that the tab hasn't shown" {
     tab.reload()
     expect_no_overwrite(tab, () => make(tab, kind, shown, 0))
   }
+}
+
+test "another tab's change withdraws the question that Clear asked" {
+  tab = open_plan(example_plan())
+  tab.click("Clear")
+  expect tab.is_visible("Clear all 10 passes?")
+  save_plan(tab, other_tabs_plan())
+  expect tab.count(css("dialog")) == 0 and saved_plan(tab) == other_tabs_plan()
 }
 
 test "neither Undo nor Redo overwrites one, and the page says why nothing happened" {
