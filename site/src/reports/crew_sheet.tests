@@ -3,7 +3,8 @@ import ../driver {
   clear_plan, enter, lunch_hours, move_and_holds, open_plan, pass_times, paver_bars, select_pass,
 }
 import ../rules/helpers {
-  busy_plan, busy_plan_with_lunch, down_and_back, plan_of, trucks_shut_out, walled_off_court,
+  busy_plan, busy_plan_with_lunch, down_and_back, pass_on, plan_of, trucks_shut_out,
+  walled_off_court,
 }
 import ../rules/pass { Pass }
 import ../rules/plan { Plan }
@@ -144,6 +145,31 @@ test "the sheet, the setting and the timeline give the same lunch" {
   _ = lines(tab)
   hours = tab.texts(css(".lunch-line .clock")).join(" – ")
   expect bars == [hours] and lunch_hours(tab) == hours
+}
+
+const no_lunch = css(".crew-sheet p", text: "No lunch in this plan")
+
+test "the sheet says when the crew gets no lunch, above its lines, on screen and on paper" {
+  set_time_limit(120s)
+  passes = [pass_on(:mill, :left, 64, 0), pass_on(:mill, :right, 0, 64)]
+  var plan = Plan { ..plan_of(passes), delivery: 60, lunch_after: 5 }
+  plan.sequence.split(1, 32)
+  tab = open_plan(plan)
+  _ = lines(tab)
+  expect tab.texts(css(".pass-line > :nth-last-child(2)"))[1..] == ["1:20 PM", "3:25 PM"]
+  for is_printing in [true, false] {
+    tab.set_printing(is_printing)
+    expect tab.is_visible(no_lunch)
+    expect tab.bounding_box(no_lunch).y < tab.bounding_box(css(".crew-sheet table")).y
+  }
+
+  select_pass(tab, 2)
+  enter(tab, "Wait first, in minutes", 1)
+  expect not tab.is_visible(no_lunch)
+  expect lines(tab)[2] == "Lunch before pass 3, 30 min 1:20 PM 1:50 PM"
+  expect pass_times(tab)[2].starts_with("1:51 PM – 3:56 PM")
+  tab.type("Lunch", "None")
+  expect not tab.has_text(css(".crew-sheet"), "unch")
 }
 
 test "no column runs off the paper when the work runs for days" {
