@@ -1,7 +1,9 @@
 import test_tabs { BrowserTab, css, open_tab, role }
 import ../driver {
-  clear_plan, enter, lunch_hours, move_and_holds, open_plan, pass_times, paver_bars, select_pass,
+  clear_plan, enter, lunch_hours, move_and_holds, open_plan, pass_times, paver_bars, save_plan,
+  select_pass,
 }
+import ../rules/day { Day }
 import ../rules/helpers {
   busy_plan, busy_plan_with_lunch, down_and_back, pass_on, plan_of, trucks_shut_out,
   walled_off_court,
@@ -170,6 +172,27 @@ test "the sheet says when the crew gets no lunch, above its lines, on screen and
   expect pass_times(tab)[2].starts_with("1:51 PM – 3:56 PM")
   tab.type("Lunch", "None")
   expect not tab.has_text(css(".crew-sheet"), "unch")
+}
+
+// Each day is tried as it grows, from too short for lunch to long enough.
+test "with Lunch set the sheet has either its line or says that there's none, and with None neither" {
+  set_time_limit(180s)
+  full = busy_plan_with_lunch(each(1, 4, 19))
+  tab = open_plan(full)
+  _ = lines(tab)
+  var outcomes = Set<Bool>()
+  for count in 1..=full.sequence.passes.size {
+    plan = Plan { ..full, sequence: plan_of(full.sequence.passes[..count]).sequence }
+    has_lunch = Day(plan).lunch() is not none
+    outcomes.add(has_lunch)
+    save_plan(tab, plan)
+    expect tab.is_visible(css(".lunch-line")) == has_lunch and tab.is_visible(no_lunch) != has_lunch
+    save_plan(tab, Plan { ..plan, lunch_after: none })
+    expect not tab.has_text(css(".crew-sheet"), "unch")
+    expect not tab.name_of(css(".crew-sheet .lines")).contains("unch")
+  }
+
+  expect outcomes.size == 2
 }
 
 test "no column runs off the paper when the work runs for days" {
