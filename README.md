@@ -28,7 +28,8 @@ lunch at a cut, give the later part a wait of a minute.
   addresses cut off. A hold is a purple bar on the timeline, and the map shows where the paver stands.
   Selecting a pass traces the paver's route to it in yellow dots.
 - **Set Lunch,** beside the day's start, to None or to after 3, 4, 5 or 6 hours. Its hours show beside
-  it, as a bar on the timeline, and on the crew sheet.
+  it, as a bar on the timeline, and on the crew sheet. If it's set and none is taken, both the setting and
+  the crew sheet say "No lunch in this plan".
 - **Try another order** by dragging passes in the list, or reversing them. "Find a better order"
   tries 300 variations and keeps the best, which needn't be the best there is.
 - **Protect** the fire station all day and the school at dismissal. The example day breaks both.

@@ -5,6 +5,8 @@ import ./rules/schedule { pounds_per_ton }
 import ./rules/span { Span, minutes_per_day }
 import ./rules/streets { panel_feet }
 
+pub const no_lunch = "No lunch in this plan"
+
 fn twelve_hour(minute: Int) -> Int { (minute / 60 + 11) % 12 + 1 }
 
 fn meridiem(minute: Int) -> Str {

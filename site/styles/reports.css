@@ -36,7 +36,8 @@
 .crew-sheet .clock { min-width: 5.4em }
 .crew-sheet .unbroken { white-space: nowrap }
 .crew-sheet .hold-line { background: #f1e9fb; font-weight: bold }
-.crew-sheet .lunch-line { background: #e0f2f4 }
+.crew-sheet :is(.lunch-line, .no-lunch) { background: #e0f2f4 }
+.crew-sheet .no-lunch { padding: 3px 8px; font-weight: bold }
 
 @media screen { .crew-sheet table { min-width: 720px } }
 

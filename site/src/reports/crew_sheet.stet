@@ -22,6 +22,7 @@ pub view CrewSheet() {
         <header><h2>"Crew sheet"</h2><span>"Town of Millbrook · Public Works"</span></header>
         <Totals/>
         <Breaches/>
+        if desk.lacks_lunch { <p class="no-lunch">{wording.no_lunch}</p> }
         <Lines/>
       </article>
     }
@@ -49,7 +50,7 @@ view Breaches() {
 }
 
 view Lines() {
-  <div class="lines" role="region" aria-label="Passes, lunch, waits and holds" tabindex="0">
+  <div class="lines" role="region" aria-label="Passes and stops" tabindex="0">
     <table>
       <thead>
         <tr>

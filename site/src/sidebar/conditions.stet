@@ -1,4 +1,5 @@
 import ../state/desk
+import ../wording
 import ./fields { Measure, TimeSelect }
 import ./time { Time }
 
@@ -55,8 +56,8 @@ view Lunch() {
   <p id="lunch-hours" role="status">
     if desk.day.lunch() is some(lunch) {
       <Time minute={lunch.from}/> " – " <Time minute={lunch.to}/>
-    } else if desk.plan.lunch_after is not none {
-      "No lunch in this plan"
+    } else if desk.lacks_lunch {
+      {wording.no_lunch}
     }
   </p>
 }

@@ -22,6 +22,7 @@ live saved =
 pub live plan = @saved.value.open()
 pub live day = Day(@plan)
 pub live holds = @day.holds()
+pub live lacks_lunch = @plan.lunch_after is not none and @day.lunch() is none
 pub live is_unreadable = @saved.is_unreadable or (@saved.found is none and @older.is_unreadable)
 pub live can_undo = @history.can_undo()
 pub live can_redo = @history.can_redo()
