@@ -9,13 +9,6 @@ experimental, and it has only been tried in Chromium.
     stet test           # runs the tests
     stet prove          # proves the claims
 
-## A question for the owner
-
-**Should lunch be able to begin where a pass was split?** For now it can't. Lunch comes at the end of the
-first pass that ends once it's due, but splitting a pass must change no panel's times, and a lunch at the
-cut would delay every panel after it. The older rule is kept, and the mat is spared a cold joint. To have
-lunch at a cut, give the later part a wait of a minute.
-
 ## Using it
 
 - **Drag the clock** along the timeline, or play the day. Lanes turn from milled to hot to open, and
@@ -80,7 +73,8 @@ The brief leaves these open, so they're the owner's later rulings or this page's
   changes the setting.
 - Splitting a pass changes no panel's times, and no hold's or lunch's hours. A hold at the cut goes to the
   later part. For lunch, two passes count as one if a split could have made them: the second carries
-  straight on, at the same width and thickness, with no wait.
+  straight on, at the same width and thickness, with no wait. So lunch never begins at a split. To have
+  it there, give the later part a wait of a minute.
 - A paver that's yet to move stands at the end of the pass before, but the hold belongs to the pass that
   it's bound for. On the crew sheet, lines are in the order that they begin, so a hold in mid-pass comes
   below its pass, and "tons so far" includes the line's own pass.
@@ -199,7 +193,8 @@ three gaps:
 - That **the crew sheet, list, timeline and map give the same times.** All read them from the same runs.
   Tests compare the sheet with the list, the editor and the timeline on three generated plans, and
   check the map, where the held paver stands, the tons so far and Undo on days worked out by hand.
-  Lunch's hours are compared between the setting, the timeline and the sheet in the same ways.
+  Lunch's hours are compared between the setting, the timeline and the sheet in the same ways. That the
+  sheet says when there's no lunch is checked on three generated plans, as each grows a pass at a time.
 - That the hours as they're printed are when the map flags those addresses. A test reads both from the
   page, around a sample of the printed times, for the example and six generated plans.
 - That the editor takes the allowed widths and refuses others, and that each row's width warning, as
@@ -211,6 +206,8 @@ three gaps:
   window stands in for them, and real ones were tried by hand.
 - That the search mends the example day's protections and its hold. It's random, and did so from each of
   1,000 seeds that were tried once by hand.
+- That no plain key acts behind an open list, menu or Help, and that no one press on a control of the plan
+  sheet's screen loses more than one pass.
 - That no edit, Undo or Redo overwrites another tab's plan unseen. Two tabs that save within a few
   milliseconds of each other still can.
 - All else that the page draws, writes and saves, its other totals, and its gestures and fields. Print
