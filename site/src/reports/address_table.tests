@@ -26,8 +26,7 @@ test "typing a street's name in the filter or the Columns list leaves the plan a
   opener = each(css("button", text: "Street"), css("button", text: "Columns"))
   tab.click(opener)
   for letter in "wrenschoolhouse loop".chars {
-    // On the list's own button, a space would close it.
-    if letter != ' ' { tab.press("{letter}") }
+    tab.press(if letter == ' ' { "space" } else { "{letter}" })
   }
 
   tab.press("delete")
@@ -39,4 +38,15 @@ test "typing a street's name in the filter or the Columns list leaves the plan a
   tab.click("Plan sheet")
   expect tab.attribute("Lay", "aria-pressed") == "true" and tab.is_visible("Play the day")
   expect tab.texts(css(".readout .time")) == ["11:30 AM"]
+}
+
+test "Space still opens the filter and ticks a street, and Enter closes it" with test_tabs {
+  tab = open_tab("/")
+  tab.click("Addresses")
+  opener = css("button[aria-label^='Filter by Street']")
+  tab.press_in(opener, "space")
+  tab.press_in(css("input[aria-label='Wren Court']"), "space")
+  expect tab.count(css("tbody tr")) == 4 and tab.is_visible(css(".table-choices"))
+  tab.press_in(opener, "enter")
+  expect not tab.is_visible(css(".table-choices"))
 }
