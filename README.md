@@ -103,7 +103,8 @@ The brief leaves these open, so they're the owner's later rulings or this page's
   and the browser's Undo menu do nothing, and nor does Ctrl+Z in the phone number, the paving date or the
   address search.
 - While the Street filter, the Columns list or the Add menu is open, L, S, R, P and Delete do nothing to the
-  plan, the tool or the clock. Esc closes the list, and keeps the selected pass.
+  plan, the tool or the clock. Esc closes the list, and keeps the selected pass. A space doesn't close
+  the filter or Columns, since it may be part of a street's name.
 - A tab that has missed another tab's change drops the edit that finds this out, and says so.
 
 ## What's proved
