@@ -19,3 +19,4 @@ h1, h2, h3 { margin: 0; font-family: var(--lettering); font-weight: bold; letter
 .drawing .zoomable-buttons { inset: -44px 0 auto auto }
 
 dialog.help { width: min(960px, 94vw); max-width: none }
+dialog.confirm :is(h1, h2, h3) { letter-spacing: normal; text-transform: none }
