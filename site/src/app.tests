@@ -3,6 +3,7 @@ import test_tabs { css, open_blank_tab, open_tab, wait }
 import ./driver {
   clear_plan, click_map, open_plan, open_two_passes, pass_lanes, totals, width_warnings,
 }
+import ./labels
 import ./rules/helpers { pass_on, plan_of }
 import ./rules/network { panels }
 import ./rules/pass { Pass }
@@ -18,9 +19,9 @@ test "the sheet names every street" {
 
 test "the example's 276 panels all begin milled, and all end open" {
   tab = open_tab("/")
-  tab.type("Time of day", "419")
+  tab.type(labels.clock, "419")
   expect tab.count(css(".pavement .surface-milled")) == 276
-  tab.type("Time of day", "1020")
+  tab.type(labels.clock, "1020")
   tab.click("Play the day")
   wait(5s)
   expect tab.count(css(".pavement .surface-open")) == 276
@@ -44,7 +45,7 @@ test "the keys do what Help says, and leave a field its typing" {
   click_map(tab, 570, 162)
   tab.press("r")
   expect tab.has_text(css(".facts"), "2+00 to 0+00")
-  tab.press_in("Width, in feet", "delete")
+  tab.press_in(labels.width, "delete")
   expect pass_lanes(tab).size == 3
   tab.press_in("Close pass", "delete")
   expect pass_lanes(tab).size == 2
@@ -115,11 +116,11 @@ test "the plan and the notices' details outlast the loss of the browser's plain 
   tab = open_tab("/")
   tab.click("Delete pass 1")
   tab.click("Door notices")
-  tab.type("Phone for questions", "555-0142")
+  tab.type(labels.phone, "555-0142")
   for key in tab.stored_keys(:local) { tab.store(:local, key, none, is_heard: false) }
   tab.reload()
   tab.click("Door notices")
-  expect pass_lanes(tab).size == 9 and tab.value("Phone for questions") == "555-0142"
+  expect pass_lanes(tab).size == 9 and tab.value(labels.phone) == "555-0142"
 }
 
 test "what an earlier version saved still opens, and can be edited" {
@@ -130,7 +131,7 @@ test "what an earlier version saved still opens, and can be edited" {
   tab.visit("/")
   tab.click("Delete pass 2")
   tab.click("Door notices")
-  tab.type("Paving date", "2027-06-15")
+  tab.type(labels.paving_date, "2027-06-15")
   tab.press("enter")
   tab.reload()
   tab.click("Door notices")
@@ -169,10 +170,10 @@ test "a click on the next row isn't lost when it finishes an entry that ends the
   tab = open_tab("/")
   tab.store(:unsent, "plan", wide_plan)
   tab.click(css("#pass-0 .pass-number"))
-  tab.type("Width, in feet", "10")
+  tab.type(labels.width, "10")
   before = tab.bounding_boxes(css(".pass"))
   tab.click(css("#pass-1 .pass-number"))
-  expect tab.value("Width, in feet") == "12" and width_warnings(tab) == ["", ""]
+  expect tab.value(labels.width) == "12" and width_warnings(tab) == ["", ""]
   expect tab.bounding_boxes(css(".pass")) == before
 }
 

@@ -1,6 +1,7 @@
 // Steps and readings that the page tests share.
 import json
 import test_tabs { BoundingBox, BrowserTab, css, open_tab }
+import ./labels
 import ./rules/helpers { at, pass_on, plan_of }
 import ./rules/plan { Plan }
 import ./rules/saved_plan { SavedPlan }
@@ -36,7 +37,7 @@ pub const two_pass_times: List<Text> = [
 ]
 
 pub fn set_clock(tab: BrowserTab, hour: Int, minute: Int) {
-  tab.type("Time of day", "{at(hour, minute)}")
+  tab.type(labels.clock, "{at(hour, minute)}")
 }
 
 pub fn select_pass(tab: BrowserTab, at: Int) {
@@ -50,7 +51,7 @@ pub fn enter(tab: BrowserTab, label: Str, number: Int) {
 
 pub fn enter_width(tab: BrowserTab, at: Int, feet: Int) {
   select_pass(tab, at)
-  enter(tab, "Width, in feet", feet)
+  enter(tab, labels.width, feet)
 }
 
 pub fn clear_plan(tab: BrowserTab) {
@@ -113,8 +114,8 @@ fn times_of(tab: BrowserTab, box: BoundingBox) -> Text {
 }
 
 fn minute_at(tab: BrowserTab, x: F64) -> Int {
-  first = tab.attribute("Time of day", "min")?.to_int() else panic("the slider has no min")
-  last = tab.attribute("Time of day", "max")?.to_int() else panic("the slider has no max")
+  first = tab.attribute(labels.clock, "min")?.to_int() else panic("the slider has no min")
+  last = tab.attribute(labels.clock, "max")?.to_int() else panic("the slider has no max")
   tracks = tab.bounding_box(css(".tracks"))
   elapsed = (F64(last - first) * (x - tracks.x) / tracks.width).round()
   first + (elapsed.to_int() else panic("the tracks have no width"))

@@ -1,6 +1,7 @@
 // Days with holds and detours, as the list, the editor and the notices give them.
 import test_tabs { BrowserTab, css, open_tab }
 import ./driver { enter, move_and_holds, open_plan, pass_times, row_holds, select_pass, totals }
+import ./labels
 import ./rules/helpers { detour, down_and_back, plan_of, trucks_shut_out, walled_off_court }
 
 with test_tabs
@@ -38,7 +39,7 @@ test "a split at a hold gives it to the later part, and leaves the notices as th
   tab = open_plan(plan_of(down_and_back))
   before = notices(tab)
   select_pass(tab, 1)
-  tab.type("Split at station", "0+25")
+  tab.type(labels.split_station, "0+25")
   tab.click("Split pass")
   expect pass_times(tab)[1..]
     == ["7:25 AM – 7:26 AM · open 8:46 AM", "8:40 AM – 8:59 AM · open 10:19 AM"]
@@ -53,11 +54,11 @@ test "a wait shortens the paver's hold, and a longer one replaces it" {
   expect move_and_holds(tab, 1) == [move, "Held 7:22 AM – 8:29 AM: no way for the paver"]
   expect row_holds(tab) == ["", "Held 67 min"] and pass_times(tab)[1] == times
 
-  enter(tab, "Wait first, in minutes", 30)
+  enter(tab, labels.wait, 30)
   expect move_and_holds(tab, 1) == [move, "Held 7:52 AM – 8:29 AM: no way for the paver"]
   expect row_holds(tab) == ["", "Held 37 min"] and pass_times(tab)[1] == times
 
-  enter(tab, "Wait first, in minutes", 120)
+  enter(tab, labels.wait, 120)
   expect move_and_holds(tab, 1) == ["Move: 525 ft, 7 min with setup", "No holds"]
   expect row_holds(tab) == ["", ""] and pass_times(tab)[1] == "9:29 AM – 9:40 AM · open 11:00 AM"
 }

@@ -2,16 +2,12 @@
 import random
 import test_tabs { BrowserTab, css }
 import ./driver { enter, enter_width, open_plan, pass_lanes, saved_plan, select_pass, totals }
+import ./labels
 import ./rules/example { example_plan }
 import ./rules/helpers { down_and_back, plan_of }
 import ./rules/plan { Plan }
 
 with test_tabs
-
-const delivery = "Delivery, in tons an hour"
-const cooling = "Cooling, in minutes for each inch"
-const width = "Width, in feet"
-const phone = "Phone for questions"
 
 // Only a real browser has an Undo of its own, and measuring the page moves a test there.
 fn open_in_chromium(plan: Plan) -> BrowserTab {
@@ -24,18 +20,18 @@ fn click_title(tab: BrowserTab) { tab.click(css("h1")) }
 
 // Cooling, the number of passes, and when all is open.
 fn outline(tab: BrowserTab) -> (Text, Int, Text) {
-  (tab.value(cooling), pass_lanes(tab).size, totals(tab)[3])
+  (tab.value(labels.cooling), pass_lanes(tab).size, totals(tab)[3])
 }
 
 test "in a field with no entry, the keys undo and redo the plan's edits" {
   set_time_limit(120s)
   tab = open_in_chromium(example_plan())
-  enter(tab, cooling, 60)
+  enter(tab, labels.cooling, 60)
   tab.click("Delete pass 1")
-  tab.press_in(delivery, "ctrl+z")
+  tab.press_in(labels.delivery, "ctrl+z")
   click_title(tab)
   expect outline(tab) == ("60", 10, "8:01 PM")
-  tab.press_in(cooling, "ctrl+z")
+  tab.press_in(labels.cooling, "ctrl+z")
   expect outline(tab) == ("40", 10, "6:03 PM")
   for _ in 0..2 { tab.press("ctrl+shift+z") }
   expect outline(tab) == ("60", 9, "5:37 PM")
@@ -47,13 +43,13 @@ test "Ctrl+Z takes back a width that was just entered, and its tons" {
   enter_width(tab, 0, 15)
   expect totals(tab)[0] == "1,032.0 tons"
   tab.press("ctrl+z")
-  expect tab.value(width) == "13" and totals(tab)[0] == "1,004.4 tons"
+  expect tab.value(labels.width) == "13" and totals(tab)[0] == "1,004.4 tons"
 }
 
 test "an entry with a leading zero is undone once it's finished, and one with a bare point is dropped" {
   set_time_limit(120s)
   tab = open_in_chromium(example_plan())
-  tab.type(cooling, "060")
+  tab.type(labels.cooling, "060")
   for key in ["enter", "ctrl+z"] { tab.press(key) }
   expect outline(tab) == ("40", 10, "6:03 PM")
   tab.press("ctrl+shift+z")
@@ -65,7 +61,7 @@ test "Ctrl+Z drops an unfinished entry and nothing else, and Ctrl+Y doesn't brin
   set_time_limit(120s)
   tab = open_in_chromium(example_plan())
   tab.click("Delete pass 1")
-  tab.type(cooling, "60")
+  tab.type(labels.cooling, "60")
   tab.press("ctrl+z")
   expect outline(tab) == ("40", 9, "4:17 PM")
   click_title(tab)
@@ -77,8 +73,8 @@ test "Ctrl+Z drops an unfinished entry and nothing else, and Ctrl+Y doesn't brin
 test "Ctrl+Z drops a refused entry with its reason, and later entries still count" {
   set_time_limit(120s)
   tab = open_in_chromium(example_plan())
-  enter(tab, cooling, 60)
-  enter(tab, cooling, 999)
+  enter(tab, labels.cooling, 60)
+  enter(tab, labels.cooling, 999)
   expect tab.has_text(css("#notices"), "120")
   tab.press("ctrl+z")
   expect outline(tab) == ("60", 10, "8:01 PM") and tab.texts(css("#notices *")) == []
@@ -86,34 +82,34 @@ test "Ctrl+Z drops a refused entry with its reason, and later entries still coun
   // The last entry is the number that the field had before the dropped one.
   for key in ["7", "ctrl+z", "ctrl+z"] { tab.press(key) }
   expect outline(tab) == ("40", 10, "6:03 PM")
-  enter(tab, cooling, 60)
+  enter(tab, labels.cooling, 60)
   expect outline(tab) == ("60", 10, "8:01 PM")
 }
 
 test "Ctrl+Z in the phone number, the date or the search leaves the notices' hours alone" {
   set_time_limit(120s)
   tab = open_in_chromium(example_plan())
-  enter(tab, cooling, 60)
+  enter(tab, labels.cooling, 60)
   (screen, field, text) = each(
-    ("Door notices", phone, "555"),
-    ("Door notices", "Paving date", "2027-06-15"),
-    ("Addresses", "Search", "mill"),
+    ("Door notices", labels.phone, "555"),
+    ("Door notices", labels.paving_date, "2027-06-15"),
+    ("Addresses", labels.address_search, "mill"),
   )
   tab.click(screen)
   tab.type(field, text)
   for _ in 0..5 { tab.press("ctrl+z") }
   tab.click("Door notices")
   tab.click(css(".print-bar button"))
-  expect tab.value(cooling) == "60"
+  expect tab.value(labels.cooling) == "60"
   expect tab.texts(css(".door-notice dl div")).has("3 Mill Road 8:26 AM – 10:28 AM")
 }
 
 // The plan's number fields. Each takes `least` and the next two numbers, and refuses 999.
-table Field | label: Str                          | least: Int {
-  delivery  | "Delivery, in tons an hour"         | 179
-  cooling   | "Cooling, in minutes for each inch" | 39
-  width     | "Width, in feet"                    | 10
-  wait      | "Wait first, in minutes"            | 0
+table Field | label: Str      | least: Int {
+  delivery  | labels.delivery | 179
+  cooling   | labels.cooling  | 39
+  width     | labels.width    | 10
+  wait      | labels.wait     | 0
 }
 
 fn Field.value_in(self, plan: Plan) -> Int {
@@ -196,7 +192,7 @@ fn Model.take_step(edit self, tab: BrowserTab, step: Step, edit dice: random.Rng
       @finish_entry()
     }
     :type_phone => {
-      tab.type(phone, "555")
+      tab.type(labels.phone, "555")
       @move_to(:in_phone)
     }
     :reverse => {

@@ -1,5 +1,6 @@
 import test_tabs { BrowserTab, css, open_tab }
 import ../driver { bar_times, click_map, flagged, open_plan, select_pass, set_clock }
+import ../labels
 import ../rules/helpers { busy_plan, pass_on, plan_of }
 
 with test_tabs
@@ -77,7 +78,7 @@ test "a way out covers no number or arrowhead, and no pass's line covers it" {
   set_time_limit(120s)
   plan = busy_plan(each(1, 2))
   tab = open_plan(plan)
-  tab.type("Time of day", "{plan.start - 1}")
+  tab.type(labels.clock, "{plan.start - 1}")
   select_pass(tab, 0)
   click_map(tab, 262, 103)
   count = plan.sequence.passes.size

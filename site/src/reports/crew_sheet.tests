@@ -3,6 +3,7 @@ import ../driver {
   clear_plan, enter, lunch_hours, move_and_holds, open_plan, pass_times, paver_bars, save_plan,
   select_pass,
 }
+import ../labels
 import ../rules/day { Day }
 import ../rules/helpers {
   busy_plan, busy_plan_with_lunch, down_and_back, pass_on, plan_of, trucks_shut_out,
@@ -126,9 +127,9 @@ test "the sheet prints by itself, and the example's fits one Letter page" {
 test "lunch has a line above the next pass's wait, and the sheet still fits one Letter page" {
   set_time_limit(120s)
   tab = open_tab("/")
-  tab.type("Lunch", "After 5 hours")
+  tab.type(labels.lunch, "After 5 hours")
   select_pass(tab, 6)
-  enter(tab, "Wait first, in minutes", 20)
+  enter(tab, labels.wait, 20)
   listed = lines(tab)
   expect listed.size == 12 and figures(tab)[3] == "0 min"
   expect listed[6..9] == [
@@ -166,11 +167,11 @@ test "the sheet says when the crew gets no lunch, above its lines, on screen and
   }
 
   select_pass(tab, 2)
-  enter(tab, "Wait first, in minutes", 1)
+  enter(tab, labels.wait, 1)
   expect not tab.is_visible(no_lunch)
   expect lines(tab)[2] == "Lunch before pass 3, 30 min 1:20 PM 1:50 PM"
   expect pass_times(tab)[2].starts_with("1:51 PM – 3:56 PM")
-  tab.type("Lunch", "None")
+  tab.type(labels.lunch, "None")
   expect not tab.has_text(css(".crew-sheet"), "unch")
 }
 

@@ -1,5 +1,6 @@
 import test_tabs { BrowserTab, css, open_tab }
 import ../driver { clear_plan, flagged, open_plan, open_two_passes }
+import ../labels
 import ../rules/helpers { busy_plan, pass_on, plan_of }
 import ../rules/pass { Pass }
 import ../rules/span { Span }
@@ -41,8 +42,8 @@ test "an address that's cut off twice is told both times, and the notices follow
 test "the date and the phone number go on the notice, and are remembered" {
   tab = open_two_passes()
   tab.click("Door notices")
-  tab.type("Paving date", "2027-06-15")
-  tab.type("Phone for questions", "555-0142")
+  tab.type(labels.paving_date, "2027-06-15")
+  tab.type(labels.phone, "555-0142")
   tab.reload()
   tab.click("Door notices")
   expect tab.texts(css(".door-notice b")) == ["Tuesday, June 15, 2027", "555-0142"]
@@ -106,14 +107,14 @@ fn compare_notices_with_map(tab: BrowserTab, most: Int) {
   tab.click("Plan sheet")
 
   changes = Set.of(printed.flat_map(it => it.spans.flat_map(span => [span.from, span.to]))).keys()
-  var minutes = ["min", "max"].filter_map(end => tab.attribute("Time of day", end)?.to_int())
+  var minutes = ["min", "max"].filter_map(end => tab.attribute(labels.clock, end)?.to_int())
   for at in 0..min(most, changes.size) {
     change = changes[at * changes.size / min(most, changes.size)]
     minutes.extend([max(change - 1, 0), change])
   }
 
   for minute in minutes {
-    tab.type("Time of day", "{minute}")
+    tab.type(labels.clock, "{minute}")
     expect tab.texts(css(".readout .time")).map(shown => read_time(shown)) == [minute]
     warned = printed.filter(it => it.spans.any(span => span.from <= minute < span.to))
     expect flagged(tab) == warned.map(it => it.label)

@@ -3,6 +3,7 @@ import ../driver {
   click_map, enter_width, move_and_holds, open_plan, open_two_passes, pass_times, tap_map, totals,
   two_pass_times,
 }
+import ../labels
 import ../rules/helpers { pass_on, plan_of }
 
 with test_tabs
@@ -10,9 +11,9 @@ with test_tabs
 test "a pass's width, thickness and wait change its own times and the later ones" {
   tab = open_two_passes()
   tab.click(css(".pass-number", text: "1"))
-  tab.type("Width, in feet", "14")
-  tab.type("Thickness", "3 in")
-  tab.type("Wait first, in minutes", "10")
+  tab.type(labels.width, "14")
+  tab.type(labels.thickness, "3 in")
+  tab.type(labels.wait, "10")
   tab.press("enter")
   expect tab.texts(css(".facts")) == ["0+00 to 5+00 · 500 ft · 126.0 tons"]
   expect pass_times(tab) == ["7:10 AM – 7:52 AM · open 9:52 AM", "7:58 AM – 8:10 AM · open 9:30 AM"]
@@ -25,9 +26,9 @@ test "a pass's width, thickness and wait change its own times and the later ones
 test "the fields change the selected pass, and leave an earlier one alone" {
   tab = open_two_passes()
   tab.click(css(".pass-number", text: "2"))
-  tab.type("Width, in feet", "14")
-  tab.type("Thickness", "3 in")
-  tab.type("Wait first, in minutes", "10")
+  tab.type(labels.width, "14")
+  tab.type(labels.thickness, "3 in")
+  tab.type(labels.wait, "10")
   tab.press("enter")
   expect pass_times(tab) == [two_pass_times[0], "7:40 AM – 8:01 AM · open 10:01 AM"]
 }
@@ -36,7 +37,7 @@ test "splitting leaves the tonnage and the day's times as they were" {
   tab = open_two_passes()
   before = totals(tab)
   tab.click(css(".pass-number", text: "2"))
-  tab.type("Split at station", "2+25")
+  tab.type(labels.split_station, "2+25")
   tab.click("Split pass")
   expect tab.texts(css(".facts")) == ["2+50 to 2+25 · 25 ft · 3.6 tons"]
   expect move_and_holds(tab, 1) == ["Move: 275 ft, 6 min with setup", "No holds"]
@@ -47,15 +48,15 @@ test "splitting leaves the tonnage and the day's times as they were" {
 test "a width that's left unfinished goes to its own pass, and not to the next one chosen" {
   tab = open_two_passes()
   tab.click(css(".pass-number", text: "1"))
-  tab.type("Width, in feet", "8")
+  tab.type(labels.width, "8")
   tab.click(css(".pass-number", text: "2"))
-  expect tab.value("Width, in feet") == "12" and totals(tab)[0] == "84.0 tons"
+  expect tab.value(labels.width) == "12" and totals(tab)[0] == "84.0 tons"
 }
 
 test "a wait that's just been typed is kept when a finger lays the next pass" {
   tab = open_two_passes()
   tab.click(css(".pass-number", text: "1"))
-  tab.type("Wait first, in minutes", "30")
+  tab.type(labels.wait, "30")
   tap_map(tab, 860, 187)
   expect pass_times(tab).size == 3 and pass_times(tab)[0] == "7:30 AM – 7:54 AM · open 9:14 AM"
 }
@@ -65,7 +66,7 @@ type Gesture = select | lay | split
 test "whatever is done next on the map, an unfinished entry goes to its own pass" {
   set_time_limit(180s)
   tab = open_two_passes()
-  (gesture, label) = (each(Gesture.all), each("Width, in feet", "Wait first, in minutes"))
+  (gesture, label) = (each(Gesture.all), each(labels.width, labels.wait))
   if gesture == :split { tab.click("Split") }
   tab.click(css(".pass-number", text: "1"))
   tab.type(label, "9")
@@ -93,7 +94,7 @@ test "a mat that would leave no room to drive past is refused, and the widest th
   for feet in [16, 13] {
     enter_width(tab, 0, feet)
     expect totals(tab)[0] == "59.4 tons" and tab.is_disabled("Undo")
-    expect tab.value("Width, in feet") == "11"
+    expect tab.value(labels.width) == "11"
   }
 
   enter_width(tab, 0, 12)
@@ -115,7 +116,7 @@ test "each street takes the widths that its editor gives, and says why it refuse
     enter_width(tab, 0, allowed)
     saved = tab.stored(:unsent, "plan")
     enter_width(tab, 0, refused)
-    expect tab.has_text(css(".toast"), reason) and tab.value("Width, in feet") == "{allowed}"
+    expect tab.has_text(css(".toast"), reason) and tab.value(labels.width) == "{allowed}"
     expect tab.stored(:unsent, "plan") == saved
   }
 

@@ -3,6 +3,7 @@ import ../driver {
   clear_plan, enter_width, flagged, open_plan, open_two_passes, pass_lanes, pass_times, select_pass,
   set_clock, totals, two_pass_times, width_warnings,
 }
+import ../labels
 import ../rules/helpers { at, busy_plan, down_and_back, pass_on, plan_of }
 import ../rules/pass { Pass }
 import ../rules/plan { Plan }
@@ -137,7 +138,7 @@ test "mats that overlap both warn until they fit, and the notices don't mention 
 test "a pass can warn of both faults, in its row and its editor, in any order or direction" {
   tab = open_plan(plan_of([pass_on(:heron, :left, 18, 0), pass_on(:heron, :right, 18, 0)]))
   select_pass(tab, 1)
-  tab.type("Split at station", "2+25")
+  tab.type(labels.split_station, "2+25")
   tab.click("Split pass")
   enter_width(tab, 2, 8)
   enter_width(tab, 0, 12)
@@ -195,7 +196,7 @@ fn expect_room_to_reorder(tab: BrowserTab, selected: Int) {
   (top, bottom) = (max(list.y, sidebar.y), min(list.y + list.height, 640.0))
   expect tab.bounding_boxes(css(".pass")).count(row => is_between(row, top, bottom)) >= 5
   expect is_between(tab.bounding_box(css(".pass.selected")), top, bottom)
-  for field in ["Width, in feet", "Thickness", "Wait first, in minutes"] {
+  for field in [labels.width, labels.thickness, labels.wait] {
     expect is_between(tab.bounding_box(field), sidebar.y, 640.0)
   }
 }

@@ -1,5 +1,6 @@
 import test_tabs { BrowserTab, css }
 import ../driver { bar_times, flagged, open_plan, set_clock }
+import ../labels
 import ../rules/example { example_plan }
 import ../rules/helpers { at, pass_on, plan_of }
 import ../rules/pass { Pass }
@@ -24,7 +25,7 @@ test "the fire station is flagged while both driveways are hot, and a wait mends
 
   tab.click(css(".pass-number", text: "2"))
   for (wait, verdict) in [("73", "Cut off 8:21 AM – 8:22 AM"), ("74", "Open all day")] {
-    tab.type("Wait first, in minutes", wait)
+    tab.type(labels.wait, wait)
     tab.press("enter")
     expect verdicts(tab)[0] == verdict
   }
@@ -34,10 +35,10 @@ test "the fire station is flagged while both driveways are hot, and a wait mends
 test "the school only counts as cut off during dismissal, and only while it's protected" {
   tab = open_plan(Plan { ..plan_of([pass_on(:schoolhouse, :left, 18, 27)]), start: at(13, 0) })
   expect verdicts(tab) == ["Open all day", "Open for dismissal, 2:30 PM – 3:15 PM"]
-  tab.type("Dismissal begins", "2:15 PM")
+  tab.type(labels.dismissal_begins, "2:15 PM")
   expect verdicts(tab)[1] == "Cut off 2:15 PM – 2:22 PM"
-  tab.type("Dismissal begins", "2:00 PM")
-  tab.type("Dismissal lasts", "15 min")
+  tab.type(labels.dismissal_begins, "2:00 PM")
+  tab.type(labels.dismissal_lasts, "15 min")
   expect verdicts(tab)[1] == "Cut off 2:00 PM – 2:15 PM"
 
   expect bar_times(tab, "School", ".protected") == "2:00 PM – 2:15 PM"

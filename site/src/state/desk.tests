@@ -4,6 +4,7 @@ import ../driver {
   clear_plan, click_map, enter, flagged, open_plan, pass_lanes, pass_times, point_at, save_plan,
   saved_plan, select_pass, totals,
 }
+import ../labels
 import ../map/geometry { lane_center, panel_center }
 import ../rules/helpers { detour, pass_on, plan_of }
 import ../wording
@@ -38,12 +39,12 @@ type Edit =
   | load_example
 
 const settings: List<Text> = [
-  "Start",
-  "Lunch",
-  "Delivery, in tons an hour",
-  "Cooling, in minutes for each inch",
-  "Dismissal begins",
-  "Dismissal lasts",
+  labels.start,
+  labels.lunch,
+  labels.delivery,
+  labels.cooling,
+  labels.dismissal_begins,
+  labels.dismissal_lasts,
 ]
 
 // The plan that's saved, and what the page shows of it.
@@ -100,17 +101,17 @@ fn make(tab: BrowserTab, kind: Edit, plan: Plan, at: Size) {
     :reverse_by_key => tab.press_in("Close pass", "r")
     :delete => tab.click("Delete pass {at + 1}")
     :delete_by_key => tab.press_in("Close pass", "delete")
-    :width => enter(tab, "Width, in feet", 8 + (passes[at].width + 1) % 8)
-    :thickness => tab.type("Thickness", wording.inches(passes[at].thickness + 3))
-    :wait => enter(tab, "Wait first, in minutes", passes[at].wait + 25)
-    :start => tab.type("Start", wording.time(plan.start + 45))
-    :lunch => tab.type("Lunch", "After 3 hours")
-    :delivery => enter(tab, "Delivery, in tons an hour", plan.delivery + 35)
-    :cooling => enter(tab, "Cooling, in minutes for each inch", plan.cooling + 15)
+    :width => enter(tab, labels.width, 8 + (passes[at].width + 1) % 8)
+    :thickness => tab.type(labels.thickness, wording.inches(passes[at].thickness + 3))
+    :wait => enter(tab, labels.wait, passes[at].wait + 25)
+    :start => tab.type(labels.start, wording.time(plan.start + 45))
+    :lunch => tab.type(labels.lunch, "After 3 hours")
+    :delivery => enter(tab, labels.delivery, plan.delivery + 35)
+    :cooling => enter(tab, labels.cooling, plan.cooling + 15)
     :protect_fire_station => tab.click("Protect the fire station all day")
     :protect_school => tab.click("Protect the school")
-    :dismissal => tab.type("Dismissal begins", wording.time(plan.dismissal - 90))
-    :dismissal_minutes => tab.type("Dismissal lasts", "{plan.dismissal_minutes - 15} min")
+    :dismissal => tab.type(labels.dismissal_begins, wording.time(plan.dismissal - 90))
+    :dismissal_minutes => tab.type(labels.dismissal_lasts, "{plan.dismissal_minutes - 15} min")
     :search => {
       tab.click("Find a better order")
 
@@ -133,7 +134,7 @@ fn Trail.compare(self, tab: BrowserTab) {
   // The selection isn't part of the history, but its fields have to follow the plan.
   if tab.texts(css(".pass.selected .pass-number")).first()?.to_int() is some(number) {
     pass = @readings[@at].plan.sequence.passes[number - 1]
-    expect ["Width, in feet", "Thickness", "Wait first, in minutes"].map(label => tab.value(label))
+    expect [labels.width, labels.thickness, labels.wait].map(label => tab.value(label))
       == ["{pass.width}", "{pass.thickness}", "{pass.wait}"]
   }
 }

@@ -1,5 +1,6 @@
 import test_tabs { BrowserTab, css, wait }
 import ../driver { open_plan, open_two_passes, paver_bars, set_clock }
+import ../labels
 import ../rules/helpers { down_and_back, heron_then_wren, plan_of, walled_off_court }
 import ../rules/pass { Pass }
 import ../rules/plan { Plan }
@@ -39,10 +40,10 @@ test "setting the clock stops the play, and playing from the end starts over" {
 
 test "the slider keeps up with the clock when the day's hours move" {
   tab = open_two_passes()
-  tab.type("Start", "8:00 PM")
-  expect tab.value("Time of day") == "{19 * 60}"
+  tab.type(labels.start, "8:00 PM")
+  expect tab.value(labels.clock) == "{19 * 60}"
   tab.click("Undo")
-  expect shown_time(tab) == "11:30 AM" and tab.value("Time of day") == "690"
+  expect shown_time(tab) == "11:30 AM" and tab.value(labels.clock) == "690"
 }
 
 test "a hold in mid-pass breaks the pass's bar, and Undo brings both back" {
@@ -64,7 +65,7 @@ test "neither the wait before a hold nor the move after it is marked as held" {
 
 test "lunch has a bar of its own, apart from the hold that follows it" {
   tab = open_plan(plan_of([Pass { ..walled_off_court[0], wait: 180 }, walled_off_court[1]]))
-  tab.type("Lunch", "After 3 hours")
+  tab.type(labels.lunch, "After 3 hours")
   expect paver_bars(tab, ".lunch") == ["10:22 AM – 10:52 AM"] and tab.is_visible(css(".lunch svg"))
   expect paver_bars(tab, ".hold") == ["10:52 AM – 11:29 AM"]
   tab.click("Undo")
