@@ -1,7 +1,8 @@
 import json
 import test_tabs { css, open_blank_tab, open_tab, wait }
 import ./driver {
-  clear_plan, click_map, open_plan, open_two_passes, pass_lanes, totals, width_warnings,
+  clear_plan, click_map, go_to, open_plan, open_two_passes, pass_lanes, select_pass, totals,
+  width_warnings,
 }
 import ./labels
 import ./rules/helpers { pass_on, plan_of }
@@ -56,7 +57,7 @@ test "the keys do what Help says, and leave a field its typing" {
 
 test "the keys reverse and delete the selected pass, and not the first" {
   tab = open_two_passes()
-  tab.click(css(".pass-number", text: "2"))
+  select_pass(tab, 1)
   tab.press("r")
   expect tab.has_text(css(".facts"), "0+00 to 2+50")
   tab.press("delete")
@@ -94,9 +95,9 @@ test "the largest and slowest plan that can be drawn still opens" {
 
   // There are 128 panels of 9.6 tons, 200 of 8.4 and 106 of 7.2.
   expect totals(tab)[0] == "3,672.0 tons"
-  tab.click("Door notices")
+  go_to(tab, :notices)
   expect tab.is_visible("Print 8 notices")
-  tab.click("Crew sheet")
+  go_to(tab, :crew)
   expect tab.count(css(".pass-line")) == panels.size
 }
 
@@ -115,11 +116,11 @@ test "a saved plan that can't be read gives way to the example, and the page say
 test "the plan and the notices' details outlast the loss of the browser's plain storage" {
   tab = open_tab("/")
   tab.click("Delete pass 1")
-  tab.click("Door notices")
+  go_to(tab, :notices)
   tab.type(labels.phone, "555-0142")
   for key in tab.stored_keys(:local) { tab.store(:local, key, none, is_heard: false) }
   tab.reload()
-  tab.click("Door notices")
+  go_to(tab, :notices)
   expect pass_lanes(tab).size == 9 and tab.value(labels.phone) == "555-0142"
 }
 
@@ -130,11 +131,11 @@ test "what an earlier version saved still opens, and can be edited" {
   tab.store(:local, "notice-details", `{"phone":"555-0142"}`)
   tab.visit("/")
   tab.click("Delete pass 2")
-  tab.click("Door notices")
+  go_to(tab, :notices)
   tab.type(labels.paving_date, "2027-06-15")
   tab.press("enter")
   tab.reload()
-  tab.click("Door notices")
+  go_to(tab, :notices)
   expect pass_lanes(tab) == ["Birch Street, east lane"]
   expect tab.texts(css(".door-notice b")) == ["Tuesday, June 15, 2027", "555-0142"]
 }
@@ -169,10 +170,10 @@ test "a saved plan's mats are narrowed to leave room for traffic, and the page s
 test "a click on the next row isn't lost when it finishes an entry that ends the warnings" {
   tab = open_tab("/")
   tab.store(:unsent, "plan", wide_plan)
-  tab.click(css("#pass-0 .pass-number"))
+  select_pass(tab, 0)
   tab.type(labels.width, "10")
   before = tab.bounding_boxes(css(".pass"))
-  tab.click(css("#pass-1 .pass-number"))
+  select_pass(tab, 1)
   expect tab.value(labels.width) == "12" and width_warnings(tab) == ["", ""]
   expect tab.bounding_boxes(css(".pass")) == before
 }

@@ -1,11 +1,12 @@
 // Steps and readings that the page tests share.
 import json
-import test_tabs { BoundingBox, BrowserTab, css, open_tab }
+import test_tabs { BoundingBox, BrowserTab, css, open_tab, role, wait }
 import ./labels
 import ./rules/helpers { at, pass_on, plan_of }
 import ./rules/plan { Plan }
 import ./rules/saved_plan { SavedPlan }
 import ./rules/span { Span }
+import ./state/navigation { Screen }
 import ./wording
 
 // Saves it as another tab would. A tab that the browser has frozen doesn't hear of that.
@@ -36,10 +37,13 @@ pub const two_pass_times: List<Text> = [
   "7:30 AM – 7:42 AM · open 9:02 AM",
 ]
 
+pub fn go_to(tab: BrowserTab, screen: Screen) { tab.click(role(:tab, screen.title)) }
+
 pub fn set_clock(tab: BrowserTab, hour: Int, minute: Int) {
   tab.type(labels.clock, "{at(hour, minute)}")
 }
 
+// `at` counts from 0, so it's one less than the number on the page.
 pub fn select_pass(tab: BrowserTab, at: Int) {
   if tab.count(css("#pass-{at}.selected")) == 0 { tab.click(css("#pass-{at} .pass-number")) }
 }
@@ -52,6 +56,24 @@ pub fn enter(tab: BrowserTab, label: Str, number: Int) {
 pub fn enter_width(tab: BrowserTab, at: Int, feet: Int) {
   select_pass(tab, at)
   enter(tab, labels.width, feet)
+}
+
+pub fn enter_wait(tab: BrowserTab, at: Int, minutes: Int) {
+  select_pass(tab, at)
+  enter(tab, labels.wait, minutes)
+}
+
+pub fn split_pass(tab: BrowserTab, at: Int, station: Str) {
+  select_pass(tab, at)
+  tab.type(labels.split_station, station)
+  tab.click("Split pass")
+}
+
+pub fn begin_search(tab: BrowserTab) { tab.click("Find a better order") }
+
+pub fn search(tab: BrowserTab) {
+  begin_search(tab)
+  wait(2s)
 }
 
 pub fn clear_plan(tab: BrowserTab) {
@@ -80,6 +102,15 @@ pub fn move_and_holds(tab: BrowserTab, at: Int) -> List<Text> {
 
 // What the Lunch setting says beside it.
 pub fn lunch_hours(tab: BrowserTab) -> Text { tab.texts(css("#lunch-hours")).join("") }
+
+// What's said of each place that's protected, with the fire station first.
+pub fn verdicts(tab: BrowserTab) -> List<Text> { tab.texts(css(".protections .verdict p")) }
+
+// Each address on the door notices, with its hours.
+pub fn notice_lines(tab: BrowserTab) -> List<Text> { tab.texts(css(".door-notice dl div")) }
+
+// The hours at the head of each door notice.
+pub fn street_hours(tab: BrowserTab) -> List<Text> { tab.texts(css(".street-hours li")) }
 
 pub fn flagged(tab: BrowserTab) -> List<Text> { tab.texts(css(".address.cut-off text")) }
 

@@ -1,5 +1,5 @@
-import test_tabs { BrowserTab, css, role }
-import ./driver { open_two_passes, select_pass }
+import test_tabs { BrowserTab, css }
+import ./driver { go_to, open_two_passes, select_pass }
 
 with test_tabs
 
@@ -24,7 +24,7 @@ test "while anything is open over the page, no plain key acts behind it, and Esc
   select_pass(tab, 1)
   before = tab.screen()
   for command in commands.filter(it => it.id != :cancel and not it.keys.starts_with("mod+")) {
-    tab.click("Addresses")
+    go_to(tab, :addresses)
     tab.click(css("button", text: popup.opener))
 
     // The table's lists stay open when the cursor leaves them.
@@ -33,7 +33,7 @@ test "while anything is open over the page, no plain key acts behind it, and Esc
     expect popup.is_open(tab)
     tab.press("escape")
     expect not popup.is_open(tab)
-    tab.click(role(:tab, "Plan sheet"))
+    go_to(tab, :sheet)
     expect tab.screen() == before
   }
 }

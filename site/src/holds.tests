@@ -1,16 +1,19 @@
 // Days with holds and detours, as the list, the editor and the notices give them.
 import test_tabs { BrowserTab, css, open_tab }
-import ./driver { enter, move_and_holds, open_plan, pass_times, row_holds, select_pass, totals }
+import ./driver {
+  enter, go_to, move_and_holds, notice_lines, open_plan, pass_times, row_holds, split_pass,
+  street_hours, totals, verdicts,
+}
 import ./labels
 import ./rules/helpers { detour, down_and_back, plan_of, trucks_shut_out, walled_off_court }
 
 with test_tabs
 
-fn notices(tab: BrowserTab) -> List<Text> {
-  tab.click("Door notices")
-  lines = tab.texts(css(".street-hours li, .door-notice dl div"))
-  tab.click("Plan sheet")
-  lines
+fn all_notice_hours(tab: BrowserTab) -> List<Text> {
+  go_to(tab, :notices)
+  hours = street_hours(tab) + notice_lines(tab)
+  go_to(tab, :sheet)
+  hours
 }
 
 const truck_hold = "Held 7:26 AM – 8:40 AM: no way for the trucks"
@@ -21,7 +24,7 @@ fn expect_hold_in_mid_pass(tab: BrowserTab) {
   expect move_and_holds(tab, 1) == ["Move: 25 ft, 5 min with setup", truck_hold]
   expect tab.has_text(css(".impact"), "The crew is held for 1 h 14 min.")
   expect tab.texts(css(".readout .count + p")) == ["Held 1 h 14 min in all"]
-  expect notices(tab).has("8 Heron Way 7:25 AM – 8:40 AM 8:43 AM – 10:04 AM")
+  expect all_notice_hours(tab).has("8 Heron Way 7:25 AM – 8:40 AM 8:43 AM – 10:04 AM")
 }
 
 test "reversing a pass ends its hold, and Undo brings that back" {
@@ -37,15 +40,13 @@ test "reversing a pass ends its hold, and Undo brings that back" {
 
 test "a split at a hold gives it to the later part, and leaves the notices as they were" {
   tab = open_plan(plan_of(down_and_back))
-  before = notices(tab)
-  select_pass(tab, 1)
-  tab.type(labels.split_station, "0+25")
-  tab.click("Split pass")
+  before = all_notice_hours(tab)
+  split_pass(tab, 1, "0+25")
   expect pass_times(tab)[1..]
     == ["7:25 AM – 7:26 AM · open 8:46 AM", "8:40 AM – 8:59 AM · open 10:19 AM"]
   expect row_holds(tab) == ["", "", "Held 74 min"]
   expect move_and_holds(tab, 2) == ["No move", truck_hold]
-  expect notices(tab) == before and totals(tab)[0] == "118.8 tons"
+  expect all_notice_hours(tab) == before and totals(tab)[0] == "118.8 tons"
 }
 
 test "a wait shortens the paver's hold, and a longer one replaces it" {
@@ -84,6 +85,5 @@ test "the example has a long detour and one hold, and its warnings follow the ne
   expect move_and_holds(tab, 6)[1..] == ["Held 12:18 PM – 12:24 PM: no way for the paver"]
   expect tab.texts(css(".impact"))
     == ["This order cuts off 53 addresses, for 94 h 3 min in all. The crew is held for 6 min."]
-  expect tab.texts(css(".protections .verdict p"))
-    == ["Cut off 8:52 AM – 9:13 AM", "Cut off 2:53 PM – 3:15 PM"]
+  expect verdicts(tab) == ["Cut off 8:52 AM – 9:13 AM", "Cut off 2:53 PM – 3:15 PM"]
 }

@@ -1,8 +1,8 @@
 // Days with lunch, as the setting, the list, the editor and the notices give them.
-import test_tabs { BrowserTab, css, open_tab, wait }
+import test_tabs { BrowserTab, open_tab }
 import ./driver {
-  enter, lunch_hours, move_and_holds, open_plan, pass_lanes, pass_times, row_holds, select_pass,
-  totals,
+  enter_wait, go_to, lunch_hours, move_and_holds, notice_lines, open_plan, pass_lanes, pass_times,
+  row_holds, search, totals,
 }
 import ./labels
 import ./rules/helpers { heron_then_wren, plan_of, walled_off_court }
@@ -23,10 +23,9 @@ fn expect_lunch_after_pass_six(tab: BrowserTab) {
     == ["10:48 AM – 12:18 PM · open 1:38 PM", "1:03 PM – 2:25 PM · open 3:45 PM"]
   expect totals(tab)[2..] == ["5:07 PM", "6:27 PM"]
   expect tab.is_visible("Open for dismissal, 2:30 PM – 3:15 PM")
-  tab.click("Door notices")
-  expect tab.texts(css(".door-notice dl div"))
-    .has("11 Schoolhouse Loop 11:58 AM – 12:24 PM 2:39 PM – 4:01 PM")
-  tab.click("Plan sheet")
+  go_to(tab, :notices)
+  expect notice_lines(tab).has("11 Schoolhouse Loop 11:58 AM – 12:24 PM 2:39 PM – 4:01 PM")
+  go_to(tab, :sheet)
 }
 
 test "lunch replaces the example's hold and frees the school, and a reload keeps that" {
@@ -65,8 +64,7 @@ test "a pass that ends a minute too soon leaves no lunch, and the page says so" 
   expect lunch_hours(tab) == "10:00 AM – 10:30 AM"
   expect pass_times(tab)
     == ["9:40 AM – 10:00 AM · open 11:20 AM", "10:41 AM – 10:52 AM · open 12:12 PM"]
-  select_pass(tab, 0)
-  enter(tab, labels.wait, 159)
+  enter_wait(tab, 0, 159)
   expect lunch_hours(tab) == "No lunch in this plan"
   expect pass_times(tab)
     == ["9:39 AM – 9:59 AM · open 11:19 AM", "10:10 AM – 10:21 AM · open 11:41 AM"]
@@ -92,8 +90,7 @@ test "the search keeps the setting, and lunch follows the first pass to end from
   set_time_limit(180s)
   tab = example_with_lunch(5)
   before = pass_lanes(tab)
-  tab.click("Find a better order")
-  wait(2s)
+  search(tab)
   expect pass_lanes(tab) != before and tab.value(labels.lunch) == "5"
   ends = pass_times(tab).map(times => "{times.split_text(" – ").list()[1].cut_text(" · ").0}")
   first = ends.first_where(end => end.ends_with("PM")) else panic("no pass ends after noon")

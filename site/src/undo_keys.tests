@@ -1,7 +1,9 @@
 // The Undo and Redo keys, with the cursor in a field.
 import random
 import test_tabs { BrowserTab, css }
-import ./driver { enter, enter_width, open_plan, pass_lanes, saved_plan, select_pass, totals }
+import ./driver {
+  enter, enter_width, go_to, notice_lines, open_plan, pass_lanes, saved_plan, select_pass, totals,
+}
 import ./labels
 import ./rules/example { example_plan }
 import ./rules/helpers { down_and_back, plan_of }
@@ -98,10 +100,10 @@ test "Ctrl+Z in the phone number, the date or the search leaves the notices' hou
   tab.click(screen)
   tab.type(field, text)
   for _ in 0..5 { tab.press("ctrl+z") }
-  tab.click("Door notices")
+  go_to(tab, :notices)
   tab.click(css(".print-bar button"))
   expect tab.value(labels.cooling) == "60"
-  expect tab.texts(css(".door-notice dl div")).has("3 Mill Road 8:26 AM – 10:28 AM")
+  expect notice_lines(tab).has("3 Mill Road 8:26 AM – 10:28 AM")
 }
 
 // The plan's number fields. Each takes `least` and the next two numbers, and refuses 999.
@@ -223,7 +225,7 @@ test "whatever is typed, undone and redone, each field shows the plan or the ent
   plan = plan_of(down_and_back)
   tab = open_in_chromium(plan)
   select_pass(tab, 0)
-  tab.click("Door notices")
+  go_to(tab, :notices)
 
   // Typing and the two keys come up most, so that they often follow each other in one field.
   common: List<Step> = [:visit, :type_entry, :type_entry, :type_entry, :enter, :undo, :undo, :redo]

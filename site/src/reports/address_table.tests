@@ -1,12 +1,12 @@
 import test_tabs { css, open_tab }
-import ../driver { open_plan, pass_lanes, select_pass }
+import ../driver { go_to, open_plan, pass_lanes, select_pass }
 import ../rules/helpers { pass_on, plan_of }
 import ../rules/pass { Pass }
 
 test "the worst off come first, and each leads to the moment that it's cut off" with test_tabs {
   later = Pass { ..pass_on(:wren, :right, 2, 3), wait: 120 }
   tab = open_plan(plan_of([pass_on(:depot, :right, 0, 18), later]))
-  tab.click("Addresses")
+  go_to(tab, :addresses)
   rows = tab.texts(css("tbody tr"))
   expect rows[0] == "6 Wren Court 7:09 AM – 8:29 AM 9:28 AM – 10:49 AM 2 h 41 min"
   expect rows[1] == "4 Depot Street 7:02 AM – 8:23 AM 1 h 21 min"
@@ -22,7 +22,7 @@ test "typing a street's name in the filter or the Columns list leaves the plan a
   set_time_limit(120s)
   tab = open_tab("/")
   select_pass(tab, 1)
-  tab.click("Addresses")
+  go_to(tab, :addresses)
   opener = each(css("button", text: "Street"), css("button", text: "Columns"))
   tab.click(opener)
   for letter in "wrenschoolhouse loop".chars {
@@ -35,14 +35,14 @@ test "typing a street's name in the filter or the Columns list leaves the plan a
   tab.click(opener)
   tab.press("r")
   expect tab.has_text(css(".impact"), "for 93 h 45 min")
-  tab.click("Plan sheet")
+  go_to(tab, :sheet)
   expect tab.attribute("Lay", "aria-pressed") == "true" and tab.is_visible("Play the day")
   expect tab.texts(css(".readout .time")) == ["11:30 AM"]
 }
 
 test "Space still opens the filter and ticks a street, and Enter closes it" with test_tabs {
   tab = open_tab("/")
-  tab.click("Addresses")
+  go_to(tab, :addresses)
   opener = css("button[aria-label^='Filter by Street']")
   tab.press_in(opener, "space")
   tab.press_in(css("input[aria-label='Wren Court']"), "space")

@@ -1,7 +1,7 @@
-import test_tabs { BrowserTab, css, open_tab, role }
+import test_tabs { BrowserTab, css, open_tab }
 import ../driver {
-  clear_plan, enter, lunch_hours, move_and_holds, open_plan, pass_times, paver_bars, save_plan,
-  select_pass,
+  clear_plan, enter_wait, go_to, lunch_hours, move_and_holds, open_plan, pass_times, paver_bars,
+  save_plan,
 }
 import ../labels
 import ../rules/day { Day }
@@ -15,7 +15,7 @@ import ../rules/plan { Plan }
 with test_tabs
 
 fn lines(tab: BrowserTab) -> List<Text> {
-  tab.click(role(:tab, "Crew sheet"))
+  go_to(tab, :crew)
   tab.texts(css(".crew-sheet tbody tr"))
 }
 
@@ -87,7 +87,7 @@ test "the sheet, the list, the editor and the timeline give the same times" {
   // No bar is drawn less than two pixels wide, so a minute needs that much room.
   tab.resize(6000, 800)
   (listed, bars) = (pass_times(tab), paver_bars(tab, ".hold"))
-  _ = lines(tab)
+  go_to(tab, :crew)
   passes = tab.texts(css(".pass-line > :nth-last-child(-n + 3)"))
   expect passes.chunks(3).map(it => "{it[0]} – {it[1]} · open {it[2]}") == listed
   holds = tab.texts(css(".hold-line > :is(:nth-child(3), :nth-child(4))"))
@@ -119,7 +119,7 @@ test "the sheet prints by itself, and the example's fits one Letter page" {
   expect not tab.is_visible(css(".top, .sidebar, .print-bar, .door-notice"))
 
   tab.set_printing(false)
-  tab.click("Door notices")
+  go_to(tab, :notices)
   tab.set_printing(true)
   expect tab.is_visible(css(".door-notice")) and not tab.is_visible(css(".crew-sheet"))
 }
@@ -128,8 +128,7 @@ test "lunch has a line above the next pass's wait, and the sheet still fits one 
   set_time_limit(120s)
   tab = open_tab("/")
   tab.type(labels.lunch, "After 5 hours")
-  select_pass(tab, 6)
-  enter(tab, labels.wait, 20)
+  enter_wait(tab, 6, 20)
   listed = lines(tab)
   expect listed.size == 12 and figures(tab)[3] == "0 min"
   expect listed[6..9] == [
@@ -145,7 +144,7 @@ test "the sheet, the setting and the timeline give the same lunch" {
   set_time_limit(120s)
   tab = open_plan(busy_plan_with_lunch(each(1, 4, 19)))
   bars = paver_bars(tab, ".lunch")
-  _ = lines(tab)
+  go_to(tab, :crew)
   hours = tab.texts(css(".lunch-line .clock")).join(" – ")
   expect bars == [hours] and lunch_hours(tab) == hours
 }
@@ -158,7 +157,7 @@ test "the sheet says when the crew gets no lunch, above its lines, on screen and
   var plan = Plan { ..plan_of(passes), delivery: 60, lunch_after: 5 }
   plan.sequence.split(1, 32)
   tab = open_plan(plan)
-  _ = lines(tab)
+  go_to(tab, :crew)
   expect tab.texts(css(".pass-line > :nth-last-child(2)"))[1..] == ["1:20 PM", "3:25 PM"]
   for is_printing in [true, false] {
     tab.set_printing(is_printing)
@@ -166,8 +165,7 @@ test "the sheet says when the crew gets no lunch, above its lines, on screen and
     expect tab.bounding_box(no_lunch).y < tab.bounding_box(css(".crew-sheet table")).y
   }
 
-  select_pass(tab, 2)
-  enter(tab, labels.wait, 1)
+  enter_wait(tab, 2, 1)
   expect not tab.is_visible(no_lunch)
   expect lines(tab)[2] == "Lunch before pass 3, 30 min 1:20 PM 1:50 PM"
   expect pass_times(tab)[2].starts_with("1:51 PM – 3:56 PM")
@@ -180,7 +178,7 @@ test "with Lunch set the sheet has either its line or says that there's none, an
   set_time_limit(180s)
   full = busy_plan_with_lunch(each(1, 4, 19))
   tab = open_plan(full)
-  _ = lines(tab)
+  go_to(tab, :crew)
   var outcomes = Set<Bool>()
   for count in 1..=full.sequence.passes.size {
     plan = Plan { ..full, sequence: plan_of(full.sequence.passes[..count]).sequence }
@@ -208,7 +206,7 @@ test "no column runs off the paper when the work runs for days" {
 
 test "the tons so far stand clear of the start, on the screen and on paper" {
   tab = open_tab("/")
-  _ = lines(tab)
+  go_to(tab, :crew)
   if each(false, true) {
     tab.resize(672, 912)
     tab.set_printing(true)

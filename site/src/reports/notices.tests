@@ -1,5 +1,7 @@
 import test_tabs { BrowserTab, css, open_tab }
-import ../driver { clear_plan, flagged, open_plan, open_two_passes }
+import ../driver {
+  clear_plan, flagged, go_to, notice_lines, open_plan, open_two_passes, street_hours,
+}
 import ../labels
 import ../rules/helpers { busy_plan, pass_on, plan_of }
 import ../rules/pass { Pass }
@@ -12,10 +14,10 @@ const depot_pass = pass_on(:depot, :right, 0, 18)
 // The tests of the map see these same minutes, for the same pass.
 test "a street that's walled in gets a notice, though it isn't paved" {
   tab = open_plan(plan_of([depot_pass]))
-  tab.click("Door notices")
+  go_to(tab, :notices)
   expect tab.texts(css(".door-notice h2")) == ["Depot Street", "Wren Court"]
-  expect tab.texts(css(".street-hours li")) == ["7:02 AM – 8:36 AM", "7:09 AM – 8:29 AM"]
-  expect tab.texts(css(".door-notice dl div"))[..4] == [
+  expect street_hours(tab) == ["7:02 AM – 8:36 AM", "7:09 AM – 8:29 AM"]
+  expect notice_lines(tab)[..4] == [
     "4 Depot Street 7:02 AM – 8:23 AM",
     "21 Depot Street Open all day",
     "26 Depot Street 7:15 AM – 8:36 AM",
@@ -27,31 +29,31 @@ test "a street that's walled in gets a notice, though it isn't paved" {
 // The first pass ends at 7:22, and the move of 350 feet takes 6 minutes.
 test "an address that's cut off twice is told both times, and the notices follow edits and Undo" {
   tab = open_plan(plan_of([depot_pass, Pass { ..pass_on(:wren, :right, 2, 3), wait: 120 }]))
-  tab.click("Door notices")
+  go_to(tab, :notices)
   twice = "6 Wren Court 7:09 AM – 8:29 AM 9:28 AM – 10:49 AM"
-  expect tab.texts(css(".door-notice dl div"))[3] == twice
-  expect tab.texts(css(".street-hours li"))[1..] == ["7:09 AM – 8:29 AM", "9:28 AM – 10:49 AM"]
+  expect notice_lines(tab)[3] == twice
+  expect street_hours(tab)[1..] == ["7:09 AM – 8:29 AM", "9:28 AM – 10:49 AM"]
   tab.click("Delete pass 1")
-  expect tab.texts(css(".street-hours li")) == ["9:00 AM – 10:22 AM"]
+  expect street_hours(tab) == ["9:00 AM – 10:22 AM"]
   tab.click("Undo")
-  expect tab.texts(css(".door-notice dl div"))[3] == twice
+  expect notice_lines(tab)[3] == twice
   clear_plan(tab)
   expect tab.is_visible("This plan cuts nobody off, so there are no notices to print.")
 }
 
 test "the date and the phone number go on the notice, and are remembered" {
   tab = open_two_passes()
-  tab.click("Door notices")
+  go_to(tab, :notices)
   tab.type(labels.paving_date, "2027-06-15")
   tab.type(labels.phone, "555-0142")
   tab.reload()
-  tab.click("Door notices")
+  go_to(tab, :notices)
   expect tab.texts(css(".door-notice b")) == ["Tuesday, June 15, 2027", "555-0142"]
 }
 
 test "a broken protection is pointed out before printing, and only the notices are printed" {
   tab = open_tab("/")
-  tab.click("Door notices")
+  go_to(tab, :notices)
   expect tab.is_visible("This plan still cuts off a protected place.")
   on_screen = tab.texts(css(".door-notice"))
   tab.set_printing(true)
@@ -63,7 +65,7 @@ test "a broken protection is pointed out before printing, and only the notices a
 
 test "either protection alone gives the warning beside Print, and neither gives none" {
   tab = open_tab("/")
-  tab.click("Door notices")
+  go_to(tab, :notices)
   (fire_station, school) = ("Protect the fire station all day", "Protect the school")
   for (switch, warns) in [(fire_station, true), (school, false), (fire_station, true)] {
     tab.click(switch)
@@ -102,9 +104,9 @@ fn read_notices(tab: BrowserTab) -> List<Printed> {
 
 // Sets the clock to both ends of the day, and to both sides of up to `most` of the printed times.
 fn compare_notices_with_map(tab: BrowserTab, most: Int) {
-  tab.click("Door notices")
+  go_to(tab, :notices)
   printed = read_notices(tab)
-  tab.click("Plan sheet")
+  go_to(tab, :sheet)
 
   changes = Set.of(printed.flat_map(it => it.spans.flat_map(span => [span.from, span.to]))).keys()
   var minutes = ["min", "max"].filter_map(end => tab.attribute(labels.clock, end)?.to_int())

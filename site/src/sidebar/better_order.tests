@@ -1,5 +1,7 @@
-import test_tabs { BrowserTab, css, open_tab, wait }
-import ../driver { lunch_hours, open_plan, pass_lanes, pass_times, row_holds, totals }
+import test_tabs { css, open_tab, wait }
+import ../driver {
+  begin_search, lunch_hours, open_plan, pass_lanes, pass_times, row_holds, search, totals, verdicts,
+}
 import ../rules/helpers { down_and_back, pass_on, plan_of, short_day, wait_then_court }
 import ../rules/pass { Pass }
 
@@ -10,11 +12,6 @@ const back_drive = pass_on(:depot, :left, 14, 15)
 
 // This takes 83 minutes, which is long enough for one driveway to cool before the other is paved.
 const long_pass = Pass { ..pass_on(:schoolhouse, :right, 0, 46), thickness: 12 }
-
-fn search(tab: BrowserTab) {
-  tab.click("Find a better order")
-  wait(2s)
-}
 
 test "the cost of an order adds up everyone's time" {
   tab = open_plan(plan_of([pass_on(:depot, :right, 0, 18)]))
@@ -47,8 +44,7 @@ test "the search leaves the example with both protections kept, and no hold" {
   set_time_limit(180s)
   tab = open_tab("/")
   search(tab)
-  expect tab.texts(css(".protections .verdict p"))
-    == ["Open all day", "Open for dismissal, 2:30 PM – 3:15 PM"]
+  expect verdicts(tab) == ["Open all day", "Open for dismissal, 2:30 PM – 3:15 PM"]
   expect tab.has_text(css(".impact"), "The crew is held for 0 min.")
 }
 
@@ -62,12 +58,12 @@ test "it says so when no order that it tried keeps the fire station open" {
 test "Stop leaves the plan alone, and an edit during the search isn't overwritten" {
   set_time_limit(120s)
   tab = open_plan(plan_of([apron, back_drive, long_pass]))
-  tab.click("Find a better order")
+  begin_search(tab)
   tab.click("Stop")
   wait(2s)
   expect tab.is_disabled("Undo")
 
-  tab.click("Find a better order")
+  begin_search(tab)
   tab.click("Delete pass 3")
   wait(2s)
   expect pass_lanes(tab) == ["Mill Road, north lane", "Depot Street, east lane"]

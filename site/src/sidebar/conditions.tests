@@ -1,5 +1,5 @@
 import test_tabs { css, role }
-import ../driver { open_plan, open_two_passes, pass_times, totals, two_pass_times }
+import ../driver { enter, open_plan, open_two_passes, pass_times, totals, two_pass_times }
 import ../labels
 import ../rules/plan { Plan }
 
@@ -11,8 +11,7 @@ test "the start, the delivery rate and the cooling rule retime the day, even pas
 
   tab.type(labels.start, "8:00 PM")
   tab.type(labels.delivery, "72")
-  tab.type(labels.cooling, "100")
-  tab.press("enter")
+  enter(tab, labels.cooling, 100)
   expect totals(tab) == ["108.0 tons", "3 h 23 min", "9:36 PM", "12:56 AM next day"]
   expect tab.attribute(labels.clock, "max") == "{25 * 60}"
   expect tab.texts(css(".readout .time")) == ["7:00 PM"]

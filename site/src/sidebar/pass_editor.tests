@@ -1,7 +1,7 @@
 import test_tabs { css }
 import ../driver {
-  click_map, enter_width, move_and_holds, open_plan, open_two_passes, pass_times, tap_map, totals,
-  two_pass_times,
+  click_map, enter, enter_width, go_to, move_and_holds, open_plan, open_two_passes, pass_times,
+  select_pass, split_pass, tap_map, totals, two_pass_times,
 }
 import ../labels
 import ../rules/helpers { pass_on, plan_of }
@@ -10,11 +10,10 @@ with test_tabs
 
 test "a pass's width, thickness and wait change its own times and the later ones" {
   tab = open_two_passes()
-  tab.click(css(".pass-number", text: "1"))
+  select_pass(tab, 0)
   tab.type(labels.width, "14")
   tab.type(labels.thickness, "3 in")
-  tab.type(labels.wait, "10")
-  tab.press("enter")
+  enter(tab, labels.wait, 10)
   expect tab.texts(css(".facts")) == ["0+00 to 5+00 · 500 ft · 126.0 tons"]
   expect pass_times(tab) == ["7:10 AM – 7:52 AM · open 9:52 AM", "7:58 AM – 8:10 AM · open 9:30 AM"]
   expect totals(tab) == ["162.0 tons", "2 h 2 min", "8:10 AM", "9:52 AM"]
@@ -25,20 +24,17 @@ test "a pass's width, thickness and wait change its own times and the later ones
 // The second pass becomes 63 tons, which takes 21 minutes to lay and 120 to cool.
 test "the fields change the selected pass, and leave an earlier one alone" {
   tab = open_two_passes()
-  tab.click(css(".pass-number", text: "2"))
+  select_pass(tab, 1)
   tab.type(labels.width, "14")
   tab.type(labels.thickness, "3 in")
-  tab.type(labels.wait, "10")
-  tab.press("enter")
+  enter(tab, labels.wait, 10)
   expect pass_times(tab) == [two_pass_times[0], "7:40 AM – 8:01 AM · open 10:01 AM"]
 }
 
 test "splitting leaves the tonnage and the day's times as they were" {
   tab = open_two_passes()
   before = totals(tab)
-  tab.click(css(".pass-number", text: "2"))
-  tab.type(labels.split_station, "2+25")
-  tab.click("Split pass")
+  split_pass(tab, 1, "2+25")
   expect tab.texts(css(".facts")) == ["2+50 to 2+25 · 25 ft · 3.6 tons"]
   expect move_and_holds(tab, 1) == ["Move: 275 ft, 6 min with setup", "No holds"]
   expect pass_times(tab)[2] == "7:32 AM – 7:42 AM · open 9:02 AM"
@@ -47,15 +43,15 @@ test "splitting leaves the tonnage and the day's times as they were" {
 
 test "a width that's left unfinished goes to its own pass, and not to the next one chosen" {
   tab = open_two_passes()
-  tab.click(css(".pass-number", text: "1"))
+  select_pass(tab, 0)
   tab.type(labels.width, "8")
-  tab.click(css(".pass-number", text: "2"))
+  select_pass(tab, 1)
   expect tab.value(labels.width) == "12" and totals(tab)[0] == "84.0 tons"
 }
 
 test "a wait that's just been typed is kept when a finger lays the next pass" {
   tab = open_two_passes()
-  tab.click(css(".pass-number", text: "1"))
+  select_pass(tab, 0)
   tab.type(labels.wait, "30")
   tap_map(tab, 860, 187)
   expect pass_times(tab).size == 3 and pass_times(tab)[0] == "7:30 AM – 7:54 AM · open 9:14 AM"
@@ -68,7 +64,7 @@ test "whatever is done next on the map, an unfinished entry goes to its own pass
   tab = open_two_passes()
   (gesture, label) = (each(Gesture.all), each(labels.width, labels.wait))
   if gesture == :split { tab.click("Split") }
-  tab.click(css(".pass-number", text: "1"))
+  select_pass(tab, 0)
   tab.type(label, "9")
 
   x = if gesture == :lay { 860.0 } else { 550.0 }
@@ -76,13 +72,13 @@ test "whatever is done next on the map, an unfinished entry goes to its own pass
   expect tab.texts(css(".pass.selected .pass-number")) == [if gesture == :lay { "3" } else { "2" }]
   expect pass_times(tab).size == if gesture == :select { 2 } else { 3 }
   expect tab.value(label) != "9"
-  tab.click(css(".pass-number", text: "1"))
+  select_pass(tab, 0)
   expect tab.value(label) == "9"
 }
 
 test "the editor follows its pass up the order, and closes when it's deleted" {
   tab = open_two_passes()
-  tab.click(css(".pass-number", text: "2"))
+  select_pass(tab, 1)
   tab.click("Delete pass 1")
   expect tab.texts(css(".pass-editor h2")) == ["Pass 1: Alder Avenue, inner lane"]
   tab.click("Delete pass 1")
@@ -99,7 +95,7 @@ test "a mat that would leave no room to drive past is refused, and the widest th
 
   enter_width(tab, 0, 12)
   expect totals(tab)[0] == "64.8 tons" and pass_times(tab) == ["7:00 AM – 7:22 AM · open 8:42 AM"]
-  tab.click("Door notices")
+  go_to(tab, :notices)
   expect tab.texts(css(".door-notice dl div:has(.muted)"))
     == [8, 14, 20, 26, 34].map(number => "{number} Heron Way Open all day")
 }

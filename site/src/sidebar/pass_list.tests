@@ -1,7 +1,7 @@
 import test_tabs { BoundingBox, BrowserTab, css, open_tab, role }
 import ../driver {
-  clear_plan, enter_width, flagged, open_plan, open_two_passes, pass_lanes, pass_times, select_pass,
-  set_clock, totals, two_pass_times, width_warnings,
+  clear_plan, enter_width, flagged, go_to, open_plan, open_two_passes, pass_lanes, pass_times,
+  select_pass, set_clock, split_pass, totals, two_pass_times, width_warnings,
 }
 import ../labels
 import ../rules/helpers { at, busy_plan, down_and_back, pass_on, plan_of }
@@ -127,7 +127,7 @@ test "mats that overlap both warn until they fit, and the notices don't mention 
   expect pass_times(tab)[1] == "7:29 AM – 7:47 AM · open 9:07 AM"
   tab.click("Undo")
   expect width_warnings(tab) == overlaps and totals(tab)[0] == "124.2 tons"
-  tab.click("Door notices")
+  go_to(tab, :notices)
   expect not tab.has_text(css(".door-notice"), "overlap")
 
   // A wide mat with nothing across from it needs no warning.
@@ -137,9 +137,7 @@ test "mats that overlap both warn until they fit, and the notices don't mention 
 
 test "a pass can warn of both faults, in its row and its editor, in any order or direction" {
   tab = open_plan(plan_of([pass_on(:heron, :left, 18, 0), pass_on(:heron, :right, 18, 0)]))
-  select_pass(tab, 1)
-  tab.type(labels.split_station, "2+25")
-  tab.click("Split pass")
+  split_pass(tab, 1, "2+25")
   enter_width(tab, 2, 8)
   enter_width(tab, 0, 12)
   warnings: List<Text> = [

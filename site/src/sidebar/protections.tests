@@ -1,5 +1,5 @@
-import test_tabs { BrowserTab, css }
-import ../driver { bar_times, flagged, open_plan, set_clock }
+import test_tabs { css }
+import ../driver { bar_times, enter, flagged, go_to, open_plan, select_pass, set_clock, verdicts }
 import ../labels
 import ../rules/example { example_plan }
 import ../rules/helpers { at, pass_on, plan_of }
@@ -7,8 +7,6 @@ import ../rules/pass { Pass }
 import ../rules/plan { Plan }
 
 with test_tabs
-
-fn verdicts(tab: BrowserTab) -> List<Text> { tab.texts(css(".protections .verdict p")) }
 
 test "the fire station is flagged while both driveways are hot, and a wait mends that" {
   tab = open_plan(plan_of([pass_on(:mill, :left, 19, 20), pass_on(:depot, :left, 14, 15)]))
@@ -23,10 +21,9 @@ test "the fire station is flagged while both driveways are hot, and a wait mends
   set_clock(tab, 7, 7)
   expect tab.count(css(`.route[points^="403.0,362.5 362.5,362.5"]`)) == 1
 
-  tab.click(css(".pass-number", text: "2"))
-  for (wait, verdict) in [("73", "Cut off 8:21 AM – 8:22 AM"), ("74", "Open all day")] {
-    tab.type(labels.wait, wait)
-    tab.press("enter")
+  select_pass(tab, 1)
+  for (wait, verdict) in [(73, "Cut off 8:21 AM – 8:22 AM"), (74, "Open all day")] {
+    enter(tab, labels.wait, wait)
     expect verdicts(tab)[0] == verdict
   }
 }
@@ -75,6 +72,6 @@ test "a night's work that runs into the next day's dismissal is warned of" {
   expect verdicts(tab)[1] == "Cut off 1:15 PM next day – 2:00 PM next day"
   expect bar_times(tab, "School", ".protected") == "1:15 PM next day – 2:00 PM next day"
   expect bar_times(tab, "Fire station", ".protected") == "7:00 PM – 7:00 PM next day"
-  tab.click("Door notices")
+  go_to(tab, :notices)
   expect tab.is_visible("This plan still cuts off a protected place.")
 }

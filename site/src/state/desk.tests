@@ -2,7 +2,7 @@ import random
 import test_tabs { BrowserTab, css, role, wait }
 import ../driver {
   clear_plan, click_map, enter, flagged, open_plan, pass_lanes, pass_times, point_at, save_plan,
-  saved_plan, select_pass, totals,
+  saved_plan, search, select_pass, totals, verdicts,
 }
 import ../labels
 import ../map/geometry { lane_center, panel_center }
@@ -56,7 +56,8 @@ fn read(tab: BrowserTab) -> Reading {
     pass_times(tab),
     totals(tab),
     flagged(tab),
-    tab.texts(css(".protections .verdict p, .impact, .protect:has(:checked)")),
+    verdicts(tab),
+    tab.texts(css(".impact, .protect:has(:checked)")),
     tab.texts(css(".pass .time-held, #lunch-hours")),
     settings.map(label => tab.value(label)),
   ]
@@ -113,10 +114,10 @@ fn make(tab: BrowserTab, kind: Edit, plan: Plan, at: Size) {
     :dismissal => tab.type(labels.dismissal_begins, wording.time(plan.dismissal - 90))
     :dismissal_minutes => tab.type(labels.dismissal_lasts, "{plan.dismissal_minutes - 15} min")
     :search => {
-      tab.click("Find a better order")
+      search(tab)
 
       // Its report covers part of the map until it fades.
-      wait(15s)
+      wait(13s)
     }
     :clear => clear_plan(tab)
     :load_example => tab.click("Load the example day")
@@ -206,8 +207,7 @@ test "an edit that changes nothing is no step, and leaves what could be redone" 
   tab.click("Reverse pass 1")
   reversed = saved_plan(tab)
   tab.click("Undo")
-  tab.click("Find a better order")
-  wait(2s)
+  search(tab)
   expect tab.has_text(css(".toast"), "No better order turned up.") and tab.is_disabled("Undo")
   tab.click("Redo")
   expect saved_plan(tab) == reversed
