@@ -2,7 +2,7 @@ import test_tabs { BrowserTab, css, role, wait }
 import ../driver {
   click_map, open_plan, open_two_passes, pass_lanes, point_at, set_clock, tap_map, totals,
 }
-import ../rules/helpers { pass_on, plan_of }
+import ../rules/helpers { depot_west_lane, plan_of }
 import ../rules/streets { Lane }
 import ../wording
 import ./geometry { lane_center }
@@ -78,7 +78,7 @@ test "a click paves all that's free, and a second click only selects it" {
 }
 
 test "a click on a driveway's flag picks its address, and paves nothing" {
-  tab = open_plan(plan_of([pass_on(:depot, :right, 0, 18)]))
+  tab = open_plan(plan_of([depot_west_lane]))
   set_clock(tab, 7, 30)
   expect tab.count(css(`.flag[transform="translate(187.5 136.0)"]`)) == 1
   click_map(tab, 187.5, 136)

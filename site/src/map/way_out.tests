@@ -1,18 +1,15 @@
 import test_tabs { BrowserTab, css, open_tab }
 import ../driver { bar_times, click_map, flagged, open_plan, select_pass, set_clock }
 import ../labels
-import ../rules/helpers { busy_plan, pass_on, plan_of }
+import ../rules/helpers { busy_plan, depot_west_lane, plan_of }
 
 with test_tabs
 
 fn card(tab: BrowserTab) -> List<Text> { tab.texts(css(".address-status p > *")) }
 fn route(tab: BrowserTab) -> Text { tab.attribute(css(".route"), "points") else "" }
 
-// The paver goes south along Depot Street's west lane, across the mouth of Wren Court.
-fn open_depot_pass() -> BrowserTab { open_plan(plan_of([pass_on(:depot, :right, 0, 18)])) }
-
 test "a house shows its way out, loses it to the minute, and gets it back" {
-  tab = open_depot_pass()
+  tab = open_plan(plan_of([depot_west_lane]))
   set_clock(tab, 6, 30)
   click_map(tab, 262, 103)
   expect card(tab) == ["6 Wren Court", "Can get out until 7:09 AM"]
@@ -34,7 +31,7 @@ test "a house shows its way out, loses it to the minute, and gets it back" {
 }
 
 test "the surfaces, the paver, the flags and the chart all follow the clock" {
-  tab = open_depot_pass()
+  tab = open_plan(plan_of([depot_west_lane]))
   set_clock(tab, 7, 9)
   expect ["milled", "hot", "open"].map(name => tab.count(css(".pavement .surface-{name}")))
     == [10, 8, 0]
@@ -54,7 +51,7 @@ test "the surfaces, the paver, the flags and the chart all follow the clock" {
 }
 
 test "the hot panels are drawn behind the paver, and the newest is the hottest" {
-  tab = open_depot_pass()
+  tab = open_plan(plan_of([depot_west_lane]))
   set_clock(tab, 7, 0)
   hot = css(".pavement .surface-hot")
   outline = tab.attribute(hot, "points") else ""

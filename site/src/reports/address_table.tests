@@ -1,11 +1,11 @@
 import test_tabs { css, open_tab }
 import ../driver { go_to, open_plan, pass_lanes, select_pass }
-import ../rules/helpers { pass_on, plan_of }
+import ../rules/helpers { depot_west_lane, pass_on, plan_of }
 import ../rules/pass { Pass }
 
 test "the worst off come first, and each leads to the moment that it's cut off" with test_tabs {
   later = Pass { ..pass_on(:wren, :right, 2, 3), wait: 120 }
-  tab = open_plan(plan_of([pass_on(:depot, :right, 0, 18), later]))
+  tab = open_plan(plan_of([depot_west_lane, later]))
   go_to(tab, :addresses)
   rows = tab.texts(css("tbody tr"))
   expect rows[0] == "6 Wren Court 7:09 AM – 8:29 AM 9:28 AM – 10:49 AM 2 h 41 min"

@@ -3,17 +3,15 @@ import ../driver {
   clear_plan, flagged, go_to, notice_lines, open_plan, open_two_passes, street_hours,
 }
 import ../labels
-import ../rules/helpers { busy_plan, pass_on, plan_of }
+import ../rules/helpers { busy_plan, depot_west_lane, pass_on, plan_of }
 import ../rules/pass { Pass }
 import ../rules/span { Span }
 
 with test_tabs
 
-const depot_pass = pass_on(:depot, :right, 0, 18)
-
 // The tests of the map see these same minutes, for the same pass.
 test "a street that's walled in gets a notice, though it isn't paved" {
-  tab = open_plan(plan_of([depot_pass]))
+  tab = open_plan(plan_of([depot_west_lane]))
   go_to(tab, :notices)
   expect tab.texts(css(".door-notice h2")) == ["Depot Street", "Wren Court"]
   expect street_hours(tab) == ["7:02 AM – 8:36 AM", "7:09 AM – 8:29 AM"]
@@ -28,7 +26,7 @@ test "a street that's walled in gets a notice, though it isn't paved" {
 
 // The first pass ends at 7:22, and the move of 350 feet takes 6 minutes.
 test "an address that's cut off twice is told both times, and the notices follow edits and Undo" {
-  tab = open_plan(plan_of([depot_pass, Pass { ..pass_on(:wren, :right, 2, 3), wait: 120 }]))
+  tab = open_plan(plan_of([depot_west_lane, Pass { ..pass_on(:wren, :right, 2, 3), wait: 120 }]))
   go_to(tab, :notices)
   twice = "6 Wren Court 7:09 AM – 8:29 AM 9:28 AM – 10:49 AM"
   expect notice_lines(tab)[3] == twice

@@ -1,4 +1,4 @@
-import ./helpers { Stroke, at, drawn_plan, pass_on, plan_of }
+import ./helpers { Stroke, apron, at, back_drive, depot_west_lane, drawn_plan, pass_on, plan_of }
 import ./pass { Pass }
 
 fn outages_of(title: Str, passes: [Pass]) -> List<(Int, Int)> {
@@ -18,12 +18,10 @@ test "a home is cut off while its own panel is hot, and the one across the stree
 }
 
 test "a cul-de-sac is trapped from when its mouth's second panel closes until its first opens" {
-  expect outages_of("17 Wren Court", [pass_on(:depot, :right, 0, 18)]) == [(at(7, 9), at(8, 29))]
+  expect outages_of("17 Wren Court", [depot_west_lane]) == [(at(7, 9), at(8, 29))]
 }
 
 test "the fire station is only cut off while both of its driveways are" {
-  apron = pass_on(:mill, :left, 19, 20)
-  back_drive = pass_on(:depot, :left, 14, 15)
   station = "39 Mill Road (fire station)"
   expect outages_of(station, [apron]).is_empty() and outages_of(station, [back_drive]).is_empty()
 
@@ -33,10 +31,7 @@ test "the fire station is only cut off while both of its driveways are" {
 }
 
 test "the longest outage is one stretch, and not an address's total" {
-  day = Day(plan_of([
-    pass_on(:depot, :right, 0, 18),
-    Pass { ..pass_on(:wren, :right, 2, 3), wait: 120 },
-  ]))
+  day = Day(plan_of([depot_west_lane, Pass { ..pass_on(:wren, :right, 2, 3), wait: 120 }]))
   expect day.longest_outage() == 81
 }
 

@@ -15,15 +15,20 @@ pub fn plan_of(passes: [Pass]) -> Plan {
   plan
 }
 
+// Each of these paves the one panel at a driveway of the fire station.
+pub const apron = pass_on(:mill, :left, 19, 20)
+pub const back_drive = pass_on(:depot, :left, 14, 15)
+
+// The paver goes south along all of this lane, across the mouth of Wren Court.
+pub const depot_west_lane = pass_on(:depot, :right, 0, 18)
+
 // The first lane is still hot when the second walls off the trucks, a panel into Heron Way.
 pub const down_and_back: List<Pass> = [
   pass_on(:heron, :left, 18, 0), pass_on(:heron, :right, 0, 18),
 ]
 
 // The first pass runs across the mouth of Wren Court, and leaves the paver outside.
-pub const walled_off_court: List<Pass> = [
-  pass_on(:depot, :right, 0, 18), pass_on(:wren, :right, 10, 0),
-]
+pub const walled_off_court: List<Pass> = [depot_west_lane, pass_on(:wren, :right, 10, 0)]
 
 // The first pass ends at that mouth, so the paver can step into the court.
 pub const trucks_shut_out: List<Pass> = [
@@ -45,7 +50,7 @@ pub fn heron_then_wren(wait: Wait) -> Plan {
 
 // After the wait, Depot Street walls off Wren Court. Lunch is due at 10:00.
 pub fn wait_then_court(wait: Wait = 180) -> Plan {
-  passes = [Pass { ..pass_on(:depot, :right, 0, 18), wait }, pass_on(:wren, :left, 10, 0)]
+  passes = [Pass { ..depot_west_lane, wait }, pass_on(:wren, :left, 10, 0)]
   Plan { ..plan_of(passes), lunch_after: 3 }
 }
 

@@ -1,5 +1,7 @@
 import ./example { example_plan }
-import ./helpers { at, down_and_back, pass_on, plan_of, short_day, wait_then_court }
+import ./helpers {
+  apron, at, back_drive, down_and_back, pass_on, plan_of, short_day, wait_then_court,
+}
 import ./pass { Pass }
 import ./protection { all_day_for_fire, protections }
 
@@ -19,7 +21,7 @@ test "the example breaks both protections and has a hold, and reordering alone m
 
 // The fire station is cut off from 7:08 until 8:22, and its back drive opens at 8:29.
 test "a score counts the protected minutes and everyone's minutes, and when the day ends" {
-  plan = plan_of([pass_on(:mill, :left, 19, 20), pass_on(:depot, :left, 14, 15)])
+  plan = plan_of([apron, back_drive])
   expected = Score { breach_minutes: 74, held_minutes: 0, cut_off_minutes: 74, all_open: at(8, 29) }
   expect score(plan, Day(plan)) == expected
   expect score(Plan { ..plan, protects_fire_station: false }, Day(plan))
@@ -37,9 +39,9 @@ test "a score counts the minutes held, and the search ends a hold" {
 // to cool. Mill Road could take its place, but is quicker.
 fn school_between_driveways() -> Plan {
   passes = [
-    pass_on(:mill, :left, 19, 20),
+    apron,
     Pass { ..pass_on(:schoolhouse, :left, 0, 46), thickness: 10 },
-    pass_on(:depot, :left, 14, 15),
+    back_drive,
     pass_on(:mill, :right, 0, 46),
   ]
 

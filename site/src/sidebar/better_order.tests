@@ -2,19 +2,18 @@ import test_tabs { css, open_tab, wait }
 import ../driver {
   begin_search, lunch_hours, open_plan, pass_lanes, pass_times, row_holds, search, totals, verdicts,
 }
-import ../rules/helpers { down_and_back, pass_on, plan_of, short_day, wait_then_court }
+import ../rules/helpers {
+  apron, back_drive, depot_west_lane, down_and_back, pass_on, plan_of, short_day, wait_then_court,
+}
 import ../rules/pass { Pass }
 
 with test_tabs
-
-const apron = pass_on(:mill, :left, 19, 20)
-const back_drive = pass_on(:depot, :left, 14, 15)
 
 // This takes 83 minutes, which is long enough for one driveway to cool before the other is paved.
 const long_pass = Pass { ..pass_on(:schoolhouse, :right, 0, 46), thickness: 12 }
 
 test "the cost of an order adds up everyone's time" {
-  tab = open_plan(plan_of([pass_on(:depot, :right, 0, 18)]))
+  tab = open_plan(plan_of([depot_west_lane]))
 
   // Two homes on Depot Street wait 81 minutes each, and four on Wren Court wait 80.
   expect tab.texts(css(".impact"))

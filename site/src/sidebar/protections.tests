@@ -2,14 +2,14 @@ import test_tabs { css }
 import ../driver { bar_times, enter, flagged, go_to, open_plan, select_pass, set_clock, verdicts }
 import ../labels
 import ../rules/example { example_plan }
-import ../rules/helpers { at, pass_on, plan_of }
+import ../rules/helpers { apron, at, back_drive, pass_on, plan_of }
 import ../rules/pass { Pass }
 import ../rules/plan { Plan }
 
 with test_tabs
 
 test "the fire station is flagged while both driveways are hot, and a wait mends that" {
-  tab = open_plan(plan_of([pass_on(:mill, :left, 19, 20), pass_on(:depot, :left, 14, 15)]))
+  tab = open_plan(plan_of([apron, back_drive]))
   expect verdicts(tab)[0] == "Cut off 7:08 AM – 8:22 AM"
   set_clock(tab, 7, 7)
   expect flagged(tab).is_empty() and tab.count(css(".address .flag")) == 1
@@ -55,13 +55,13 @@ test "the school only counts as cut off during dismissal, and only while it's pr
 // in by its three neighbors, from when the last of them closes until the first opens.
 test "a protected place that's cut off twice is warned of both times, and only it is marked" {
   thin = [
-    pass_on(:depot, :left, 14, 15),
+    back_drive,
     Pass { ..pass_on(:depot, :left, 15, 16), wait: 50 },
     pass_on(:depot, :right, 14, 15),
     pass_on(:depot, :left, 13, 14),
   ].map(pass => Pass { ..pass, thickness: 4 })
 
-  tab = open_plan(plan_of([Pass { ..pass_on(:mill, :left, 19, 20), thickness: 16 }] + thin))
+  tab = open_plan(plan_of([Pass { ..apron, thickness: 16 }] + thin))
   expect tab.texts(css(".protections .broken p"))
     == ["Cut off 7:09 AM – 7:50 AM, 8:11 AM – 8:40 AM"]
 }

@@ -6,7 +6,7 @@ import ../driver {
 }
 import ../labels
 import ../map/geometry { lane_center, panel_center }
-import ../rules/helpers { detour, pass_on, plan_of }
+import ../rules/helpers { back_drive, detour, pass_on, plan_of }
 import ../wording
 
 with test_tabs
@@ -255,7 +255,7 @@ fn expect_no_overwrite(tab: BrowserTab, step: fn()) {
 test "no kind of edit overwrites a plan that the tab hasn't shown" {
   set_time_limit(300s)
   tab = open_plan(Plan {})
-  two_passes = plan_of([pass_on(:mill, :left, 18, 20), pass_on(:depot, :left, 14, 15)])
+  two_passes = plan_of([pass_on(:mill, :left, 18, 20), back_drive])
   for kind in Edit.all {
     shown = if kind == :load_example { Plan {} } else { two_passes }
     save_plan(tab, shown)
