@@ -1,5 +1,5 @@
-import test_tabs { BrowserTab, css }
-import ./driver { go_to, open_two_passes, select_pass }
+import test_tabs { BrowserTab, css, open_tab }
+import ./driver { go_to, open_two_passes, pass_lanes, select_pass }
 
 with test_tabs
 
@@ -36,4 +36,34 @@ test "while anything is open over the page, no plain key acts behind it, and Esc
     go_to(tab, :sheet)
     expect tab.screen() == before
   }
+}
+
+test "Undo and Redo still work while a list is open, and leave it open" {
+  set_time_limit(120s)
+  popup = each(Popup.street_filter, Popup.columns)
+  tab = open_tab("/")
+  tab.click("Delete pass 1")
+  go_to(tab, :addresses)
+  tab.click(css("button", text: popup.opener))
+  tab.press("ctrl+z")
+  expect pass_lanes(tab).size == 10 and tab.has_text(css(".impact"), "for 94 h 3 min")
+  expect popup.is_open(tab)
+  tab.press("ctrl+shift+z")
+  expect pass_lanes(tab).size == 9 and popup.is_open(tab)
+}
+
+test "no key acts behind Clear's question, and Escape closes only that" {
+  set_time_limit(120s)
+  tab = open_tab("/")
+  tab.click("Reverse pass 3")
+  select_pass(tab, 1)
+  tab.click("Clear")
+  for key in ["r", "delete", "ctrl+z"] {
+    tab.press(key)
+    expect tab.is_visible("Clear all 10 passes?") and pass_lanes(tab).size == 10
+    expect tab.has_text(css(".impact"), "for 93 h 54 min")
+  }
+
+  tab.press("escape")
+  expect tab.count(css("dialog")) == 0 and tab.texts(css(".pass.selected .pass-number")) == ["2"]
 }

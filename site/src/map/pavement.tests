@@ -1,10 +1,12 @@
 // The proofs stop at the Snapshot, so these measure what Chromium draws of one.
 import test_tabs { BrowserTab, css, open_tab }
-import ../driver { click_map, open_plan, select_pass, set_clock }
+import ../driver { click_map, move_and_holds, open_plan, select_pass, set_clock }
 import ../rules/addresses { addresses }
 import ../rules/day { Day, Snapshot }
 import ../rules/example { example_plan }
-import ../rules/helpers { at, down_and_back, plan_of, trucks_shut_out, walled_off_court }
+import ../rules/helpers {
+  at, depot_west_lane, down_and_back, pass_on, plan_of, trucks_shut_out, walled_off_court,
+}
 import ../rules/schedule { Surface }
 import ./buildings { mouth_of }
 import ./geometry { Point, sheet_width }
@@ -141,4 +143,17 @@ test "a held paver stands where it stopped, or at the next pass once it has move
   other = open_plan(plan_of(trucks_shut_out))
   expect held_at(other, 7, 14) == ""
     and held_at(other, 7, 15) == "translate(325.0 187.5) rotate(180)"
+}
+
+test "a paver that's held on the sheet's top edge has its tag below it, wholly on the sheet" {
+  set_time_limit(120s)
+  passes = [pass_on(:depot, :left, 18, 0), depot_west_lane.reversed(), pass_on(:wren, :left, 10, 0)]
+  tab = open_plan(plan_of(passes))
+  expect move_and_holds(tab, 2)[1..] == ["Held 7:51 AM – 9:02 AM: no way for the paver"]
+  expect held_at(tab, 7, 51) == "translate(337.5 0.0) rotate(270)"
+  sheet = tab.bounding_box(css(".sheet"))
+  (paver, tag) = (tab.bounding_box(css(".paver")), tab.bounding_box(css(".sheet > .held-tag")))
+  expect tag.y > paver.y + paver.height / 2.0
+  expect sheet.y <= tag.y and tag.y + tag.height <= sheet.y + sheet.height
+  expect sheet.x <= tag.x and tag.x + tag.width <= sheet.x + sheet.width
 }

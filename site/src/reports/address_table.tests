@@ -1,5 +1,6 @@
-import test_tabs { css, open_tab }
+import test_tabs { css, open_tab, wait }
 import ../driver { go_to, open_plan, pass_lanes, select_pass }
+import ../labels
 import ../rules/helpers { depot_west_lane, pass_on, plan_of }
 import ../rules/pass { Pass }
 
@@ -15,6 +16,16 @@ test "the worst off come first, and each leads to the moment that it's cut off" 
   tab.click("6 Wren Court")
   expect tab.texts(css(".readout .time")) == ["7:09 AM"]
     and tab.is_visible("No way out until 8:29 AM")
+}
+
+test "a search keeps the addresses that match, with the worst off still first" with test_tabs {
+  tab = open_tab("/")
+  go_to(tab, :addresses)
+  tab.type(labels.address_search, "wren")
+  wait(1s)
+  expect tab.texts(css("tbody tr .link")) == [18, 12, 6, 17].map(number => "{number} Wren Court")
+  expect tab.texts(css("tbody tr > :last-child"))
+    == ["2 h 15 min", "2 h 10 min", "2 h 5 min", "1 h 52 min"]
 }
 
 test "typing a street's name in the filter or the Columns list leaves the plan alone"

@@ -95,6 +95,16 @@ test "the search may drop lunch if all is laid by then, and says so only when it
   expect tab.texts(css(".toast")) == ["No better order turned up. ×"]
 }
 
+test "the whole message gives the time held, the time cut off, and why there's no lunch" {
+  set_time_limit(120s)
+  tab = open_plan(short_day())
+  search(tab)
+  expect tab.texts(css(".toast")) == [
+    "Reordered. Time held went from 1 h 7 min to 0 min. Time cut off, over all addresses, went "
+      + "from 13 h 36 min to 13 h 26 min. All is laid by lunchtime, so there's no lunch. ×",
+  ]
+}
+
 test "the report gives the old cost and then the new" {
   before = Score { breach_minutes: 0, held_minutes: 0, cut_off_minutes: 200, all_open: 900 }
   expect report(before, Score { ..before, cut_off_minutes: 120 })

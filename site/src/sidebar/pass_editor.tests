@@ -1,4 +1,4 @@
-import test_tabs { css }
+import test_tabs { css, open_tab }
 import ../driver {
   click_map, enter, enter_width, go_to, move_and_holds, open_plan, open_two_passes, pass_times,
   select_pass, split_pass, tap_map, totals, two_pass_times,
@@ -39,6 +39,17 @@ test "splitting leaves the tonnage and the day's times as they were" {
   expect move_and_holds(tab, 1) == ["Move: 275 ft, 6 min with setup", "No holds"]
   expect pass_times(tab)[2] == "7:32 AM – 7:42 AM · open 9:02 AM"
   expect totals(tab) == before and not tab.is_visible("Split pass")
+}
+
+test "the editor first offers to split a pass in the middle" {
+  tab = open_tab("/")
+  select_pass(tab, 0)
+  expect tab.value(labels.split_station) == "{575 / 25}"
+  tab.click("Split pass")
+  expect tab.texts(css(".facts")) == ["11+50 to 5+75 · 575 ft · 89.7 tons"]
+  expect pass_times(tab)[0].starts_with("7:00 AM – 7:45 AM")
+  expect pass_times(tab)[1].starts_with("7:45 AM – 8:30 AM")
+  expect totals(tab)[0] == "1,004.4 tons" and totals(tab)[3] == "6:03 PM"
 }
 
 test "a width that's left unfinished goes to its own pass, and not to the next one chosen" {

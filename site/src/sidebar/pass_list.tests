@@ -1,7 +1,7 @@
 import test_tabs { BoundingBox, BrowserTab, css, open_tab, role }
 import ../driver {
-  clear_plan, enter_width, flagged, go_to, open_plan, open_two_passes, pass_lanes, pass_times,
-  select_pass, set_clock, split_pass, totals, two_pass_times, width_warnings,
+  clear_plan, enter, enter_width, flagged, go_to, open_plan, open_two_passes, pass_lanes,
+  pass_times, select_pass, set_clock, split_pass, totals, two_pass_times, width_warnings,
 }
 import ../labels
 import ../rules/helpers { at, busy_plan, down_and_back, pass_on, plan_of }
@@ -79,6 +79,26 @@ test "confirming Clear is one step for Undo" {
   expect pass_lanes(tab) == []
   tab.click("Undo")
   expect pass_lanes(tab).size == 10 and totals(tab)[3] == "6:03 PM" and tab.is_disabled("Undo")
+}
+
+fn settings(tab: BrowserTab) -> List<Text> {
+  [labels.start, labels.cooling, labels.lunch].map(label => tab.value(label))
+}
+
+test "Clear keeps the settings, and loading the example replaces them" {
+  set_time_limit(120s)
+  tab = open_tab("/")
+  tab.type(labels.start, "8:00 AM")
+  enter(tab, labels.cooling, 60)
+  tab.type(labels.lunch, "After 4 hours")
+  chosen: List<Text> = ["{at(8, 0)}", "60", "4"]
+  clear_plan(tab)
+  expect settings(tab) == chosen
+  expect tab.is_disabled("Clear") and tab.is_disabled("Find a better order")
+  tab.click("Load the example day")
+  expect settings(tab) == ["{at(7, 0)}", "40", ""] and totals(tab)[3] == "6:03 PM"
+  tab.click("Undo")
+  expect pass_lanes(tab) == [] and settings(tab) == chosen
 }
 
 test "Clear asks about a single pass too" {
