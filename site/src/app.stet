@@ -1,10 +1,10 @@
 import icons { Icon }
 import widgets/dialog { ConfirmDialog }
-import widgets/shortcuts { Listener }
 import widgets/tabs
 import widgets/toasts { ToastList }
 import widgets/tooltips { Tooltips }
 import ./help { Help }
+import ./keys
 import ./map/sheet { Sheet }
 import ./map/tools { Toolbar }
 import ./reports/address_table { AddressTable }
@@ -19,14 +19,10 @@ import ./state/navigation { Screen }
 import ./timeline/timeline { Timeline }
 
 view Page() {
-  var listener = Listener()
-
   <div
     class="planner light"
-    on.keydown={
-      if @listener.press(event, help.commands_now()) is some(shortcut) { help.run(shortcut) }
-    }
-    on.beforeinput={if is_browser_undo(event.input_type) { event.prevent_default() }}
+    on.keydown={keys.press(event)}
+    on.beforeinput={keys.block_browser_undo(event)}
   >
     <TopBar/>
     <main><Workspace/></main>
@@ -41,10 +37,6 @@ view Page() {
     <ToastList/>
   </div>
 }
-
-// The browser has one Undo list for all of the page's fields. Whichever key or menu asks for it, it
-// could change a field that's far from the cursor, and leave it at odds with the plan.
-fn is_browser_undo(input_type: Str) -> Bool { input_type is "historyUndo" | "historyRedo" }
 
 view TopBar() {
   var shows_help = false

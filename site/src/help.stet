@@ -1,52 +1,17 @@
-// The keyboard's shortcuts, and the dialog that explains them and the page's rules.
+// The dialog that explains the page's rules and its keys.
 import widgets/dialog { Dialog }
-import widgets/shortcuts { Command }
+import widgets/shortcuts
+import ./keys
 import ./rules/lunch { lunch_minutes }
 import ./rules/schedule { setup_minutes, travel_feet_per_minute }
 import ./rules/streets { panel_feet, traffic_feet }
-import ./state/clock
 import ./state/desk
-import ./state/drawing
-import ./state/selection
-
-pub type Shortcut = undo | redo | lay | split | reverse | delete | play | cancel
-
-const commands: List<Command<Shortcut>> = [
-  Command { id: :undo, label: "Undo", keys: "mod+z" },
-  Command { id: :redo, label: "Redo", keys: "mod+shift+z" },
-  Command { id: :lay, label: "Lay passes", keys: "l" },
-  Command { id: :split, label: "Split passes", keys: "s" },
-  Command { id: :reverse, label: "Reverse the selected pass", keys: "r" },
-  Command { id: :delete, label: "Delete the selected pass", keys: "delete" },
-  Command { id: :play, label: "Play or pause", keys: "p" },
-  Command { id: :cancel, label: "Drop the stroke or the selection", keys: "escape" },
-]
-
-// An open list or menu has the plain keys to itself, wherever the cursor is, so that typing a name
-// there changes nothing and Escape closes it.
-pub fn commands_now() -> List<Command<Shortcut>> {
-  is_list_open = not Window.find("[popover=auto]:popover-open, [role=menu]", "id").is_empty()
-  commands.filter(command => not is_list_open or command.id is :undo | :redo)
-}
-
-pub fn run(shortcut: Shortcut) {
-  match shortcut {
-    :undo => desk.undo()
-    :redo => desk.redo()
-    :lay => drawing.choose(:lay)
-    :split => drawing.choose(:split)
-    :reverse => if selection.pass is some(at) { desk.change(plan => plan.sequence.reverse(at)) }
-    :delete => if selection.pass is some(at) { desk.change(plan => plan.sequence.remove(at)) }
-    :play => clock.toggle_play()
-    :cancel => if drawing.is_stroking { drawing.cancel() } else { selection.clear() }
-  }
-}
 
 pub view Help(on.close) {
   <Dialog class="help" aria-label="How it works" on.close={on.close()}>
     <div class="columns">
       <Rules/>
-      <div class="stack"><h2>"Keys"</h2><shortcuts.Sheet commands={commands}/></div>
+      <div class="stack"><h2>"Keys"</h2><shortcuts.Sheet commands={keys.commands}/></div>
     </div>
     <footer><button on.click={on.close()}>"Close"</button></footer>
   </Dialog>

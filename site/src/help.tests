@@ -1,5 +1,6 @@
 import test_tabs { BrowserTab, css, open_tab }
 import ./driver { go_to, open_two_passes, pass_lanes, select_pass }
+import ./keys { commands }
 
 with test_tabs
 

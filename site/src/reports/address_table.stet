@@ -1,6 +1,7 @@
 // Who is cut off, and for how long.
 import fields
 import extra/data_table { DataTable, column }
+import ../keys
 import ../rules/addresses { addresses }
 import ../state/clock
 import ../state/desk
@@ -23,13 +24,6 @@ fn row_for(index: Size) -> Row {
   }
 }
 
-// The cursor stays on the button that opened a list. The space in a street's name would press it,
-// and the rest of the name would then be taken for the page's keys.
-fn keep_list_open(key: KeyEvent) {
-  opener = ".address-table:has(:popover-open) [popovertarget]:focus"
-  if key.key == " " and not Window.find(opener, "id").is_empty() { key.prevent_default() }
-}
-
 pub view AddressTable() {
   live columns = [
     column("address", "Address"),
@@ -41,7 +35,7 @@ pub view AddressTable() {
   live rows = List.filled_by(addresses.size, index => row_for(index))
   live table = data_table.table(@rows, row => row.address, @columns, default_sort: "-minutes")
 
-  <div class="report address-table" on.keydown={keep_list_open(event)}>
+  <div class="report address-table" on.keydown={keys.press_in_address_table(event)}>
     <DataTable table={@table} label="Addresses">
       view cell(row, field) {
         match field {

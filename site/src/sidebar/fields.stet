@@ -1,9 +1,8 @@
 // Fields that change the plan once an entry is finished, so that each entry is one step for Undo.
 import browser
 import notices
-import widgets/shortcuts
+import ../keys
 import ../rules/plan { TimeOfDay }
-import ../state/desk
 import ../wording
 
 // A field for one of the plan's numbers, with its unit after it. `planned` is the plan's value.
@@ -24,22 +23,12 @@ pub view Measure(label: Str, unit: Str, planned: Int, children: view()) {
     }
   }
 
-  // The page's shortcuts leave Undo and Redo to a field.
   fn press(key: KeyEvent) {
     field = browser.event_of(key.handle)?.target?.as<HTMLInputElement>() else return
-    has_entry = @is_typing or field.value.to_float() != F64(planned)
-    match shortcuts.keys_of(key) else return {
-      "enter" => @is_typing = false
-      "mod+z" => {
-        key.prevent_default()
-        if has_entry { drop_entry() } else { desk.undo() }
-      }
-      "mod+shift+z" => {
-        key.prevent_default()
-        if has_entry and desk.can_redo { drop_entry() }
-        desk.redo()
-      }
-      else => {}
+    match keys.press_in_field(key, @is_typing or field.value.to_float() != F64(planned)) {
+      :kept => {}
+      :finished => @is_typing = false
+      :dropped => drop_entry()
     }
   }
 
