@@ -1,3 +1,4 @@
+import ../rules/plan { MinutesPerInch, TonsPerHour }
 import ../state/desk
 import ../wording
 import ./fields { Measure, TimeSelect }
@@ -18,24 +19,28 @@ pub view Conditions() {
       </label>
       <Lunch/>
       <Measure label="Delivery" unit="tons/h" planned={desk.plan.delivery}>
-        <input
-          type="number"
-          min="50"
-          max="400"
-          aria-label="Delivery, in tons an hour"
-          value={desk.plan.delivery}
-          on.change={desk.change(plan => plan.delivery = value)}
-        />
+        view field(planned) {
+          <input
+            type="number"
+            min="50"
+            max="400"
+            aria-label="Delivery, in tons an hour"
+            value={TonsPerHour(planned)}
+            on.change={desk.change(plan => plan.delivery = value)}
+          />
+        }
       </Measure>
       <Measure label="Cooling" unit="min/inch" planned={desk.plan.cooling}>
-        <input
-          type="number"
-          min="10"
-          max="120"
-          aria-label="Cooling, in minutes for each inch"
-          value={desk.plan.cooling}
-          on.change={desk.change(plan => plan.cooling = value)}
-        />
+        view field(planned) {
+          <input
+            type="number"
+            min="10"
+            max="120"
+            aria-label="Cooling, in minutes for each inch"
+            value={MinutesPerInch(planned)}
+            on.change={desk.change(plan => plan.cooling = value)}
+          />
+        }
       </Measure>
     </div>
   </section>

@@ -1,7 +1,7 @@
 import icons { Icon }
 import widgets/toasts
 import ../rules/hold { holds_of }
-import ../rules/pass { Pass, narrowest_mat }
+import ../rules/pass { Pass, Wait, narrowest_mat }
 import ../rules/run { Run }
 import ../rules/streets { Station, Street, traffic_feet }
 import ../state/desk
@@ -71,16 +71,18 @@ view MatFields(at: Size, pass: Pass) {
 
   <div class="fields">
     <Measure label="Width" unit="ft" planned={pass.width}>
-      // It takes any Int, so that a refusal gives this street's limit and not the screed's.
-      <input
-        type="number"
-        min={narrowest_mat}
-        max={street.widest_mat()}
-        aria-label="Width, in feet"
-        aria-describedby="widths"
-        value={Int(pass.width)}
-        on.change={set_width(at, street, value)}
-      />
+      view field(planned) {
+        // It takes any Int, so that a refusal gives this street's limit and not the screed's.
+        <input
+          type="number"
+          min={narrowest_mat}
+          max={street.widest_mat()}
+          aria-label="Width, in feet"
+          aria-describedby="widths"
+          value={planned}
+          on.change={set_width(at, street, value)}
+        />
+      }
     </Measure>
     <label>
       "Thickness"
@@ -94,14 +96,16 @@ view MatFields(at: Size, pass: Pass) {
       </select>
     </label>
     <Measure label="Wait first" unit="min" planned={pass.wait}>
-      <input
-        type="number"
-        min="0"
-        max="240"
-        aria-label="Wait first, in minutes"
-        value={pass.wait}
-        on.change={desk.change(plan => plan.sequence.set_wait(at, value))}
-      />
+      view field(planned) {
+        <input
+          type="number"
+          min="0"
+          max="240"
+          aria-label="Wait first, in minutes"
+          value={Wait(planned)}
+          on.change={desk.change(plan => plan.sequence.set_wait(at, value))}
+        />
+      }
     </Measure>
   </div>
   <p id="widths">
