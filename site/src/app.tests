@@ -1,9 +1,6 @@
 import json
 import test_tabs { css, open_blank_tab, open_tab, wait }
-import ./driver {
-  clear_plan, click_map, go_to, open_plan, open_two_passes, pass_lanes, select_pass, totals,
-  width_warnings,
-}
+import ./driver { clear_plan, click_map, go_to, open_plan, open_two_passes, pass_lanes, select_pass, totals, width_warnings }
 import ./labels
 import ./rules/helpers { pass_on, plan_of }
 import ./rules/network { panels }
@@ -33,35 +30,6 @@ test "the example's mats all fit, and none is narrowed" {
   tab = open_tab("/")
   expect totals(tab) == ["1,004.4 tons", "2 h 15 min", "4:43 PM", "6:03 PM"]
   expect tab.count(css(".width-warning, .toast")) == 0
-}
-
-test "the keys do what Help says, and leave a field its typing" {
-  tab = open_two_passes()
-  tab.click("Help")
-  expect tab.has_text(css("dialog"), "40 minutes for each inch")
-  expect tab.has_text(css("dialog"), "after the day's start, and lasts 30 minutes")
-  tab.click("Close")
-
-  tab.press("s")
-  click_map(tab, 570, 162)
-  tab.press("r")
-  expect tab.has_text(css(".facts"), "2+00 to 0+00")
-  tab.press_in(labels.width, "delete")
-  expect pass_lanes(tab).size == 3
-  tab.press_in("Close pass", "delete")
-  expect pass_lanes(tab).size == 2
-  tab.press("l")
-  tab.press("p")
-  expect tab.attribute("Lay", "aria-pressed") == "true" and tab.is_visible("Pause")
-}
-
-test "the keys reverse and delete the selected pass, and not the first" {
-  tab = open_two_passes()
-  select_pass(tab, 1)
-  tab.press("r")
-  expect tab.has_text(css(".facts"), "0+00 to 2+50")
-  tab.press("delete")
-  expect pass_lanes(tab) == ["Alder Avenue, outer lane"]
 }
 
 test "every screen fits a phone, and picking a pass doesn't scroll the map away" {

@@ -26,6 +26,13 @@ pub fn open_plan(plan: Plan) -> BrowserTab {
   tab
 }
 
+// Only a real browser has an Undo of its own, and measuring the page moves a test there.
+pub fn open_in_chromium(plan: Plan) -> BrowserTab {
+  tab = open_plan(plan)
+  _ = tab.bounding_box(css("h1"))
+  tab
+}
+
 // At 180 tons an hour these take 24 minutes and 12, and each needs 80 to cool. The move between
 // them is 275 feet, so it takes 6.
 pub fn open_two_passes() -> BrowserTab {

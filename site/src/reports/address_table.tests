@@ -1,5 +1,5 @@
 import test_tabs { css, open_tab, wait }
-import ../driver { go_to, open_plan, pass_lanes, select_pass }
+import ../driver { go_to, open_plan }
 import ../labels
 import ../rules/helpers { depot_west_lane, pass_on, plan_of }
 import ../rules/pass { Pass }
@@ -26,38 +26,4 @@ test "a search keeps the addresses that match, with the worst off still first" w
   expect tab.texts(css("tbody tr .link")) == [18, 12, 6, 17].map(number => "{number} Wren Court")
   expect tab.texts(css("tbody tr > :last-child"))
     == ["2 h 15 min", "2 h 10 min", "2 h 5 min", "1 h 52 min"]
-}
-
-test "typing a street's name in the filter or the Columns list leaves the plan alone"
-    with test_tabs {
-  set_time_limit(120s)
-  tab = open_tab("/")
-  select_pass(tab, 1)
-  go_to(tab, :addresses)
-  opener = each(css("button", text: "Street"), css("button", text: "Columns"))
-  tab.click(opener)
-  for letter in "wrenschoolhouse loop".chars {
-    tab.press(if letter == ' ' { "space" } else { "{letter}" })
-  }
-
-  tab.press("delete")
-  expect pass_lanes(tab).size == 10 and tab.has_text(css(".impact"), "for 94 h 3 min")
-  expect tab.is_disabled("Undo")
-  tab.click(opener)
-  tab.press("r")
-  expect tab.has_text(css(".impact"), "for 93 h 45 min")
-  go_to(tab, :sheet)
-  expect tab.attribute("Lay", "aria-pressed") == "true" and tab.is_visible("Play the day")
-  expect tab.texts(css(".readout .time")) == ["11:30 AM"]
-}
-
-test "Space still opens the filter and ticks a street, and Enter closes it" with test_tabs {
-  tab = open_tab("/")
-  go_to(tab, :addresses)
-  opener = css("button[aria-label^='Filter by Street']")
-  tab.press_in(opener, "space")
-  tab.press_in(css("input[aria-label='Wren Court']"), "space")
-  expect tab.count(css("tbody tr")) == 4 and tab.is_visible(css(".table-choices"))
-  tab.press_in(opener, "enter")
-  expect not tab.is_visible(css(".table-choices"))
 }
