@@ -1,6 +1,9 @@
 import json
 import test_tabs { css, open_blank_tab, open_tab, wait }
-import ./driver { clear_plan, click_map, go_to, open_plan, open_two_passes, pass_lanes, select_pass, totals, width_warnings }
+import ./driver {
+  clear_plan, click_map, go_to, open_plan, open_two_passes, pass_lanes, select_pass, totals,
+  width_warnings,
+}
 import ./labels
 import ./rules/helpers { pass_on, plan_of }
 import ./rules/network { panels }

@@ -1,7 +1,6 @@
 // How times, weights and distances are written, so that the map and the notices say them alike.
 import ./rules/hold { Cause }
-import ./rules/pass { Pass }
-import ./rules/schedule { pounds_per_ton }
+import ./rules/pass { Pass, pounds_per_ton }
 import ./rules/span { Span, minutes_per_day }
 import ./rules/streets { panel_feet }
 

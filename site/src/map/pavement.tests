@@ -7,7 +7,7 @@ import ../rules/example { example_plan }
 import ../rules/helpers {
   at, depot_west_lane, down_and_back, pass_on, plan_of, trucks_shut_out, walled_off_court,
 }
-import ../rules/schedule { Surface }
+import ../rules/surface { Surface }
 import ./buildings { mouth_of }
 import ./geometry { Point, sheet_width }
 

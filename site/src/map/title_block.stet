@@ -1,5 +1,5 @@
 // The legend and the day's totals, along the foot of the sheet.
-import ../rules/schedule { Surface }
+import ../rules/surface { Surface }
 import ../state/desk
 import ../wording
 import ./buildings { Flag }

@@ -1,8 +1,8 @@
 // Works out when a set of driveways has no way out, and when the crew has a way in.
 // `closures[place]` is when that place is hot.
 import ./routes { Network, is_joined, is_linked }
-import ./schedule { surface }
 import ./span { Hours, Span }
+import ./surface { surface }
 
 pub const forever = Int.max_value()
 

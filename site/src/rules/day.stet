@@ -6,9 +6,10 @@ import ./network { network, panels }
 import ./plan { Plan }
 import ./routes { Search, is_joined, is_linked }
 import ./run { Run, closure, is_closure_of }
-import ./schedule { Surface, surface, time_passes }
+import ./schedule { time_passes }
 import ./span { Hours, Span }
 import ./streets { Panel }
+import ./surface { Surface, surface }
 
 // `closures` has an item for each of `panels`, and `outages` has one for each of `addresses`.
 pub type Day {

@@ -2,6 +2,8 @@
 import json { Json }
 import ./streets { Lane, Panel, Station, panel_feet }
 
+pub const pounds_per_ton = 2000
+
 // Compacted mix weighs 144 pounds a cubic foot, so a square foot weighs this for each quarter inch.
 // Weights are whole pounds, which leaves nothing to round when a pass is split.
 const pounds_per_quarter_inch = 3

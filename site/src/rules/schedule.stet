@@ -3,14 +3,13 @@
 import ./access { first_way, is_first_chance, is_open_way }
 import ./lunch { is_lunch_before, lunch_before }
 import ./network { network, panels, place_of }
-import ./pass { Pass }
+import ./pass { Pass, pounds_per_ton }
 import ./plan { Plan, TonsPerHour }
 import ./routes { Network }
 import ./run { Move, Run, Slab, closure }
 import ./span { Span }
 import ./streets { panel_feet }
 
-pub const pounds_per_ton = 2000
 pub const setup_minutes = 4
 pub const travel_feet_per_minute = 200
 
@@ -268,12 +267,4 @@ fn lay(
   }
 
   slabs
-}
-
-// A milled surface is rough, but cars can use it.
-pub type Surface = untouched | milled | hot | open
-
-pub fn surface(closed: Span?, minute: Int) -> Surface {
-  span = closed else return :untouched
-  if minute < span.from { :milled } else if minute < span.to { :hot } else { :open }
 }

@@ -50,12 +50,6 @@ test "splitting a pass changes no panel's times" (strokes: List<Stroke>, which: 
   expect panels.all(panel => closure(after, panel) == closure(before, panel))
 }
 
-test "a panel is milled, then hot, then open" {
-  surfaces = [9, 10, 19, 20].map(minute => surface(Span { from: 10, to: 20 }, minute))
-  expect surfaces == [:milled, :hot, :hot, :open]
-  expect surface(none, 10) == :untouched
-}
-
 // Spreads out from some places, a step at a time and onto nothing hot, until it meets the goal.
 fn steps_to(goal: Panel, starts: [Int], is_hot: fn(Int) -> Bool) -> Int? {
   var seen = Set.of(starts), ring: List<Int> = copy starts, steps = 0
