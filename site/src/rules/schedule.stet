@@ -1,135 +1,25 @@
 // Times the passes. The paver moves as fast as the plant feeds it, so a wider or thicker mat is
 // slower to lay. It holds while hot asphalt leaves no way for it, or for its trucks.
-import ./access { first_way, is_first_chance, is_open_way }
-import ./lunch { is_lunch_before, lunch_before }
+//
+// There are three words for one 25-foot piece of a lane:
+// - A panel is the piece itself, named by its lane and its station (streets.stet).
+// - A place is that panel's position in `panels`. Routes and closures go by places (network.stet).
+// - A slab is that panel as a pass lays it, with the times when it closes and opens (run.stet).
+import ./access { first_way }
+import ./lunch { lunch_before }
 import ./network { network, panels, place_of }
 import ./pass { Pass, pounds_per_ton }
 import ./plan { Plan, TonsPerHour }
 import ./routes { Network }
-import ./run { Move, Run, Slab, closure }
+import ./run { Move, Run, Slab }
+import ./schedule_spec {
+  carries_straight_on, closures_of, closures_with, follows, is_laid, is_move_to, minutes_to_deliver,
+}
 import ./span { Span }
 import ./streets { panel_feet }
 
 pub const setup_minutes = 4
 pub const travel_feet_per_minute = 200
-
-spec fn minutes_to_deliver(pounds: Int, tons_per_hour: TonsPerHour) -> Int {
-  opaque
-  (pounds * 60).ceil_div(tons_per_hour * 2000)
-}
-
-proof fn more_takes_longer(less: Int, more: Int, tons_per_hour: TonsPerHour) {
-  require less <= more
-  claim minutes_to_deliver(less, tons_per_hour) <= minutes_to_deliver(more, tons_per_hour)
-}
-
-fn delivery_minutes(pounds: Int, tons_per_hour: TonsPerHour) -> Int {
-  claim result == minutes_to_deliver(pounds, tons_per_hour)
-
-  (pounds * 60).ceil_div(tons_per_hour * pounds_per_ton)
-}
-
-// Whether the pass's next panel, after `count` others, takes as long as the plant needs to deliver
-// its mix, and then cools by the plan's rule. That's in minutes for each inch, or four quarters.
-spec fn is_paced(plan: Plan, pass: Pass, pounds_before: Int, count: Int, slab: Slab) -> Bool {
-  slab.laid - slab.entered
-      == minutes_to_deliver(pounds_before + (count + 1) * pass.panel_pounds(), plan.delivery)
-        - minutes_to_deliver(pounds_before + count * pass.panel_pounds(), plan.delivery)
-    and slab.opens == slab.laid + (plan.cooling * pass.thickness).ceil_div(4)
-}
-
-spec fn carries_straight_on(done: Pass, next: Pass) -> Bool {
-  next.lane == done.lane and next.from == done.to
-}
-
-// When each place is hot, as far as these runs go.
-pub spec fn closures_of(runs: [Run]) -> [Span?] { panels.map(panel => closure(runs, panel)) }
-
-// The same, once these first slabs of another pass are down too.
-pub spec fn closures_with(closures: [Span?], pass: Pass, slabs: [Slab]) -> [Span?] {
-  require closures.size == panels.size
-
-  range_list(0, panels.size).map(place => {
-    count = pass.count_before(panels[place])
-    is_new = pass.covers(panels[place]) and count < slabs.size
-    if is_new { some(slabs[count].hot_span()) } else { closures[place] }
-  })
-}
-
-// The paver may step off the panel that it last laid, so to the paver that one isn't hot.
-pub spec fn leaving(closures: [Span?], here: Int) -> [Span?] {
-  range_list(0, closures.size).map(place => if place == here { none } else { closures[place] })
-}
-
-// Whether the paver leaves at its first chance, by a route that's open, and takes the time for it.
-spec fn is_move_to(next: Pass, closures: [Span?], ready: Int, move: Move) -> Bool {
-  (here, goal) = (place_of(move.after.last_panel()), place_of(next.panel_after(0)))
-  streets = Network { ..network, starts: [here] }
-  ahead = leaving(closures, here)
-  is_first_chance(streets, ahead, goal, ready, move.span.from)
-    and is_open_way(streets, ahead, goal, move.span.from, move.route)
-    and move.span.to == move.span.from + 4 + ((move.route.size - 1) * 25).ceil_div(200)
-}
-
-// Nobody is let onto mix that was laid less than the cooling time ago.
-pub proof fn closes_long_enough(
-  plan: Plan,
-  pass: Pass,
-  pounds_before: Int,
-  count: Int,
-  slab: Slab,
-) {
-  require is_paced(plan, pass, pounds_before, count, slab)
-  claim slab.entered <= slab.laid and (slab.opens - slab.laid) * 4 >= plan.cooling * pass.thickness
-
-  // The day's mix only grows, so no panel is laid before it's entered.
-  more_takes_longer(
-    pounds_before + count * pass.panel_pounds(),
-    pounds_before + (count + 1) * pass.panel_pounds(),
-    plan.delivery,
-  )
-}
-
-// Whether the paver enters each panel at the trucks' first chance, and lays it at the plant's pace.
-spec fn is_laid(
-  plan: Plan,
-  pass: Pass,
-  closures: [Span?],
-  pounds_before: Int,
-  arrives: Int,
-  slabs: [Slab],
-) -> Bool {
-  require closures.size == panels.size
-
-  every count, slab in slabs {
-    slab.ready == (if count == 0 { arrives } else { slabs[count - 1].laid })
-      and is_first_chance(
-        network,
-        closures_with(closures, pass, slabs[..count]),
-        place_of(pass.panel_after(count)),
-        slab.ready,
-        slab.entered,
-      )
-      and is_paced(plan, pass, pounds_before, count, slab)
-  }
-}
-
-// Whether the run is timed by the plan's rules, given all the runs before it.
-pub spec fn follows(plan: Plan, earlier: [Run], run: Run) -> Bool {
-  arrives = run.move?.span.to else run.wait.to
-  run.pounds_before == earlier.sum(it => it.pass.pounds())
-    and is_lunch_before(run.pass, plan, earlier, run.lunch)
-    and run.wait.from == (run.lunch?.to else earlier.last()?.end() else plan.start)
-    and run.wait.to == run.wait.from + run.pass.wait
-    and match (earlier.last(), run.move) {
-      (some(done), some(move)) => not carries_straight_on(done.pass, run.pass)
-        and move.after == done.pass
-        and is_move_to(run.pass, closures_of(earlier), run.wait.to, move)
-      (some(done), none) => carries_straight_on(done.pass, run.pass)
-      (none, move) => move is none
-    }
-    and is_laid(plan, run.pass, closures_of(earlier), run.pounds_before, arrives, run.slabs)
-}
 
 pub fn time_passes(plan: Plan) -> List<Run> {
   claim result.map(run => run.pass) == plan.sequence.passes
@@ -166,18 +56,6 @@ pub fn time_passes(plan: Plan) -> List<Run> {
   }
 
   runs
-}
-
-// No panel is paved twice, so the last run only adds closures.
-proof fn extends_closures(plan: Plan, runs: [Run], last: Int) {
-  require last >= 0 and last == runs.size - 1 and runs.size <= Size.max_items()
-  require last < plan.sequence.passes.size
-  require runs.map(run => run.pass) == plan.sequence.passes[..last + 1]
-  claim closures_of(runs)
-    == closures_with(closures_of(runs[..last]), runs[last].pass, runs[last].slabs)
-
-  prove every i in 0..=last { runs[i].pass == plan.sequence.passes[i] }
-  prove every other in runs[..last] { not other.pass.overlaps(runs[last].pass) }
 }
 
 // `closures` has only what's been laid so far, since nothing else can be in the crew's way.
@@ -267,4 +145,22 @@ fn lay(
   }
 
   slabs
+}
+
+fn delivery_minutes(pounds: Int, tons_per_hour: TonsPerHour) -> Int {
+  claim result == minutes_to_deliver(pounds, tons_per_hour)
+
+  (pounds * 60).ceil_div(tons_per_hour * pounds_per_ton)
+}
+
+// No panel is paved twice, so the last run only adds closures.
+proof fn extends_closures(plan: Plan, runs: [Run], last: Int) {
+  require last >= 0 and last == runs.size - 1 and runs.size <= Size.max_items()
+  require last < plan.sequence.passes.size
+  require runs.map(run => run.pass) == plan.sequence.passes[..last + 1]
+  claim closures_of(runs)
+    == closures_with(closures_of(runs[..last]), runs[last].pass, runs[last].slabs)
+
+  prove every i in 0..=last { runs[i].pass == plan.sequence.passes[i] }
+  prove every other in runs[..last] { not other.pass.overlaps(runs[last].pass) }
 }

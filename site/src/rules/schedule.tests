@@ -2,6 +2,7 @@ import ./helpers {
   Sketch, Stroke, at, busy_plan, busy_plan_with_lunch, drawn_plan, pass_on, plan_of,
 }
 import ./hold { Cause, holds_of }
+import ./run { closure }
 import ./streets { Panel }
 
 // This is 36 tons, which takes 12 minutes at 180 tons an hour, and then 80 to cool.

@@ -5,13 +5,40 @@ import ./day { Day }
 import ./hold { is_paver_held }
 import ./lunch { is_lunch_chance }
 import ./network { network, panels, place_of }
-import ./plan { Plan }
+import ./pass { Pass }
+import ./plan { Plan, TonsPerHour }
 import ./routes { Network, is_joined }
-import ./run { Run, closure }
-import ./schedule { closes_long_enough, closures_of, closures_with, follows, leaving }
+import ./run { Run, Slab, closure }
+import ./schedule_spec {
+  closures_of, closures_with, follows, is_paced, leaving, minutes_to_deliver,
+}
 import ./span { Span }
 
+spec fn is_timed_by(plan: Plan, runs: [Run]) -> Bool {
+  every at, run in runs { follows(plan, runs[..at], run) }
+}
+
+// Each proof about a day takes this as given, and `covers_every_day` shows that it always holds.
+spec fn is_day_of(plan: Plan, day: Day) -> Bool {
+  day.runs.map(run => run.pass) == plan.sequence.passes and is_timed_by(plan, day.runs)
+}
+
+pub proof fn covers_every_day(plan: Plan) {
+  claim if Day(plan) returns day { is_day_of(plan, day) }
+}
+
 spec fn is_hot(closed: Span?, minute: Int) -> Bool { closed is some(span) and span.has(minute) }
+
+// Whether the run's wait, its move and its panels come one after another.
+spec fn is_forward(run: Run) -> Bool {
+  arrives = run.move?.span.to else run.wait.to
+  run.wait.from <= run.wait.to
+    and (if run.move is some(move) { run.wait.to <= move.span.from < move.span.to })
+    and every later, slab in run.slabs {
+      arrives <= slab.entered <= slab.laid
+        and every earlier in 0..later { run.slabs[earlier].laid <= slab.entered }
+    }
+}
 
 // At no minute of a move is any of its route hot, but for the panel that the paver steps off.
 pub proof fn paver_keeps_off_hot_asphalt(plan: Plan, day: Day, at: Int, minute: Int) {
@@ -124,18 +151,6 @@ pub proof fn lunch_is_never_put_off(plan: Plan, day: Day, at: Int) {
   }
 }
 
-spec fn is_timed_by(plan: Plan, runs: [Run]) -> Bool {
-  every at, run in runs { follows(plan, runs[..at], run) }
-}
-
-spec fn is_day_of(plan: Plan, day: Day) -> Bool {
-  day.runs.map(run => run.pass) == plan.sequence.passes and is_timed_by(plan, day.runs)
-}
-
-pub proof fn covers_every_day(plan: Plan) {
-  claim if Day(plan) returns day { is_day_of(plan, day) }
-}
-
 // Until the paver enters a panel, nothing that's laid from there on is hot.
 proof fn map_shows_what_is_laid(plan: Plan, day: Day, at: Int, count: Int, minute: Int) {
   require is_day_of(plan, day) and 0 <= at < day.runs.size and 0 <= count < day.runs[at].slabs.size
@@ -165,17 +180,6 @@ proof fn map_shows_what_is_laid(plan: Plan, day: Day, at: Int, count: Int, minut
   prove every i in 0..at { not runs[i].pass.overlaps(runs[at].pass) }
 }
 
-// Whether the run's wait, its move and its panels come one after another.
-spec fn is_forward(run: Run) -> Bool {
-  arrives = run.move?.span.to else run.wait.to
-  run.wait.from <= run.wait.to
-    and (if run.move is some(move) { run.wait.to <= move.span.from < move.span.to })
-    and every later, slab in run.slabs {
-      arrives <= slab.entered <= slab.laid
-        and every earlier in 0..later { run.slabs[earlier].laid <= slab.entered }
-    }
-}
-
 proof fn goes_forward(plan: Plan, earlier: [Run], run: Run) {
   require follows(plan, earlier, run)
   claim is_forward(run)
@@ -193,4 +197,28 @@ proof fn comes_first(plan: Plan, runs: [Run], earlier: Int, later: Int) {
     comes_first(plan, runs, earlier, later - 1)
     goes_forward(plan, runs[..later - 1], runs[later - 1])
   }
+}
+
+// Nobody is let onto mix that was laid less than the cooling time ago.
+pub proof fn closes_long_enough(
+  plan: Plan,
+  pass: Pass,
+  pounds_before: Int,
+  count: Int,
+  slab: Slab,
+) {
+  require is_paced(plan, pass, pounds_before, count, slab)
+  claim slab.entered <= slab.laid and (slab.opens - slab.laid) * 4 >= plan.cooling * pass.thickness
+
+  // The day's mix only grows, so no panel is laid before it's entered.
+  more_takes_longer(
+    pounds_before + count * pass.panel_pounds(),
+    pounds_before + (count + 1) * pass.panel_pounds(),
+    plan.delivery,
+  )
+}
+
+proof fn more_takes_longer(less: Int, more: Int, tons_per_hour: TonsPerHour) {
+  require less <= more
+  claim minutes_to_deliver(less, tons_per_hour) <= minutes_to_deliver(more, tons_per_hour)
 }
