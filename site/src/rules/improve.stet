@@ -1,11 +1,10 @@
-// Looks for a kinder order by trying small changes at random, and keeping each one that helps. It
-// only moves and reverses passes. It needn't find the best order there is.
+// Looks for a kinder order by moving and reversing passes at random. It keeps a change only if that
+// ranks better by its Score, and gives up none of the Safeguards. It needn't find the best order.
 import random
-import ./addresses { fire_station, index_of }
 import ./day { Day }
-import ./lunch { lunch_due }
 import ./plan { Plan }
-import ./protection { Protection, breaches, protections }
+import ./protection { breaches }
+import ./safeguards { Safeguards, gives_up_nothing }
 import ./sequence { Sequence }
 
 // Lower is better, and each field only matters when those above it are equal.
@@ -23,18 +22,9 @@ pub fn score(plan: Plan, day: Day) -> Score {
   }
 }
 
-fn fire_station_minutes(day: Day) -> Int { day.outages[index_of(fire_station)].minutes() }
-
-fn is_laid_by_lunchtime(plan: Plan, day: Day) -> Bool {
-  due = lunch_due(plan) else return false
-  day.runs.all(run => run.end() <= due)
-}
-
 pub type Improver {
   original: Plan,
-  kept: List<Protection>,
-  fire_station_limit: Int,
-  had_lunch: Bool,
+  safeguards: Safeguards,
   pub readonly best: Plan,
   pub readonly best_score: Score,
   dice: random.Rng,
@@ -48,24 +38,9 @@ pub type Improver {
   claim @best_score == score(@best, Day(@best))
   claim @best_score <= score(@original, Day(@original))
 
-  // A protected place that stayed open is never cut off, even to free the other one for longer.
-  claim every protected in protections(@original) {
-    @kept.has(protected) == protected.is_kept(Day(@original))
-  }
-  claim every protected in @kept { protected.is_kept(Day(@best)) }
-
-  // Whoever else would gain, a protected fire station is never cut off for longer than it was.
-  claim @fire_station_limit == fire_station_minutes(Day(@original))
-  claim if @original.protects_fire_station {
-    fire_station_minutes(Day(@best)) <= @fire_station_limit
-  }
-
-  // A crew that had a lunch still has one, or else has ended every pass by the time that it's due.
-  claim @had_lunch == (Day(@original).lunch() is not none)
-  claim if Day(@original).lunch() is not none and Day(@best).lunch() is none {
-    @original.lunch_after is some(hours)
-      and every run in Day(@best).runs { run.end() <= @original.start + hours * 60 }
-  }
+  // It gives up nothing that the first plan safeguards.
+  claim @safeguards == Safeguards(@original, Day(@original))
+  claim gives_up_nothing(@original, Day(@original), Day(@best))
 
 pub fn Improver.new(plan: Plan, seed: u64) -> Improver {
   claim result.original == plan and result.best == plan
@@ -73,9 +48,7 @@ pub fn Improver.new(plan: Plan, seed: u64) -> Improver {
   day = Day(plan)
   Improver {
     original: plan,
-    kept: protections(plan).filter(protected => protected.is_kept(day)),
-    fire_station_limit: fire_station_minutes(day),
-    had_lunch: day.lunch() is not none,
+    safeguards: Safeguards(plan, day),
     best: plan,
     best_score: score(plan, day),
     dice: random.new(seed),
@@ -84,7 +57,6 @@ pub fn Improver.new(plan: Plan, seed: u64) -> Improver {
 
 pub fn Improver.try_another(edit self) {
   claim @original == old @original
-  claim @best.sequence.weight() == old @best.sequence.weight()
   claim @best_score.breach_minutes <= old @best_score.breach_minutes
 
   var candidate = @best
@@ -94,15 +66,13 @@ pub fn Improver.try_another(edit self) {
   if @dice.below(2) == 0 { shuffle_once(edit candidate.sequence, edit @dice) }
 
   day = Day(candidate)
-  if not @kept.all(protected => protected.is_kept(day)) { return }
-  if candidate.protects_fire_station and fire_station_minutes(day) > @fire_station_limit { return }
-  if @had_lunch and day.lunch() is none and not is_laid_by_lunchtime(candidate, day) { return }
+  if not @safeguards.allow(day) { return }
   candidate_score = score(candidate, day)
   if candidate_score < @best_score { (@best, @best_score) = (candidate, candidate_score) }
 }
 
 // This happens only if all is laid by lunchtime.
-pub fn Improver.has_dropped_lunch(self) -> Bool { @had_lunch and Day(@best).lunch() is none }
+pub fn Improver.has_dropped_lunch(self) -> Bool { @safeguards.is_lunch_dropped(Day(@best)) }
 
 fn shuffle_once(edit sequence: Sequence, edit dice: random.Rng) {
   claim sequence.weight() == old sequence.weight()

@@ -45,16 +45,14 @@ action find_order() {
   }
 
   if not desk.change(plan => plan = copy improver.best) { return }
-  var message = report(before, improver.best_score)
-  if improver.has_dropped_lunch() { message += " All is laid by lunchtime, so there's no lunch." }
-  toasts.show(message, duration: 10s)
+  toasts.show(report(before, improver.best_score, improver.has_dropped_lunch()), duration: 10s)
 }
 
 fn went(before: Int, after: Int) -> Text {
   "went from {wording.duration(before)} to {wording.duration(after)}"
 }
 
-fn report(before: Score, after: Score) -> Text {
+fn report(before: Score, after: Score, has_dropped_lunch: Bool) -> Text {
   cut_off =
     "Time cut off, over all addresses, {went(before.cut_off_minutes, after.cut_off_minutes)}."
   outcome = if after == before {
@@ -65,9 +63,14 @@ fn report(before: Score, after: Score) -> Text {
     "Reordered. Time held {went(before.held_minutes, after.held_minutes)}. {cut_off}"
   }
 
-  if after.breach_minutes > 0 {
-    return "{outcome} A protected place is still cut off, so try splitting a pass or adding a wait."
+  protection = if after.breach_minutes > 0 {
+    " A protected place is still cut off, so try splitting a pass or adding a wait."
+  } else if before.breach_minutes > 0 {
+    " The protected places now stay open."
+  } else {
+    ""
   }
 
-  if before.breach_minutes > 0 { "{outcome} The protected places now stay open." } else { outcome }
+  lunch = if has_dropped_lunch { " All is laid by lunchtime, so there's no lunch." } else { "" }
+  "{outcome}{protection}{lunch}"
 }

@@ -107,7 +107,7 @@ test "the whole message gives the time held, the time cut off, and why there's n
 
 test "the report gives the old cost and then the new" {
   before = Score { breach_minutes: 0, held_minutes: 0, cut_off_minutes: 200, all_open: 900 }
-  expect report(before, Score { ..before, cut_off_minutes: 120 })
+  expect report(before, Score { ..before, cut_off_minutes: 120 }, false)
     .ends_with("from 3 h 20 min to 2 h.")
-  expect report(before, before) == "No better order turned up."
+  expect report(before, before, false) == "No better order turned up."
 }
