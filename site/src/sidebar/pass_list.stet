@@ -8,6 +8,7 @@ import ../rules/span { minutes_per_day }
 import ../state/desk
 import ../state/drawing
 import ../state/selection
+import ./clear_button { ClearButton }
 import ./time { Time }
 import ./width_warning { WidthWarning }
 
@@ -33,9 +34,7 @@ pub view PassList() {
     <header>
       <h2>"Passes, in order"</h2>
       <AddMenu/>
-      <button class="ghost small" disabled={@rows.is_empty()} on.click={desk.ask_to_clear()}>
-        "Clear"
-      </button>
+      <ClearButton/>
     </header>
     if desk.is_unreadable {
       <p class="verdict broken" role="alert">

@@ -1,7 +1,7 @@
 import test_tabs { BoundingBox, BrowserTab, css, open_tab, role }
 import ../driver {
-  clear_plan, enter, enter_width, flagged, go_to, open_plan, open_two_passes, pass_lanes,
-  pass_times, select_pass, set_clock, split_pass, totals, two_pass_times, width_warnings,
+  clear_plan, enter_width, flagged, go_to, open_plan, open_two_passes, pass_lanes, pass_times,
+  select_pass, set_clock, split_pass, totals, two_pass_times, width_warnings,
 }
 import ../labels
 import ../rules/helpers { at, busy_plan, down_and_back, pass_on, plan_of }
@@ -56,56 +56,6 @@ test "deleting a pass brings the next one forward, and an empty plan offers the 
   expect pass_lanes(tab).size == 10
   for _ in 0..3 { tab.press("ctrl+z") }
   expect pass_times(tab) == two_pass_times
-}
-
-test "Clear asks first, and Cancel, Escape or a reload changes nothing" {
-  set_time_limit(120s)
-  tab = open_tab("/")
-  tab.click("Clear")
-  expect tab.is_visible("Clear all 10 passes?")
-  expect tab.texts(css("dialog button")).sorted() == ["Cancel", "Clear"]
-  match each("Cancel", "Escape", "reload") {
-    "Cancel" => tab.click("Cancel")
-    "Escape" => tab.press("escape")
-    else => tab.reload()
-  }
-
-  expect tab.count(css("dialog")) == 0 and pass_lanes(tab).size == 10 and tab.is_disabled("Undo")
-}
-
-test "confirming Clear is one step for Undo" {
-  tab = open_tab("/")
-  clear_plan(tab)
-  expect pass_lanes(tab) == []
-  tab.click("Undo")
-  expect pass_lanes(tab).size == 10 and totals(tab)[3] == "6:03 PM" and tab.is_disabled("Undo")
-}
-
-fn settings(tab: BrowserTab) -> List<Text> {
-  [labels.start, labels.cooling, labels.lunch].map(label => tab.value(label))
-}
-
-test "Clear keeps the settings, and loading the example replaces them" {
-  set_time_limit(120s)
-  tab = open_tab("/")
-  tab.type(labels.start, "8:00 AM")
-  enter(tab, labels.cooling, 60)
-  tab.type(labels.lunch, "After 4 hours")
-  chosen: List<Text> = ["{at(8, 0)}", "60", "4"]
-  clear_plan(tab)
-  expect settings(tab) == chosen
-  expect tab.is_disabled("Clear") and tab.is_disabled("Find a better order")
-  tab.click("Load the example day")
-  expect settings(tab) == ["{at(7, 0)}", "40", ""] and totals(tab)[3] == "6:03 PM"
-  tab.click("Undo")
-  expect pass_lanes(tab) == [] and settings(tab) == chosen
-}
-
-test "Clear asks about a single pass too" {
-  tab = open_two_passes()
-  tab.click("Delete pass 1")
-  tab.click("Clear")
-  expect tab.is_visible("Clear the only pass?")
 }
 
 test "the plan is saved, and Undo can't erase another tab's work" {

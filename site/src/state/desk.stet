@@ -1,16 +1,17 @@
 // The plan that's being worked on, its history, and all that follows from it.
 import storage
 import extra/undo { History }
-import widgets/dialog
 import widgets/toasts
 import ../rules/day { Day }
 import ../rules/example { example_plan }
 import ../rules/plan { Plan }
 import ../rules/saved_plan { SavedPlan }
-import ../rules/sequence { Sequence }
 import ../rules/streets { traffic_feet }
 
 var history = History<Plan>.new()
+
+// How many times another tab has changed the plan.
+pub var outside_changes = 0
 
 // Earlier versions of the page saved the plan here.
 live older = storage.slot("plan", SavedPlan(example_plan()))
@@ -49,10 +50,10 @@ task catch_up {
   }
 }
 
-// Undo would erase another tab's work, and so would a yes to a question about the old plan.
+// Undo would erase another tab's work.
 fn yield_to_other_tab() {
   @history.clear()
-  ask_to_clear.stop()
+  @outside_changes += 1
 }
 
 // If the plan on the screen is out of date, this shows the newest one and returns false. An edit
@@ -72,16 +73,6 @@ pub fn change(make_change: fn(edit Plan)) -> ignorable Bool {
   @history.change(edit next, make_change)
   @saved.set(SavedPlan(next))
   true
-}
-
-pub action ask_to_clear() {
-  skip if running
-
-  count = @plan.sequence.passes.size
-  question = if count == 1 { "Clear the only pass?" } else { "Clear all {count} passes?" }
-  if await dialog.confirm(question, accept: "Clear", is_destructive: true) {
-    change(next => next.sequence = Sequence())
-  }
 }
 
 pub fn undo() {
