@@ -6,6 +6,7 @@ import ../driver {
 }
 import ../labels
 import ../map/geometry { lane_center, panel_center }
+import ../rules/example { example_plan }
 import ../rules/helpers { back_drive, detour, pass_on, plan_of }
 import ../wording
 
