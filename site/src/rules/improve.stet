@@ -38,8 +38,10 @@ pub type Improver {
   claim @best_score == score(@best, Day(@best))
   claim @best_score <= score(@original, Day(@original))
 
-  // It gives up nothing that the first plan safeguards.
-  claim @safeguards == Safeguards(@original, Day(@original))
+  // No order gets past the safeguards that gives up what the first plan had.
+  claim every day: Day {
+    if @safeguards.allow(day) { gives_up_nothing(@original, Day(@original), day) }
+  }
   claim gives_up_nothing(@original, Day(@original), Day(@best))
 
 pub fn Improver.new(plan: Plan, seed: u64) -> Improver {
