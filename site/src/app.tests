@@ -1,15 +1,10 @@
-import json
-import test_tabs { css, open_blank_tab, open_tab, wait }
-import ./driver {
-  clear_plan, click_map, go_to, open_plan, open_two_passes, pass_lanes, select_pass, totals,
-  width_warnings,
-}
+import test_tabs { css, open_tab, wait }
+import ./driver { click_map, go_to, open_plan, select_pass, totals, wide_plan, width_warnings }
 import ./labels
-import ./rules/helpers { pass_on, plan_of }
+import ./rules/helpers { plan_of }
 import ./rules/network { panels }
 import ./rules/pass { Pass }
 import ./rules/plan { Plan }
-import ./rules/saved_plan { SavedPlan }
 
 with test_tabs
 
@@ -72,72 +67,6 @@ test "the largest and slowest plan that can be drawn still opens" {
   expect tab.count(css(".pass-line")) == panels.size
 }
 
-test "a saved plan that can't be read gives way to the example, and the page says so" {
-  tab = open_tab("/")
-  tab.store(each(:unsent, :local), "plan", `{"delivery":0}`)
-  tab.reload()
-  expect pass_lanes(tab).size == 10
-  warning = "Your saved plan couldn't be read, so this isn't it."
-  expect tab.is_visible(warning)
-  clear_plan(tab)
-  expect not tab.is_visible(warning)
-}
-
-// A test can't kill the browser, so this takes away all that a kill can.
-test "the plan and the notices' details outlast the loss of the browser's plain storage" {
-  tab = open_tab("/")
-  tab.click("Delete pass 1")
-  go_to(tab, :notices)
-  tab.type(labels.phone, "555-0142")
-  for key in tab.stored_keys(:local) { tab.store(:local, key, none, is_heard: false) }
-  tab.reload()
-  go_to(tab, :notices)
-  expect pass_lanes(tab).size == 9 and tab.value(labels.phone) == "555-0142"
-}
-
-test "what an earlier version saved still opens, and can be edited" {
-  tab = open_blank_tab()
-  passes = [pass_on(:birch, :left, 0, 5), pass_on(:wren, :left, 0, 5)]
-  tab.store(:local, "plan", json.encode(SavedPlan(plan_of(passes))))
-  tab.store(:local, "notice-details", `{"phone":"555-0142"}`)
-  tab.visit("/")
-  tab.click("Delete pass 2")
-  go_to(tab, :notices)
-  tab.type(labels.paving_date, "2027-06-15")
-  tab.press("enter")
-  tab.reload()
-  go_to(tab, :notices)
-  expect pass_lanes(tab) == ["Birch Street, east lane"]
-  expect tab.texts(css(".door-notice b")) == ["Tuesday, June 15, 2027", "555-0142"]
-}
-
-// This is what the page saved when any mat could be 16 feet wide.
-const wide_plan = `{"sequence":{"passes":[`
-  + `{"lane":{"street":"heron","side":"left"},"from":18,"to":0,"width":16,"thickness":8,"wait":0},`
-  + `{"lane":{"street":"heron","side":"right"},"from":18,"to":0,"width":16,"thickness":8,"wait":0}`
-  + `]},"start":420,"delivery":180,"cooling":40,"protects_fire_station":true,`
-  + `"protects_school":true,"dismissal":870,"dismissal_minutes":45}`
-
-test "a saved plan's mats are narrowed to leave room for traffic, and the page says so" {
-  tab = open_tab("/")
-  tab.store(each(:unsent, :local), "plan", wide_plan, is_heard: false)
-  tab.reload()
-  expect pass_lanes(tab) == ["Heron Way, north lane", "Heron Way, south lane"]
-  expect totals(tab)[0] == "129.6 tons" and tab.is_disabled("Undo")
-  expect width_warnings(tab) == ["2-foot overlap", "2-foot overlap"]
-  wait(10m)
-  expect tab.count(css(".passes [role=alert]")) == 0
-  expect tab.texts(css(".toast")) == [
-    "Narrowed 2 passes to leave 10 feet for traffic. Notices already printed may be out of date. ×",
-  ]
-
-  // The next edit saves the narrowed plan, and Undo goes no further back than that.
-  tab.click("Delete pass 1")
-  tab.click("Undo")
-  tab.reload()
-  expect totals(tab)[0] == "129.6 tons" and tab.count(css(".toast")) == 0
-}
-
 test "a click on the next row isn't lost when it finishes an entry that ends the warnings" {
   tab = open_tab("/")
   tab.store(:unsent, "plan", wide_plan)
@@ -147,17 +76,6 @@ test "a click on the next row isn't lost when it finishes an entry that ends the
   select_pass(tab, 1)
   expect tab.value(labels.width) == "12" and width_warnings(tab) == ["", ""]
   expect tab.bounding_boxes(css(".pass")) == before
-}
-
-test "a wide mat is narrowed when a tab that still runs an earlier version saves it" {
-  tab = open_two_passes()
-  tab.store(:unsent, "plan", wide_plan.replace(`"heron","side":"left"`, `"mill","side":"left"`))
-  expect totals(tab)[0] == "151.2 tons"
-  expect tab.has_text(css(".toast"), "Narrowed 1 pass to")
-
-  // The message stays until it's closed, and mustn't end up on a door notice.
-  tab.set_printing(true)
-  expect not tab.is_visible(css(".toast"))
 }
 
 test "nothing that's done at random breaks the page" {

@@ -19,6 +19,13 @@ pub fn saved_plan(tab: BrowserTab) -> Plan {
     else panic("no plan is saved")
 }
 
+// This is what the page saved when any mat could be 16 feet wide.
+pub const wide_plan = `{"sequence":{"passes":[`
+  + `{"lane":{"street":"heron","side":"left"},"from":18,"to":0,"width":16,"thickness":8,"wait":0},`
+  + `{"lane":{"street":"heron","side":"right"},"from":18,"to":0,"width":16,"thickness":8,"wait":0}`
+  + `]},"start":420,"delivery":180,"cooling":40,"protects_fire_station":true,`
+  + `"protects_school":true,"dismissal":870,"dismissal_minutes":45}`
+
 pub fn open_plan(plan: Plan) -> BrowserTab {
   tab = open_tab("/")
   save_plan(tab, plan, is_heard: false)

@@ -58,25 +58,6 @@ test "deleting a pass brings the next one forward, and an empty plan offers the 
   expect pass_times(tab) == two_pass_times
 }
 
-test "the plan is saved, and Undo can't erase another tab's work" {
-  tab = open_two_passes()
-  tab.click("Reverse pass 2")
-  other = open_tab("/")
-  other.click("Delete pass 1")
-  expect pass_lanes(tab) == ["Alder Avenue, inner lane"] and tab.is_disabled("Undo")
-  tab.reload()
-  expect pass_lanes(tab) == ["Alder Avenue, inner lane"]
-}
-
-test "the plan can still be edited when the browser can't save it" {
-  tab = open_two_passes()
-  tab.set_storage_full(true)
-  tab.click("Delete pass 1")
-  expect pass_lanes(tab) == ["Alder Avenue, inner lane"]
-  tab.press("ctrl+z")
-  expect pass_times(tab) == two_pass_times
-}
-
 test "a narrow mat warns of a bare strip, alone or beside another" {
   tab = open_plan(plan_of([pass_on(:depot, :left, 18, 0)]))
   enter_width(tab, 0, 8)

@@ -1,43 +1,14 @@
 import random
-import test_tabs { BrowserTab, css, role, wait }
+import test_tabs { BrowserTab, css }
 import ../driver {
-  clear_plan, click_map, enter, flagged, open_plan, pass_lanes, pass_times, point_at, save_plan,
-  saved_plan, search, select_pass, totals, verdicts,
+  flagged, open_plan, pass_lanes, pass_times, save_plan, saved_plan, search, totals, verdicts,
 }
 import ../labels
-import ../map/geometry { lane_center, panel_center }
 import ../rules/example { example_plan }
-import ../rules/helpers { back_drive, detour, pass_on, plan_of }
-import ../wording
+import ../rules/helpers { detour, pass_on, plan_of }
+import ./edits { Edit, make }
 
 with test_tabs
-
-// Every control that changes the plan.
-type Edit =
-  | stroke
-  | click_lane
-  | add_from_menu
-  | split_on_map
-  | split_in_editor
-  | move
-  | reverse
-  | reverse_by_key
-  | delete
-  | delete_by_key
-  | width
-  | thickness
-  | wait
-  | start
-  | lunch
-  | delivery
-  | cooling
-  | protect_fire_station
-  | protect_school
-  | dismissal
-  | dismissal_minutes
-  | search
-  | clear
-  | load_example
 
 const settings: List<Text> = [
   labels.start,
@@ -64,65 +35,6 @@ fn read(tab: BrowserTab) -> Reading {
   ]
 
   Reading { plan: saved_plan(tab), shown }
-}
-
-// Makes the edit with a value that differs from the plan's. One that needs a pass takes that at
-// `at`.
-fn make(tab: BrowserTab, kind: Edit, plan: Plan, at: Size) {
-  passes = plan.sequence.passes
-  gap = plan.sequence.first_gaps().max_by(it => it.panel_count()) else panic("the map is full")
-  if kind is :split_in_editor | :reverse_by_key | :delete_by_key | :width | :thickness | :wait {
-    select_pass(tab, at)
-  }
-
-  match kind {
-    :stroke => {
-      (from, to) = (panel_center(gap.panel_after(5)), panel_center(gap.panel_after(1)))
-      point_at(tab, from.x, from.y)
-      tab.pointer_down()
-      point_at(tab, to.x, to.y)
-      tab.pointer_up()
-    }
-    :click_lane => {
-      middle = panel_center(gap.panel_after(3))
-      click_map(tab, middle.x, middle.y)
-    }
-    :add_from_menu => {
-      tab.click("Add")
-      tab.click(role(:menuitem, gap.lane.title()))
-    }
-    :split_on_map => {
-      cut = lane_center(passes[at].lane, F64(passes[at].low() + 1))
-      tab.click("Split")
-      click_map(tab, cut.x, cut.y)
-      tab.click("Lay")
-    }
-    :split_in_editor => tab.click("Split pass")
-    :move => tab.drag(css("#pass-1 b"), css("#pass-0 b"))
-    :reverse => tab.click("Reverse pass {at + 1}")
-    :reverse_by_key => tab.press_in("Close pass", "r")
-    :delete => tab.click("Delete pass {at + 1}")
-    :delete_by_key => tab.press_in("Close pass", "delete")
-    :width => enter(tab, labels.width, 8 + (passes[at].width + 1) % 8)
-    :thickness => tab.type(labels.thickness, wording.inches(passes[at].thickness + 3))
-    :wait => enter(tab, labels.wait, passes[at].wait + 25)
-    :start => tab.type(labels.start, wording.time(plan.start + 45))
-    :lunch => tab.type(labels.lunch, "After 3 hours")
-    :delivery => enter(tab, labels.delivery, plan.delivery + 35)
-    :cooling => enter(tab, labels.cooling, plan.cooling + 15)
-    :protect_fire_station => tab.click("Protect the fire station all day")
-    :protect_school => tab.click("Protect the school")
-    :dismissal => tab.type(labels.dismissal_begins, wording.time(plan.dismissal - 90))
-    :dismissal_minutes => tab.type(labels.dismissal_lasts, "{plan.dismissal_minutes - 15} min")
-    :search => {
-      search(tab)
-
-      // Its report covers part of the map until it fades.
-      wait(13s)
-    }
-    :clear => clear_plan(tab)
-    :load_example => tab.click("Load the example day")
-  }
 }
 
 // What was read after each edit that can still be reached, and which of those should be showing.
@@ -230,66 +142,4 @@ test "no single press, on anything that Tab reaches, loses more than one pass" {
   }
 
   expect pressed.has("Clear")
-}
-
-fn other_tabs_plan() -> Plan { plan_of([pass_on(:birch, :left, 0, 5)]) }
-
-test "a tab that was frozen shows the newest plan when it's used again" {
-  tab = open_plan(example_plan())
-  tab.hide()
-  save_plan(tab, other_tabs_plan(), is_heard: false)
-  tab.show()
-  tab.click("Protect the school")
-  expect saved_plan(tab) == Plan { ..other_tabs_plan(), protects_school: false }
-  expect pass_lanes(tab) == ["Birch Street, east lane"]
-}
-
-// Takes the step just after a save that the tab hasn't heard of.
-fn expect_no_overwrite(tab: BrowserTab, step: fn()) {
-  save_plan(tab, other_tabs_plan(), is_heard: false)
-  step()
-  expect saved_plan(tab) == other_tabs_plan()
-  expect pass_lanes(tab) == ["Birch Street, east lane"]
-  expect tab.is_disabled("Undo") and tab.is_disabled("Redo")
-}
-
-test "no kind of edit overwrites a plan that the tab hasn't shown" {
-  set_time_limit(300s)
-  tab = open_plan(Plan {})
-  two_passes = plan_of([pass_on(:mill, :left, 18, 20), back_drive])
-  for kind in Edit.all {
-    shown = if kind == :load_example { Plan {} } else { two_passes }
-    save_plan(tab, shown)
-    tab.reload()
-    expect_no_overwrite(tab, () => make(tab, kind, shown, 0))
-  }
-}
-
-test "another tab's change withdraws the question that Clear asked" {
-  tab = open_plan(example_plan())
-  tab.click("Clear")
-  expect tab.is_visible("Clear all 10 passes?")
-  save_plan(tab, other_tabs_plan())
-  expect tab.count(css("dialog")) == 0 and saved_plan(tab) == other_tabs_plan()
-}
-
-test "neither Undo nor Redo overwrites one, and the page says why nothing happened" {
-  set_time_limit(120s)
-  tab = open_plan(example_plan())
-  for button in ["Reverse pass 1", "Reverse pass 2", "Undo"] { tab.click(button) }
-  button = each("Undo", "Redo")
-  expect_no_overwrite(tab, () => tab.click(button))
-  expect tab.has_text(css(".toast"), "Another tab has changed the plan")
-}
-
-test "looking for another tab's changes doesn't drop edits that couldn't be saved" {
-  tab = open_plan(example_plan())
-  tab.set_storage_full(true)
-  tab.click("Delete pass 1")
-  tab.hide()
-  tab.show()
-  tab.click("Delete pass 1")
-  expect pass_lanes(tab).size == 8
-  tab.click("Undo")
-  expect pass_lanes(tab).size == 9
 }
