@@ -1,5 +1,6 @@
 // Where things lie on the sheet, in feet from its top left corner. Lengths along a street are to
 // scale, but lanes are drawn twice as wide as they are, so that they're easy to see and to hit.
+import ../rules/pass { Pass }
 import ../rules/streets { Lane, Panel, Side, Street, ends, panel_feet }
 
 pub const sheet_width = 1600.0
@@ -87,6 +88,12 @@ pub fn lane_center(lane: Lane, station: F64) -> Pose {
 }
 
 pub fn panel_center(panel: Panel) -> Pose { lane_center(panel.lane, F64(panel.station) + 0.5) }
+
+// The point this many panels into a pass, facing the way that the paver goes.
+pub fn along_pass(pass: Pass, count: F64) -> Pose {
+  if pass.from < pass.to { return lane_center(pass.lane, F64(pass.from) + count) }
+  lane_center(pass.lane, F64(pass.from) - count).turned(180.0)
+}
 
 // It faces away from the street.
 pub fn curb(lane: Lane, station: F64) -> Pose {

@@ -5,7 +5,9 @@ import ../state/drawing
 import ../state/selection
 import ./buildings { Buildings, address_at }
 import ./geometry { Point, sheet_height, sheet_width }
-import ./pavement { PassArrows, Pavement, Paver, StrandedMarks }
+import ./pass_arrows { PassArrows }
+import ./pavement { Pavement, StrandedMarks }
+import ./paver { Paver }
 import ./paver_route { PaverRoute }
 import ./scenery { Grounds, NorthArrow, ScaleBar, StreetLines }
 import ./title_block { Legend, TitleBlock }

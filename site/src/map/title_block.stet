@@ -4,7 +4,8 @@ import ../state/desk
 import ../wording
 import ./buildings { Flag }
 import ./geometry { Point }
-import ./pavement { HeldTag, StrandedDot }
+import ./pavement { StrandedDot }
+import ./paver { HeldTag }
 import ./paver_route { Trail }
 
 pub view TitleBlock() {

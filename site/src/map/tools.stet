@@ -4,7 +4,7 @@ import ../state/desk
 import ../state/drawing
 import ../wording
 import ./geometry { lane_center }
-import ./pavement { Arrow }
+import ./pass_arrows { Arrow }
 import ./way_out { AddressStatus }
 
 pub view Toolbar() {
