@@ -54,7 +54,7 @@
 .sheet .arrow.selected .halo { stroke: white; stroke-width: 11 }
 .sheet .arrow.selected :is(path, circle) { fill: var(--blue); stroke: white }
 .sheet .arrow.selected text { fill: white }
-.sheet .draft:not(.held) { opacity: 0.4 }
+.sheet .draft:not(.stroking) { opacity: 0.4 }
 .sheet .cut { fill: var(--blue); stroke: white; stroke-width: 2 }
 .sheet.over-street { cursor: crosshair }
 .sheet .way-out { fill: none; stroke-linejoin: round }

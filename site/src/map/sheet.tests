@@ -94,7 +94,7 @@ test "Escape, an interrupted touch and a second finger each drop the stroke" {
 
   tab.finger_down(css(".sheet"), 860, inner_lane)
   tab.finger_move(css(".sheet"), 760, inner_lane)
-  expect tab.count(css(".draft.held")) == 1
+  expect tab.count(css(".draft.stroking")) == 1
   tab.cancel_touch()
 
   tab.finger_down(css(".sheet"), 860, inner_lane)
@@ -190,7 +190,7 @@ test "leaving the sheet drops a stroke" {
   tab.pointer_up()
   tab.press("right")
   expect tab.count(css(".sheet")) == 1
-    and tab.count(css(".draft.held")) == 0
+    and tab.count(css(".draft.stroking")) == 0
     and pass_lanes(tab).size == 2
 }
 

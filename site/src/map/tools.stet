@@ -40,7 +40,7 @@ fn hint() -> Text {
 
 pub view Preview() {
   if drawing.draft is some(pass) {
-    <g class="draft" class.held={drawing.is_stroking}>
+    <g class="draft" class.stroking={drawing.is_stroking}>
       <Arrow pass={pass} number={desk.day.runs.size + 1} is_selected={true}/>
     </g>
   }

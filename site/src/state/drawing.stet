@@ -28,16 +28,16 @@ pub live cut = find_cut()
 
 fn find_draft() -> Pass? {
   if @tool != :lay { return none }
-  held = @stroke else return desk.plan.sequence.gap_around(try @hovered)
-  if not held.is_dragged { return desk.plan.sequence.gap_around(held.start) }
+  current = @stroke else return desk.plan.sequence.gap_around(try @hovered)
+  if not current.is_dragged { return desk.plan.sequence.gap_around(current.start) }
   point = try @pointer
-  goal = nearest_panel(held.start.lane, point)
-  pass = try desk.plan.sequence.free_stretch(held.start, goal.station)
-  if goal != held.start { return pass }
+  goal = nearest_panel(current.start.lane, point)
+  pass = try desk.plan.sequence.free_stretch(current.start, goal.station)
+  if goal != current.start { return pass }
 
   // Inside one panel, the stations can't tell which way the drag went.
   middle = panel_center(goal)
-  if middle.offset_of(point).x < middle.offset_of(held.pressed_at).x {
+  if middle.offset_of(point).x < middle.offset_of(current.pressed_at).x {
     pass.reversed()
   } else {
     pass
@@ -79,8 +79,8 @@ action select_after_entry(panel: Panel) {
 
 pub fn move_to(point: Point) {
   @pointer = point
-  if edit @stroke is some(held) and held.pressed_at.distance_to(point) > click_slop {
-    held.is_dragged = true
+  if edit @stroke is some(current) and current.pressed_at.distance_to(point) > click_slop {
+    current.is_dragged = true
   }
 }
 
