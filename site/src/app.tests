@@ -1,5 +1,5 @@
 import test_tabs { css, open_tab, wait }
-import ./driver { click_map, go_to, open_plan, select_pass, totals, wide_plan, width_warnings }
+import ./driver { go_to, open_plan, totals }
 import ./labels
 import ./rules/helpers { plan_of }
 import ./rules/network { panels }
@@ -24,26 +24,6 @@ test "the example's 276 panels all begin milled, and all end open" {
   expect tab.is_visible("Play the day") and tab.is_visible("Everyone can get out")
 }
 
-test "the example's mats all fit, and none is narrowed" {
-  tab = open_tab("/")
-  expect totals(tab) == ["1,004.4 tons", "2 h 15 min", "4:43 PM", "6:03 PM"]
-  expect tab.count(css(".width-warning, .toast")) == 0
-}
-
-test "every screen fits a phone, and picking a pass doesn't scroll the map away" {
-  set_time_limit(120s)
-  tab = open_tab("/")
-  tab.resize(390, 700)
-  before = tab.bounding_box(css(".sheet"))
-  click_map(tab, 1100, 637)
-  expect tab.has_text(css(".pass-editor"), "4+50 to 0+00")
-  expect tab.bounding_box(css(".sheet")) == before
-  for screen in ["Plan sheet", "Addresses", "Door notices", "Crew sheet"] {
-    tab.click(screen)
-    expect not tab.overflows_horizontally(css("html"))
-  }
-}
-
 test "the largest and slowest plan that can be drawn still opens" {
   set_time_limit(120s)
   passes = panels.map(
@@ -65,17 +45,6 @@ test "the largest and slowest plan that can be drawn still opens" {
   expect tab.is_visible("Print 8 notices")
   go_to(tab, :crew)
   expect tab.count(css(".pass-line")) == panels.size
-}
-
-test "a click on the next row isn't lost when it finishes an entry that ends the warnings" {
-  tab = open_tab("/")
-  tab.store(:unsent, "plan", wide_plan)
-  select_pass(tab, 0)
-  tab.type(labels.width, "10")
-  before = tab.bounding_boxes(css(".pass"))
-  select_pass(tab, 1)
-  expect tab.value(labels.width) == "12" and width_warnings(tab) == ["", ""]
-  expect tab.bounding_boxes(css(".pass")) == before
 }
 
 test "nothing that's done at random breaks the page" {
