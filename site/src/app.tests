@@ -1,28 +1,11 @@
-import test_tabs { css, open_tab, wait }
+import test_tabs { css, open_tab }
 import ./driver { go_to, open_plan, totals }
-import ./labels
 import ./rules/helpers { plan_of }
 import ./rules/network { panels }
 import ./rules/pass { Pass }
 import ./rules/plan { Plan }
 
 with test_tabs
-
-test "the sheet names every street" {
-  tab = open_tab("/")
-  expect tab.count(css(".street-name")) == 8
-}
-
-test "the example's 276 panels all begin milled, and all end open" {
-  tab = open_tab("/")
-  tab.type(labels.clock, "419")
-  expect tab.count(css(".pavement .surface-milled")) == 276
-  tab.type(labels.clock, "1020")
-  tab.click("Play the day")
-  wait(5s)
-  expect tab.count(css(".pavement .surface-open")) == 276
-  expect tab.is_visible("Play the day") and tab.is_visible("Everyone can get out")
-}
 
 test "the largest and slowest plan that can be drawn still opens" {
   set_time_limit(120s)

@@ -1,10 +1,11 @@
 // The proofs stop at the Snapshot, so these measure what Chromium draws of one.
-import test_tabs { BrowserTab, css, open_tab }
-import ../driver { click_map, set_clock }
+import test_tabs { BrowserTab, css, open_tab, wait }
+import ../driver { click_map, flagged, open_plan, set_clock }
+import ../labels
 import ../rules/addresses { addresses }
 import ../rules/day { Day, Snapshot }
 import ../rules/example { example_plan }
-import ../rules/helpers { at }
+import ../rules/helpers { at, depot_west_lane, plan_of }
 import ../rules/surface { Surface }
 import ./buildings { mouth_of }
 import ./geometry { Point, sheet_width }
@@ -81,4 +82,39 @@ test "a way out over several streets is drawn through every one of its panels" {
   // The first point is at the house.
   drawn = tab.attribute(css(".route"), "points") else ""
   expect drawn.cut(' ').1 == svg_points(way.map(panel => panel_center(panel).point()))
+}
+
+test "the example's 276 panels all begin milled, and all end open" {
+  tab = open_tab("/")
+  tab.type(labels.clock, "419")
+  expect tab.count(css(".pavement .surface-milled")) == 276
+  tab.type(labels.clock, "1020")
+  tab.click("Play the day")
+  wait(5s)
+  expect tab.count(css(".pavement .surface-open")) == 276
+  expect tab.is_visible("Play the day") and tab.is_visible("Everyone can get out")
+}
+
+test "the surfaces, the paver and the flags all follow the clock" {
+  tab = open_plan(plan_of([depot_west_lane]))
+  set_clock(tab, 7, 9)
+  expect ["milled", "hot", "open"].map(name => tab.count(css(".pavement .surface-{name}")))
+    == [10, 8, 0]
+  expect tab.attribute(css(".paver"), "transform") == "translate(337.5 200.0) rotate(90)"
+  expect flagged(tab) == ["4", "6", "12", "17", "18"] and tab.is_visible("5 addresses cut off")
+  expect tab.count(css(".sheet > .stranded")) == 20
+
+  set_clock(tab, 8, 29)
+  expect ["milled", "hot", "open"].map(name => tab.count(css(".pavement .surface-{name}")))
+    == [0, 11, 7]
+  expect flagged(tab) == ["26"] and tab.count(css(".paver, .sheet > .stranded")) == 0
+}
+
+test "the hot panels are drawn behind the paver, and the newest is the hottest" {
+  tab = open_plan(plan_of([depot_west_lane]))
+  set_clock(tab, 7, 0)
+  hot = css(".pavement .surface-hot")
+  points = tab.attribute(hot, "points") else ""
+  expect points.starts_with("325.0,0.0") and points.ends_with("325.0,25.0 350.0,25.0 350.0,0.0")
+  expect tab.attribute(hot, "style") == "--heat: 1;"
 }

@@ -1,4 +1,4 @@
-import test_tabs { BrowserTab, css, role, wait }
+import test_tabs { BrowserTab, css, open_tab, role, wait }
 import ../driver {
   click_map, open_plan, open_two_passes, pass_lanes, point_at, set_clock, tap_map, totals,
 }
@@ -19,6 +19,11 @@ fn begin_stroke(tab: BrowserTab, from: F64, to: F64) {
 }
 
 fn selected_facts(tab: BrowserTab) -> Text { tab.texts(css(".facts")).join("") }
+
+test "the sheet names every street" {
+  tab = open_tab("/")
+  expect tab.count(css(".street-name")) == 8
+}
 
 test "a drag lays a pass in its own direction, even if it strays from the lane" {
   tab = open_two_passes()

@@ -1,5 +1,5 @@
 import test_tabs { BrowserTab, css, open_tab }
-import ../driver { bar_times, click_map, flagged, open_plan, select_pass, set_clock }
+import ../driver { bar_times, click_map, open_plan, select_pass, set_clock }
 import ../labels
 import ../rules/helpers { busy_plan, depot_west_lane, plan_of }
 
@@ -28,35 +28,6 @@ test "a house shows its way out, loses it to the minute, and gets it back" {
   expect tab.count(css(".address-status.broken")) == 0
   tab.press("escape")
   expect card(tab).is_empty()
-}
-
-test "the surfaces, the paver, the flags and the chart all follow the clock" {
-  tab = open_plan(plan_of([depot_west_lane]))
-  set_clock(tab, 7, 9)
-  expect ["milled", "hot", "open"].map(name => tab.count(css(".pavement .surface-{name}")))
-    == [10, 8, 0]
-  expect tab.attribute(css(".paver"), "transform") == "translate(337.5 200.0) rotate(90)"
-  expect flagged(tab) == ["4", "6", "12", "17", "18"] and tab.is_visible("5 addresses cut off")
-  expect tab.count(css(".sheet > .stranded")) == 20
-
-  set_clock(tab, 8, 29)
-  expect ["milled", "hot", "open"].map(name => tab.count(css(".pavement .surface-{name}")))
-    == [0, 11, 7]
-  expect flagged(tab) == ["26"] and tab.count(css(".paver, .sheet > .stranded")) == 0
-
-  // These are 4 Depot Street, then Wren Court, then 26 Depot Street.
-  expect tab.attribute(css(".chart path"), "d")
-    == "M360 0 H422 V-1 H429 V-5 H435 V-6 H503 V-5 H509 V-1 H516 V0"
-  expect tab.is_visible("peak 6")
-}
-
-test "the hot panels are drawn behind the paver, and the newest is the hottest" {
-  tab = open_plan(plan_of([depot_west_lane]))
-  set_clock(tab, 7, 0)
-  hot = css(".pavement .surface-hot")
-  outline = tab.attribute(hot, "points") else ""
-  expect outline.starts_with("325.0,0.0") and outline.ends_with("325.0,25.0 350.0,25.0 350.0,0.0")
-  expect tab.attribute(hot, "style") == "--heat: 1;"
 }
 
 // An SVG paints its later elements over its earlier ones.

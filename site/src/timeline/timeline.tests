@@ -1,7 +1,9 @@
 import test_tabs { BrowserTab, css, wait }
 import ../driver { open_plan, open_two_passes, paver_bars, set_clock }
 import ../labels
-import ../rules/helpers { down_and_back, heron_then_wren, plan_of, walled_off_court }
+import ../rules/helpers {
+  depot_west_lane, down_and_back, heron_then_wren, plan_of, walled_off_court,
+}
 import ../rules/pass { Pass }
 import ../rules/plan { Plan }
 
@@ -75,4 +77,13 @@ test "lunch has a bar of its own, apart from the hold that follows it" {
 test "a lunch that's set but not taken isn't marked" {
   tab = open_plan(each(Plan { lunch_after: 3 }, heron_then_wren(159)))
   expect tab.count(css(".bar.lunch")) == 0
+}
+
+test "the chart counts the addresses that are cut off, through the day" {
+  tab = open_plan(plan_of([depot_west_lane]))
+
+  // These are 4 Depot Street, then Wren Court, then 26 Depot Street.
+  expect tab.attribute(css(".chart path"), "d")
+    == "M360 0 H422 V-1 H429 V-5 H435 V-6 H503 V-5 H509 V-1 H516 V0"
+  expect tab.is_visible("peak 6")
 }
