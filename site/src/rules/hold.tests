@@ -1,3 +1,4 @@
+// When and where the rules hold the crew. holds_on_page.tests reads the same days from the page.
 import ./day { Day }
 import ./example { example_plan }
 import ./helpers {

@@ -1,3 +1,4 @@
+// When the rules give the crew its lunch. lunch_on_page.tests reads that from the page.
 import ./day { Day }
 import ./example { example_plan }
 import ./helpers { at, heron_then_wren, pass_on, plan_of }
