@@ -74,7 +74,7 @@ pub fn enter_width(tab: BrowserTab, at: Int, feet: Int) {
 
 pub fn enter_wait(tab: BrowserTab, at: Int, minutes: Int) {
   select_pass(tab, at)
-  enter(tab, labels.wait, minutes)
+  enter(tab, labels.wait_first, minutes)
 }
 
 pub fn split_pass(tab: BrowserTab, at: Int, station: Str) {

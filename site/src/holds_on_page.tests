@@ -55,11 +55,11 @@ test "a wait shortens the paver's hold, and a longer one replaces it" {
   expect move_and_holds(tab, 1) == [move, "Held 7:22 AM – 8:29 AM: no way for the paver"]
   expect row_holds(tab) == ["", "Held 67 min"] and pass_times(tab)[1] == times
 
-  enter(tab, labels.wait, 30)
+  enter(tab, labels.wait_first, 30)
   expect move_and_holds(tab, 1) == [move, "Held 7:52 AM – 8:29 AM: no way for the paver"]
   expect row_holds(tab) == ["", "Held 37 min"] and pass_times(tab)[1] == times
 
-  enter(tab, labels.wait, 120)
+  enter(tab, labels.wait_first, 120)
   expect move_and_holds(tab, 1) == ["Move: 525 ft, 7 min with setup", "No holds"]
   expect row_holds(tab) == ["", ""] and pass_times(tab)[1] == "9:29 AM – 9:40 AM · open 11:00 AM"
 }

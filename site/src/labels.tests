@@ -9,7 +9,7 @@ pub const dismissal_lasts = "Dismissal lasts"
 
 pub const width = "Width, in feet"
 pub const thickness = "Thickness"
-pub const wait = "Wait first, in minutes"
+pub const wait_first = "Wait first, in minutes"
 pub const split_station = "Split at station"
 
 pub const clock = "Time of day"

@@ -35,7 +35,7 @@ fn expect_room_to_reorder(tab: BrowserTab, selected: Int) {
   (top, bottom) = (max(list.y, sidebar.y), min(list.y + list.height, 640.0))
   expect tab.bounding_boxes(css(".pass")).count(row => is_between(row, top, bottom)) >= 5
   expect is_between(tab.bounding_box(css(".pass.selected")), top, bottom)
-  for field in [labels.width, labels.thickness, labels.wait] {
+  for field in [labels.width, labels.thickness, labels.wait_first] {
     expect is_between(tab.bounding_box(field), sidebar.y, 640.0)
   }
 }

@@ -14,7 +14,7 @@ test "each field takes the numbers at its limits" {
     (labels.delivery, 400, "2:26 PM"),
     (labels.cooling, 10, "4:39 PM"),
     (labels.cooling, 120, "3:20 AM next day"),
-    (labels.wait, 240, "10:03 PM"),
+    (labels.wait_first, 240, "10:03 PM"),
   )
   tab = open_tab("/")
   select_pass(tab, 0)
@@ -28,7 +28,7 @@ test "a number that's just past a limit is refused, and the limit is given" {
     (labels.delivery, 49, 50),
     (labels.cooling, 9, 10),
     (labels.cooling, 121, 120),
-    (labels.wait, 241, 240),
+    (labels.wait_first, 241, 240),
   )
   tab = open_tab("/")
   select_pass(tab, 0)
@@ -38,11 +38,11 @@ test "a number that's just past a limit is refused, and the limit is given" {
 }
 
 // The plan's number fields. Each takes `least` and the next two numbers, and refuses 999.
-table Field | label: Str      | least: Int {
-  delivery  | labels.delivery | 179
-  cooling   | labels.cooling  | 39
-  width     | labels.width    | 10
-  wait      | labels.wait     | 0
+table Field | label: Str        | least: Int {
+  delivery  | labels.delivery   | 179
+  cooling   | labels.cooling    | 39
+  width     | labels.width      | 10
+  wait      | labels.wait_first | 0
 }
 
 fn Field.value_in(self, plan: Plan) -> Int {

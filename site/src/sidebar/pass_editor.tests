@@ -13,7 +13,7 @@ test "a pass's width, thickness and wait change its own times and the later ones
   select_pass(tab, 0)
   tab.type(labels.width, "14")
   tab.type(labels.thickness, "3 in")
-  enter(tab, labels.wait, 10)
+  enter(tab, labels.wait_first, 10)
   expect tab.texts(css(".facts")) == ["0+00 to 5+00 · 500 ft · 126.0 tons"]
   expect pass_times(tab) == ["7:10 AM – 7:52 AM · open 9:52 AM", "7:58 AM – 8:10 AM · open 9:30 AM"]
   expect totals(tab) == ["162.0 tons", "2 h 2 min", "8:10 AM", "9:52 AM"]
@@ -27,7 +27,7 @@ test "the fields change the selected pass, and leave an earlier one alone" {
   select_pass(tab, 1)
   tab.type(labels.width, "14")
   tab.type(labels.thickness, "3 in")
-  enter(tab, labels.wait, 10)
+  enter(tab, labels.wait_first, 10)
   expect pass_times(tab) == [two_pass_times[0], "7:40 AM – 8:01 AM · open 10:01 AM"]
 }
 
@@ -63,7 +63,7 @@ test "a width that's left unfinished goes to its own pass, and not to the next o
 test "a wait that's just been typed is kept when a finger lays the next pass" {
   tab = open_two_passes()
   select_pass(tab, 0)
-  tab.type(labels.wait, "30")
+  tab.type(labels.wait_first, "30")
   tap_map(tab, 860, 187)
   expect pass_times(tab).size == 3 and pass_times(tab)[0] == "7:30 AM – 7:54 AM · open 9:14 AM"
 }
@@ -73,7 +73,7 @@ type Gesture = select | lay | split
 test "whatever is done next on the map, an unfinished entry goes to its own pass" {
   set_time_limit(180s)
   tab = open_two_passes()
-  (gesture, label) = (each(Gesture.all), each(labels.width, labels.wait))
+  (gesture, label) = (each(Gesture.all), each(labels.width, labels.wait_first))
   if gesture == :split { tab.click("Split") }
   select_pass(tab, 0)
   tab.type(label, "9")

@@ -23,7 +23,7 @@ test "the fire station is flagged while both driveways are hot, and a wait mends
 
   select_pass(tab, 1)
   for (wait, verdict) in [(73, "Cut off 8:21 AM – 8:22 AM"), (74, "Open all day")] {
-    enter(tab, labels.wait, wait)
+    enter(tab, labels.wait_first, wait)
     expect verdicts(tab)[0] == verdict
   }
 }

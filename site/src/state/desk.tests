@@ -48,7 +48,7 @@ fn Trail.compare(self, tab: BrowserTab) {
   // The selection isn't part of the history, but its fields have to follow the plan.
   if tab.texts(css(".pass.selected .pass-number")).first()?.to_int() is some(number) {
     pass = @readings[@at].plan.sequence.passes[number - 1]
-    expect [labels.width, labels.thickness, labels.wait].map(label => tab.value(label))
+    expect [labels.width, labels.thickness, labels.wait_first].map(label => tab.value(label))
       == ["{pass.width}", "{pass.thickness}", "{pass.wait}"]
   }
 }

@@ -72,7 +72,7 @@ pub fn make(tab: BrowserTab, kind: Edit, plan: Plan, at: Size) {
     :delete_by_key => tab.press_in("Close pass", "delete")
     :width => enter(tab, labels.width, 8 + (passes[at].width + 1) % 8)
     :thickness => tab.type(labels.thickness, wording.inches(passes[at].thickness + 3))
-    :wait => enter(tab, labels.wait, passes[at].wait + 25)
+    :wait => enter(tab, labels.wait_first, passes[at].wait + 25)
     :start => tab.type(labels.start, wording.time(plan.start + 45))
     :lunch => tab.type(labels.lunch, "After 3 hours")
     :delivery => enter(tab, labels.delivery, plan.delivery + 35)
